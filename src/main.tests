@@ -1,0 +1,16 @@
+// Who may call what. The other routes' scenes are beside their modules.
+import server/scenarios { anonymous }
+import ./studio { admin, coupe, hire, with_server }
+
+with scenarios, Keys, KeyChecks = studio.test_keys()
+
+test "only an admin hands out tokens, and a new token ends the last one" {
+  with_server(() => {
+    dee = hire("dee", "director")
+    expect dee.post("/projects", coupe).status() == 201
+    expect anonymous().post("/projects", coupe).status() == 401
+    expect dee.post("/accounts/2/token", "").status() == 403
+    expect admin().post("/accounts/2/token", "").status() == 201
+    expect dee.post("/projects", coupe).status() == 401
+  })
+}

@@ -1,0 +1,30 @@
+// The short texts that people type.
+import unicode
+
+pub type Name = Text where is_name(it), "must have 1 to 100 characters, and not be blank"
+
+fn is_name(text: Str) -> Bool {
+  text.char_count() <= 100 and not unicode.trim(text).is_empty()
+}
+
+// A place on the car, such as "front" or "rear-seats". It has only one spelling.
+pub type Position = Text where is_position(it), "must have 1 to 40 of a-z, 0-9, - and _"
+
+fn is_position(text: Str) -> Bool {
+  1 <= text.size <= 40 and text.bytes.all(byte => byte is 'a'..='z' | '0'..='9' | '-' | '_')
+}
+
+// Returns the first name that comes a second time.
+pub fn first_repeat(names: [Text]) -> Text? {
+  var seen = Set<Text>()
+  for name in names {
+    if not seen.add(name) { return name }
+  }
+
+  none
+}
+
+expect first_repeat(["a", "b", "c", "b", "a"]) == "b"
+expect first_repeat(["a", "b"]) is none
+expect not is_name(" \u{a0}") and is_name("é".repeat(100)) and not is_name("e".repeat(101))
+expect is_position("rear-seats") and not is_position("Roof") and not is_position("")

@@ -1,0 +1,34 @@
+// Why the studio's rules refuse a request, and how the client is told.
+import error
+import json { Json }
+import server/http
+
+// A case's name is the reply's `code`.
+pub table Reason    | status: u16 | message: Literal {
+  repeated_position | 422         | "a position is named more than once"
+  unknown_position  | 422         | "the project has no such position"
+  repeated_join     | 422         | "a join is listed more than once"
+}
+
+// `names` has the positions or the finishes that are at fault.
+pub data Refusal { reason: Reason, names: List<Text> = [] }
+
+data Details is Json { names: List<Text> }
+
+// The details are the client's own text, so they're attached, which keeps them out of the log.
+pub fn Refusal.error(self) -> error.Error {
+  details = json.encode(Details { names: @names })
+  plain = error.new(@reason.status, "{@reason.message}", code: "{@reason}")
+  error.with_attachment(plain, "details", details.into_bytes())
+}
+
+// Makes the response to every failure.
+pub fn respond(request: http.Request, failure: error.Error) -> http.Response {
+  (_, details) = failure.attachments().first() else return http.json_errors(request, failure)
+  body = json.object()
+    .put("error", failure.public_message())
+    .put("code", failure.client_code())
+    .put("details", json.decode<json.Tree>(details) catch _ { panic("the details are JSON") })
+
+  http.json(failure.status, body.finish())
+}
