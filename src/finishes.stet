@@ -1,0 +1,14 @@
+// Finishes, and the names that proposals give them.
+import json { Json }
+import sql { Row }
+import unicode
+
+// Two finishes are the same only if both fields are. The color is "#rrggbb", in lower case.
+pub data Finish is Json, Row { color: Text, texture: Text }
+
+// Names that differ only in case, or in spaces at their ends, are one name. Each is converted as it
+// comes in, so the rest of the program can compare them with `==`.
+pub fn canonical_name(typed: Str) -> Text { unicode.nfc(unicode.name_key(typed)) }
+
+expect canonical_name(" Midnight Blue ") == "midnight blue"
+expect canonical_name("CRE\u{300}ME") == "crème"
