@@ -65,10 +65,15 @@ pub Director is verbs.Caller<Text> {
 
 pub type Accounts {}
 
-Accounts is tables.OfMember {
+// What everyone may know of an account, which leaves out its token.
+pub data Colleague is Json, Row { id: Int, name: Text, role: Role }
+
+Accounts is tables.Unowned {
   name = "account"
-  member_column = "id"
+  Public = Colleague
 }
+
+pub fn colleagues() -> sql.Rows<Colleague> { Accounts.readable() }
 
 pub fn accounts_for_staff(staff: Staff<Text>) -> sql.Writable<Accounts, sql.Everyone> {
   Accounts.whole().for_staff(staff)

@@ -14,3 +14,11 @@ test "only an admin hands out tokens, and a new token ends the last one" {
     expect dee.post("/projects", coupe).status() == 401
   })
 }
+
+test "colleagues see each other's names and roles, and nothing more" {
+  with_server(() => {
+    listed = hire("ann", "designer").get("/accounts")
+    expect listed.json_at("items.1") == `{"id":2,"name":"ann","role":"designer"}`
+    expect anonymous().get("/accounts").status() == 401
+  })
+}

@@ -1,8 +1,10 @@
 // A director opens a project: one car, for which designers make rival proposals.
+import error
 import json { Json }
 import sql { Row }
-import server/db { Tx }
+import server/db { Page, Tx }
 import server/http { Created, SignedIn }
+import server/owned
 import server/row
 import server/row_ids { Id }
 import server/verbs { Verbs }
@@ -10,7 +12,11 @@ import ./access { Director, Projects }
 import ./layouts { Join, Layout }
 import ./names { Name, Position }
 
-pub fn add_routes(edit router: http.Router<Text>) { router.change("POST /projects", add_project) }
+pub fn add_routes(edit router: http.Router<Text>) {
+  router.change("POST /projects", add_project)
+  router.read("GET /projects", list_projects)
+  router.read("GET /projects/:id", show_project)
+}
 
 type Positions = List<Position> where it.size <= 50
 
@@ -50,4 +56,12 @@ fn add_project(director: Director, edit tx: Tx, new: NewProject) -> Created<Proj
       {new.name}, {layout.required}::text[], {layout.optional}::text[], {json.AsText(layout.joins)})
     returning *
     """)))
+}
+
+fn list_projects(_: SignedIn<Text>, paging: owned.Wanted<100>) -> Page<Project> {
+  db.page<Project>(access.projects(), "id", paging.page())
+}
+
+fn show_project(_: SignedIn<Text>, id: Int) -> Project {
+  error.found(db.find<Project>(access.projects(), id))
 }

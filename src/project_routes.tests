@@ -31,3 +31,16 @@ test "a layout that contradicts itself is refused" {
     expect dee.post("/projects", `{"name": "Empty", "required": []}`).status() == 400
   })
 }
+
+test "anyone in the studio reads the projects, a page at a time" {
+  with_server(() => {
+    (dee, ann) = (hire("dee", "director"), hire("ann", "designer"))
+    added = dee.post("/projects", coupe)
+    _ = dee.post("/projects", `{"name": "Van", "required": ["box"]}`)
+    expect ann.get("/projects/1").body == added.body
+    expect ann.get("/projects/3").status() == 404
+
+    next = ann.get("/projects?limit=1").text_at("next")
+    expect ann.get("/projects?after={next}").text_at("items.0.name") == "Van"
+  })
+}
