@@ -8,6 +8,9 @@ pub table Reason    | status: u16 | message: Literal {
   repeated_position | 422         | "a position is named more than once"
   unknown_position  | 422         | "the project has no such position"
   repeated_join     | 422         | "a join is listed more than once"
+  repeated_surface  | 422         | "a part has two surfaces with one name"
+  repeated_finish   | 422         | "a finish is named more than once"
+  unknown_finish    | 422         | "there's no finish with that name"
 }
 
 // `names` has the positions or the finishes that are at fault.
