@@ -61,6 +61,20 @@ pub Director is verbs.Caller<Text> {
   }
 }
 
+pub check Designer { pub id: Int }
+
+pub Designer is verbs.Caller<Text> {
+  checks = ["designer"]
+  fn admit(take by: SignedIn<Text>, _given: (), edit _tx: NoDatabase) -> Designer {
+    Designer { id: id_in_role(by, :designer) }
+  }
+}
+
+// Someone who may add a proposal.
+pub check Author { pub id: Int }
+
+pub fn Designer.author(self) -> Author { Author { id: @id } }
+
 // ## Tables
 
 pub type Accounts {}
@@ -90,3 +104,33 @@ pub Projects is row_ids.Table {
 
 pub fn projects() -> sql.Rows<Projects> { Projects.rows().read_only() }
 pub fn projects_for(_: Director) -> sql.Writable<Projects, sql.Everyone> { Projects.rows() }
+
+pub type Proposals {}
+Proposals is tables.Shared { name = "proposal" }
+
+pub fn proposals() -> sql.Rows<Proposals> { Proposals.rows().read_only() }
+pub fn proposals_for(_: Author) -> sql.Writable<Proposals, sql.Everyone> { Proposals.rows() }
+
+pub type Revisions {}
+Revisions is tables.Shared { name = "revision" }
+
+pub fn revisions() -> sql.Rows<Revisions> { Revisions.rows().read_only() }
+pub fn revisions_for(_: Author) -> sql.Writable<Revisions, sql.Everyone> { Revisions.rows() }
+
+pub type Parts {}
+Parts is tables.Shared { name = "part" }
+
+pub fn parts() -> sql.Rows<Parts> { Parts.rows().read_only() }
+pub fn parts_for(_: Author) -> sql.Writable<Parts, sql.Everyone> { Parts.rows() }
+
+pub type Finishes {}
+Finishes is tables.Shared { name = "finish" }
+
+pub fn finishes() -> sql.Rows<Finishes> { Finishes.rows().read_only() }
+pub fn finishes_for(_: Author) -> sql.Writable<Finishes, sql.Everyone> { Finishes.rows() }
+
+pub type Surfaces {}
+Surfaces is tables.Shared { name = "surface" }
+
+pub fn surfaces() -> sql.Rows<Surfaces> { Surfaces.rows().read_only() }
+pub fn surfaces_for(_: Author) -> sql.Writable<Surfaces, sql.Everyone> { Surfaces.rows() }

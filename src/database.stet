@@ -35,5 +35,49 @@ pub Migrations is db.Schema {
           joins jsonb not null)
         """,
     ),
+
+    // The keys allow a proposal one part in each position, and one finish under each name.
+    db.step(
+      "create_proposal",
+      """
+        create table proposal (
+          id bigserial primary key,
+          project_id bigint not null references project,
+          title text not null,
+          author_id bigint not null references account,
+          created_at timestamptz not null default now());
+        create index proposal_by_project on proposal (project_id, id);
+        create table revision (
+          id bigserial primary key,
+          position text not null,
+          name text not null,
+          model text not null,
+          earlier bigint[] not null,
+          designers bigint[] not null,
+          unique (id, position));
+        create table part (
+          proposal_id bigint not null references proposal,
+          position text not null,
+          revision_id bigint not null,
+          source_id bigint references proposal,
+          primary key (proposal_id, position),
+          foreign key (revision_id, position) references revision (id, position));
+        create table finish (
+          proposal_id bigint not null references proposal,
+          name text not null,
+          color text not null,
+          texture text not null,
+          primary key (proposal_id, name));
+        create table surface (
+          proposal_id bigint not null,
+          position text not null,
+          name text not null,
+          material text not null,
+          finish_name text not null,
+          primary key (proposal_id, position, name),
+          foreign key (proposal_id, position) references part,
+          foreign key (proposal_id, finish_name) references finish)
+        """,
+    ),
   ]
 }

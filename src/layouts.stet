@@ -17,6 +17,11 @@ pub fn Layout.has(self, position: Text) -> Bool {
   @required.has(position) or @optional.has(position)
 }
 
+// Returns the required positions that aren't among these.
+pub fn Layout.missing_from(self, filled: [Text]) -> List<Text> {
+  @required.filter(position => not filled.has(position))
+}
+
 // Fails unless each position is listed once, and each join is between two of them and listed once.
 pub fn Layout.validate(self) {
   if names.first_repeat(@required + @optional) is some(position) {

@@ -13,11 +13,13 @@ import ./access { Role }
 import ./accounts
 import ./database
 import ./project_routes
+import ./proposal_routes
 import ./refusals
 
 fn add_routes(edit router: http.Router<Text>) {
   accounts.add_routes(edit router)
   project_routes.add_routes(edit router)
+  proposal_routes.add_routes(edit router)
   router.health("/healthz", () => true)
 }
 

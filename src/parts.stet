@@ -1,9 +1,10 @@
 // Parts and their revisions. Approvals are tied to revisions, so this module decides when a part is
 // still the one that an engineer saw.
+import sql { Row }
 import ./finishes { Finish }
 
 // Links an area of a part, such as its "grille", to a material and a finish.
-pub data Surface { name: Text, material: Text, finish_name: Text, finish: Finish }
+pub data Surface is Row { name: Text, material: Text, finish_name: Text, finish: Finish }
 
 // What a part is. `model` identifies its geometry, which is kept elsewhere. The surfaces are in
 // order of their names.

@@ -34,3 +34,58 @@ pub const coupe: Str = `{"name": "Coupe", "required": ["front", "roof", "seats"]
 pub fn refusal(reply: Reply) -> Text {
   "{reply.status()} {reply.text_at("code")} {reply.json_at("details.names")}"
 }
+
+// Dee directs, Ann and Bo design, and Eve and Fay are engineers. Their ids are 2 to 6.
+pub data Team { dee: TestClient, ann: TestClient, bo: TestClient, eve: TestClient, fay: TestClient }
+
+// Hires the team, and opens the coupe as project 1.
+pub fn open_studio() -> Team {
+  team = Team {
+    dee: hire("dee", "director"),
+    ann: hire("ann", "designer"),
+    bo: hire("bo", "designer"),
+    eve: hire("eve", "engineer"),
+    fay: hire("fay", "engineer"),
+  }
+
+  expect team.dee.post("/projects", coupe).status() == 201
+  team
+}
+
+pub fn finish(name: Str, color: Str) -> Text {
+  json.object().text("name", name).text("color", color).text("texture", "gloss").finish()
+}
+
+pub fn part(position: Str, model: Str, finish_name: Str) -> Text {
+  surface = json.object().text("name", "skin").text("material", "steel").text("finish", finish_name)
+  json.object()
+    .text("position", position)
+    .text("name", "Part")
+    .text("model", model)
+    .put("surfaces", array([surface.finish()]))
+    .finish()
+}
+
+pub fn proposal(finishes: [Text], parts: [Text], based_on: Int? = none) -> Text {
+  json.object()
+    .text("title", "Proposal")
+    .put("based_on", based_on)
+    .put("finishes", array(finishes))
+    .put("parts", array(parts))
+    .finish()
+}
+
+fn array(items: [Text]) -> json.Tree { json.decode<json.Tree>("[{items.join(",")}]") }
+
+// A complete coupe, whose body is a navy that it calls Midnight.
+pub fn arrow(based_on: Int? = none) -> Text {
+  proposal(
+    [finish("Midnight", "#000080"), finish("Tan", "#d2b48c")],
+    [
+      part("front", "arrow-front", "Midnight"),
+      part("roof", "arrow-roof", "Midnight"),
+      part("seats", "arrow-seats", "Tan"),
+    ],
+    based_on,
+  )
+}

@@ -1,0 +1,43 @@
+import keys
+import server/scenarios { kill, start }
+import ./studio { arrow, finish, open_studio, part, proposal, refusal, with_server }
+
+with scenarios, Keys, keys.KeyChecks = studio.test_keys()
+
+test "a designer's proposal is saved, and outlasts a restart" {
+  with_server(() => {
+    team = open_studio()
+    added = team.ann.post("/projects/1/proposals", arrow())
+    expect added.status() == 201 and added.int_at("author_id") == 3
+    expect added.json_at("is_complete") == "true"
+    expect added.json_at("parts.0")
+      == `{"position":"front","revision":1,"name":"Part","model":"arrow-front","surfaces":[{"name":"skin","material":"steel","finish":"midnight"}]}`
+    expect added.json_at("finishes.0") == `{"name":"midnight","color":"#000080","texture":"gloss"}`
+
+    kill()
+    start([])
+    expect team.eve.get("/proposals/1").body == added.body
+  })
+}
+
+test "a proposal that lacks a required part is saved as incomplete" {
+  with_server(() => {
+    body = proposal([finish("Red", "#ff0000")], [part("roof", "targa", "Red")])
+    added = open_studio().ann.post("/projects/1/proposals", body)
+    expect added.json_at("is_complete") == "false"
+    expect added.json_at("missing_positions") == `["front","seats"]`
+  })
+}
+
+test "a refused proposal leaves nothing behind" {
+  with_server(() => {
+    team = open_studio()
+    expect refusal(team.ann.post("/projects/1/proposals", arrow().replace("seats", "roof")))
+      == `422 repeated_position ["roof"]`
+    expect team.ann.post("/projects/1/proposals", arrow().replace("#000080", "navy")).status()
+      == 400
+    expect team.ann.post("/projects/2/proposals", arrow()).status() == 404
+    expect team.eve.post("/projects/1/proposals", arrow()).status() == 403
+    expect team.ann.get("/proposals/1").status() == 404
+  })
+}

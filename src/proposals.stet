@@ -1,0 +1,136 @@
+// Saves and loads proposals. One never changes once it's saved, so its id always means the same
+// parts.
+import error
+import json { Json }
+import sql { Row }
+import server/db { Tx }
+import server/row
+import ./access { Author }
+import ./finishes { Finish }
+import ./layouts { Join, Layout }
+import ./parts { Car, Design, Draft, Part, Surface }
+
+pub data Heading is Json, Row {
+  id: Int,
+  project_id: Int,
+  title: Text,
+  author_id: Int,
+  created_at: Moment,
+}
+
+pub data Proposal { heading: Heading, layout: Layout, car: Car }
+
+data LayoutRow is Row { required: List<Text>, optional: List<Text>, joins: json.AsText<List<Join>> }
+
+pub fn load_layout(edit tx: Tx, project_id: Int) -> Layout {
+  found =
+    error.found(tx.one<LayoutRow>("select * from {access.projects()} where id = {project_id}"))
+  Layout { required: found.required, optional: found.optional, joins: found.joins.value }
+}
+
+pub fn load(edit tx: Tx, id: Int) -> Proposal {
+  heading = error.found(tx.find<Heading>(access.proposals(), id))
+  Proposal { heading, layout: load_layout(edit tx, heading.project_id), car: load_car(edit tx, id) }
+}
+
+data PartRow is Row {
+  position: Text,
+  revision_id: Int,
+  source_id: Int?,
+  name: Text,
+  model: Text,
+  earlier: List<Int>,
+  designers: List<Int>,
+}
+
+data SurfaceRow is Row { position: Text, surface: Surface }
+
+fn load_car(edit tx: Tx, id: Int) -> Car {
+  var car = Car()
+  for found in tx.all<PartRow>("""
+    select part.position, revision_id, source_id, name, model, earlier, designers
+    from {access.parts()} join {access.revisions()} on revision.id = revision_id
+    where proposal_id = {id}
+    """) {
+    car[found.position] = Part {
+      revision: found.revision_id,
+      earlier: found.earlier,
+      designers: found.designers,
+      source_id: found.source_id,
+      design: Design { name: found.name, model: found.model, surfaces: [] },
+    }
+  }
+
+  // A Design's surfaces are ordered by their bytes, whatever the database's own collation is.
+  for found in tx.all<SurfaceRow>("""
+    select position, surface.name, material, finish_name, color, texture
+    from {access.surfaces()} join {access.finishes()}
+      on finish.proposal_id = surface.proposal_id and finish.name = finish_name
+    where surface.proposal_id = {id}
+    order by surface.name collate "C"
+    """) {
+    car[found.position].design.surfaces.push(found.surface)
+  }
+
+  car
+}
+
+// Returns the new proposal's id.
+pub fn save(edit tx: Tx, author: Author, project_id: Int, title: Str, drafts: [Draft]) -> Int {
+  id = row.required(tx.execute_one<Int>("""
+    insert into {access.proposals_for(author)} (project_id, title, author_id)
+    values ({project_id}, {title}, {author.id}) returning id
+    """))
+
+  for draft in drafts {
+    revision = draft.revision else add_revision(edit tx, author, draft)
+    tx.execute("""
+      insert into {access.parts_for(author)} (proposal_id, position, revision_id, source_id)
+      values ({id}, {draft.position}, {revision}, {draft.source_id})
+      """)
+  }
+
+  save_surfaces(edit tx, author, id, drafts)
+  id
+}
+
+fn add_revision(edit tx: Tx, author: Author, draft: Draft) -> Int {
+  row.required(tx.execute_one<Int>("""
+    insert into {access.revisions_for(author)} (position, name, model, earlier, designers)
+    values (
+      {draft.position}, {draft.design.name}, {draft.design.model},
+      {draft.earlier}::bigint[], {draft.designers}::bigint[])
+    returning id
+    """))
+}
+
+data NewFinishRow is Row { proposal_id: Int, name: Text, finish: Finish }
+
+data NewSurfaceRow is Row {
+  proposal_id: Int,
+  position: Text,
+  name: Text,
+  material: Text,
+  finish_name: Text,
+}
+
+fn save_surfaces(edit tx: Tx, author: Author, proposal_id: Int, drafts: [Draft]) {
+  // A set of whole rows, so that two finishes with one name would break the table's key.
+  var finish_rows = Set<NewFinishRow>(), surface_rows = List<NewSurfaceRow>()
+  for draft in drafts {
+    for surface in draft.design.surfaces {
+      Surface { name, material, finish_name, finish } = surface
+      finish_rows.add(NewFinishRow { proposal_id, name: finish_name, finish })
+      surface_rows.push(NewSurfaceRow {
+        proposal_id,
+        position: draft.position,
+        name,
+        material,
+        finish_name,
+      })
+    }
+  }
+
+  _ = tx.insert_all(access.finishes_for(author), finish_rows.keys())
+  _ = tx.insert_all(access.surfaces_for(author), surface_rows)
+}

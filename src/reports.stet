@@ -1,0 +1,66 @@
+// A proposal as a client is shown it.
+import format
+import json { Json }
+import server/db { Tx }
+import ./finishes { Finish }
+import ./parts { Car, Part }
+import ./proposals { Heading }
+
+data SurfaceView is Json { name: Text, material: Text, finish: Text }
+
+data PartView is Json {
+  position: Text,
+  revision: Int,
+  source_id: Int?,
+  name: Text,
+  model: Text,
+  surfaces: List<SurfaceView>,
+}
+
+data NamedFinish is Json { name: Text, finish: format.Flat<Finish> }
+
+pub data Report is Json {
+  heading: format.Flat<Heading>,
+  is_complete: Bool,
+  missing_positions: List<Text>,
+  parts: List<PartView>,
+  finishes: List<NamedFinish>,
+}
+
+pub fn load(edit tx: Tx, id: Int) -> Report {
+  proposal = proposals.load(edit tx, id)
+  (layout, car) = (proposal.layout, proposal.car)
+  filled = (layout.required + layout.optional).filter(position => car.has(position))
+  missing_positions = layout.missing_from(filled)
+  Report {
+    heading: format.Flat(proposal.heading),
+    is_complete: missing_positions.is_empty(),
+    missing_positions,
+    parts: filled.map(position => part_view(position, car[position])),
+    finishes: finishes_in(car),
+  }
+}
+
+fn part_view(position: Text, part: Part) -> PartView {
+  PartView {
+    position,
+    revision: part.revision,
+    source_id: part.source_id,
+    name: part.design.name,
+    model: part.design.model,
+    surfaces: part.design.surfaces.map(surface => {
+      SurfaceView { name: surface.name, material: surface.material, finish: surface.finish_name }
+    }),
+  }
+}
+
+fn finishes_in(car: Car) -> List<NamedFinish> {
+  var palette = Map<Text, Finish>()
+  for _, part in car {
+    for surface in part.design.surfaces { palette[surface.finish_name] = surface.finish }
+  }
+
+  palette
+    .map((name, finish) => NamedFinish { name, finish: format.Flat(finish) })
+    .sorted_by(named => named.name[..])
+}
