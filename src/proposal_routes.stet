@@ -1,9 +1,11 @@
 // Designers submit proposals, and everyone reads them.
-import server/db { Tx }
+import server/db { Page, Tx }
 import server/http { Created, SignedIn }
+import server/owned
 import server/verbs { Verbs }
 import ./access { Designer }
-import ./proposals
+import ./parts { Car }
+import ./proposals { Heading }
 import ./reports { Report }
 import ./submissions { Submission }
 
@@ -13,6 +15,7 @@ pub fn add_routes(edit router: http.Router<Text>) {
     group.change_then("POST /projects/:project_id/proposals", submit, show_submitted)
   })
 
+  router.query("GET /projects/:project_id/proposals", list)
   router.query("GET /proposals/:id", show)
 }
 
@@ -20,7 +23,13 @@ type Saved = http.Noted<db.NoNote, Int>
 
 fn submit(designer: Designer, edit tx: Tx, project_id: Int, new: Submission) -> Saved {
   layout = proposals.load_layout(edit tx, project_id)
-  drafts = new.drafts(layout, Map(), designer.id) catch refusal { fail refusal.error() }
+  base = if new.based_on is some(id) {
+    proposals.load_source(edit tx, project_id, id)
+  } else {
+    Car()
+  }
+
+  drafts = new.drafts(layout, base, designer.id) catch refusal { fail refusal.error() }
   Saved {
     note: (),
     reply: proposals.save(edit tx, designer.author(), project_id, new.title, drafts),
@@ -29,6 +38,16 @@ fn submit(designer: Designer, edit tx: Tx, project_id: Int, new: Submission) -> 
 
 fn show_submitted(_: Designer, edit tx: Tx, id: Int) -> Created<Report>? {
   Created(reports.load(edit tx, id))
+}
+
+fn list(
+  _: SignedIn<Text>,
+  edit tx: Tx,
+  project_id: Int,
+  paging: owned.Wanted<100>,
+) -> Page<Heading> {
+  _ = proposals.load_layout(edit tx, project_id)  // An unknown project gets 404.
+  tx.page<Heading>(access.proposals().where("project_id = {project_id}"), "id", paging.page())
 }
 
 fn show(_: SignedIn<Text>, edit tx: Tx, id: Int) -> Report { reports.load(edit tx, id) }

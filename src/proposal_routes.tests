@@ -41,3 +41,30 @@ test "a refused proposal leaves nothing behind" {
     expect team.ann.get("/proposals/1").status() == 404
   })
 }
+
+test "a new version revises only what changed, and leaves the old one as it was" {
+  with_server(() => {
+    team = open_studio()
+    first = team.ann.post("/projects/1/proposals", arrow())
+    second = team.bo.post("/projects/1/proposals", arrow(1).replace("arrow-roof", "glass-roof"))
+    expect [0, 1, 2].map(at => second.int_at("parts.{at}.revision")) == [1, 4, 3]
+    expect second.int_at("parts.1.source_id") == 1
+    expect team.ann.get("/proposals/1").body == first.body
+
+    // Without `based_on`, parts that look the same are still new ones.
+    expect team.bo.post("/projects/1/proposals", arrow()).int_at("parts.0.revision") == 5
+  })
+}
+
+test "a project lists its own proposals, and can't draw on another's" {
+  with_server(() => {
+    team = open_studio()
+    _ = team.dee.post("/projects", studio.coupe)
+    _ = team.ann.post("/projects/1/proposals", arrow())
+    expect refusal(team.ann.post("/projects/2/proposals", arrow(1))) == `422 unknown_proposal ["1"]`
+    expect refusal(team.ann.post("/projects/1/proposals", arrow(9))) == `422 unknown_proposal ["9"]`
+    expect team.eve.get("/projects/1/proposals").int_at("items.size") == 1
+    expect team.eve.get("/projects/2/proposals").int_at("items.size") == 0
+    expect team.eve.get("/projects/3/proposals").status() == 404
+  })
+}

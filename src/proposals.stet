@@ -9,6 +9,7 @@ import ./access { Author }
 import ./finishes { Finish }
 import ./layouts { Join, Layout }
 import ./parts { Car, Design, Draft, Part, Surface }
+import ./refusals { Refusal }
 
 pub data Heading is Json, Row {
   id: Int,
@@ -31,6 +32,15 @@ pub fn load_layout(edit tx: Tx, project_id: Int) -> Layout {
 pub fn load(edit tx: Tx, id: Int) -> Proposal {
   heading = error.found(tx.find<Heading>(access.proposals(), id))
   Proposal { heading, layout: load_layout(edit tx, heading.project_id), car: load_car(edit tx, id) }
+}
+
+// Loads the parts of a proposal that a new one in this project draws on.
+pub fn load_source(edit tx: Tx, project_id: Int, id: Int) -> Car {
+  if tx.find<Heading>(access.proposals(), id)?.project_id != project_id {
+    fail Refusal { reason: :unknown_proposal, names: ["{id}"] }.error()
+  }
+
+  load_car(edit tx, id)
 }
 
 data PartRow is Row {

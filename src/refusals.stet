@@ -11,9 +11,10 @@ pub table Reason    | status: u16 | message: Literal {
   repeated_surface  | 422         | "a part has two surfaces with one name"
   repeated_finish   | 422         | "a finish is named more than once"
   unknown_finish    | 422         | "there's no finish with that name"
+  unknown_proposal  | 422         | "the project has no such proposal"
 }
 
-// `names` has the positions or the finishes that are at fault.
+// `names` has the positions, finishes or proposals that are at fault.
 pub data Refusal { reason: Reason, names: List<Text> = [] }
 
 data Details is Json { names: List<Text> }
