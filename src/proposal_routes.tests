@@ -68,3 +68,16 @@ test "a project lists its own proposals, and can't draw on another's" {
     expect team.eve.get("/projects/3/proposals").status() == 404
   })
 }
+
+test "a designer who revises a part shares its credit, and one who only copies gets none" {
+  with_server(() => {
+    team = open_studio()
+    _ = team.ann.post("/projects/1/proposals", arrow())
+    for_ann = `{"designer_id":3,"name":"ann","positions":["front","roof","seats"]}`
+    expect team.bo.post("/projects/1/proposals", arrow(1)).json_at("credits") == "[{for_ann}]"
+
+    revised = team.bo.post("/projects/1/proposals", arrow(1).replace("arrow-roof", "glass-roof"))
+    for_bo = `{"designer_id":4,"name":"bo","positions":["roof"]}`
+    expect revised.json_at("credits") == "[{for_ann},{for_bo}]"
+  })
+}

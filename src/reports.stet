@@ -2,6 +2,8 @@
 import format
 import json { Json }
 import server/db { Tx }
+import ./access { Colleague }
+import ./credits
 import ./finishes { Finish }
 import ./parts { Car, Part }
 import ./proposals { Heading }
@@ -19,12 +21,15 @@ data PartView is Json {
 
 data NamedFinish is Json { name: Text, finish: format.Flat<Finish> }
 
+data Credit is Json { designer_id: Int, name: Text, positions: List<Text> }
+
 pub data Report is Json {
   heading: format.Flat<Heading>,
   is_complete: Bool,
   missing_positions: List<Text>,
   parts: List<PartView>,
   finishes: List<NamedFinish>,
+  credits: List<Credit>,
 }
 
 pub fn load(edit tx: Tx, id: Int) -> Report {
@@ -38,6 +43,7 @@ pub fn load(edit tx: Tx, id: Int) -> Report {
     missing_positions,
     parts: filled.map(position => part_view(position, car[position])),
     finishes: finishes_in(car),
+    credits: load_credits(edit tx, car),
   }
 }
 
@@ -63,4 +69,16 @@ fn finishes_in(car: Car) -> List<NamedFinish> {
   palette
     .map((name, finish) => NamedFinish { name, finish: format.Flat(finish) })
     .sorted_by(named => named.name[..])
+}
+
+fn load_credits(edit tx: Tx, car: Car) -> List<Credit> {
+  ids = credits.designers_of(car)
+  designers =
+    tx.all<Colleague>("select * from {access.colleagues()} where id = any({ids}) order by id")
+
+  designers.map(designer => Credit {
+    designer_id: designer.id,
+    name: designer.name,
+    positions: credits.positions_by(car, designer.id).sorted(),
+  })
 }
