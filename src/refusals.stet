@@ -12,6 +12,8 @@ pub table Reason    | status: u16 | message: Literal {
   repeated_finish   | 422         | "a finish is named more than once"
   unknown_finish    | 422         | "there's no finish with that name"
   unknown_proposal  | 422         | "the project has no such proposal"
+  empty_position    | 422         | "the proposal has no part in that position"
+  not_neighbors     | 422         | "those positions aren't neighbors"
 }
 
 // `names` has the positions, finishes or proposals that are at fault.
