@@ -70,6 +70,27 @@ pub Designer is verbs.Caller<Text> {
   }
 }
 
+pub check Engineer { pub id: Int }
+
+pub Engineer is verbs.Caller<Text> {
+  checks = ["engineer"]
+  fn admit(take by: SignedIn<Text>, _given: (), edit _tx: NoDatabase) -> Engineer {
+    Engineer { id: id_in_role(by, :engineer) }
+  }
+}
+
+// Someone who may close what `author_id` wrote: that person, or a director.
+pub check Closer { pub id: Int }
+
+pub fn closer(caller: SignedIn<Text>, author_id: Int) -> Closer {
+  id = account_id(caller)
+  if id != author_id and caller.role != Int(Role.director) {
+    fail error.forbidden("only its author or a director may do that")
+  }
+
+  Closer { id }
+}
+
 // Someone who may add a proposal.
 pub check Author { pub id: Int }
 
@@ -134,3 +155,17 @@ Surfaces is tables.Shared { name = "surface" }
 
 pub fn surfaces() -> sql.Rows<Surfaces> { Surfaces.rows().read_only() }
 pub fn surfaces_for(_: Author) -> sql.Writable<Surfaces, sql.Everyone> { Surfaces.rows() }
+
+pub type Approvals {}
+
+Approvals is tables.Shared {
+  name = "approval"
+  fixed = ["engineer_id", "about", "depends_on"]
+}
+
+pub fn approvals() -> sql.Rows<Approvals> { Approvals.rows().read_only() }
+pub fn approvals_for(_: Engineer) -> sql.Writable<Approvals, sql.Everyone> { Approvals.rows() }
+
+pub fn approvals_to_withdraw(_: Closer) -> sql.Writable<Approvals, sql.Everyone> {
+  Approvals.rows()
+}

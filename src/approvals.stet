@@ -1,5 +1,6 @@
 // Decides which approvals stand in a proposal, and what's left to check.
 import json { Json }
+import server/row_ids
 import ./layouts { Join, Layout }
 import ./parts { Car }
 import ./pins { Pin }
@@ -16,6 +17,12 @@ pub data Approval {
 }
 
 pub Approval is Json { skip is_withdrawn }
+
+// Nothing is ever deleted, so a repeated reply may always show these.
+pub Approval is row_ids.Searchable {
+  skip about
+  skip depends_on
+}
 
 // The approval hasn't been withdrawn, and the car has every revision that its engineer saw.
 spec fn is_in_force(approval: Approval, car: Car) -> Bool {

@@ -79,5 +79,25 @@ pub Migrations is db.Schema {
           foreign key (proposal_id, finish_name) references finish)
         """,
     ),
+
+    // An engineer has one approval of each thing, so withdrawing it can't leave a twin standing.
+    db.step(
+      "create_approval",
+      """
+        create table approval (
+          id bigserial primary key,
+          project_id bigint not null references project,
+          proposal_id bigint not null references proposal,
+          engineer_id bigint not null references account,
+          about jsonb not null,
+          depends_on jsonb not null,
+          created_at timestamptz not null default now(),
+          withdrawn_by bigint references account,
+          withdrawn_at timestamptz);
+        create index approval_by_project on approval (project_id, id);
+        create unique index approved_once on approval (engineer_id, about, md5(depends_on::text))
+          where withdrawn_by is null
+        """,
+    ),
   ]
 }

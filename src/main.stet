@@ -11,6 +11,7 @@ import server/db { Db, Tx }
 import server/http
 import ./access { Role }
 import ./accounts
+import ./approval_routes
 import ./database
 import ./project_routes
 import ./proposal_routes
@@ -20,6 +21,7 @@ fn add_routes(edit router: http.Router<Text>) {
   accounts.add_routes(edit router)
   project_routes.add_routes(edit router)
   proposal_routes.add_routes(edit router)
+  approval_routes.add_routes(edit router)
   router.health("/healthz", () => true)
 }
 

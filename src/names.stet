@@ -14,6 +14,9 @@ fn is_position(text: Str) -> Bool {
   1 <= text.size <= 40 and text.bytes.all(byte => byte is 'a'..='z' | '0'..='9' | '-' | '_')
 }
 
+// A part's position, or the two on either side of a join.
+pub type Subject = List<Position> where 1 <= it.size <= 2, "must have one position or two"
+
 // Returns the first name that comes a second time.
 pub fn first_repeat(names: [Text]) -> Text? {
   var seen = Set<Text>()

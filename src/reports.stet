@@ -3,10 +3,13 @@ import format
 import json { Json }
 import server/db { Tx }
 import ./access { Colleague }
+import ./approvals { Approval }
 import ./credits
 import ./finishes { Finish }
+import ./layouts { Join }
 import ./parts { Car, Part }
 import ./proposals { Heading }
+import ./reviews
 
 data SurfaceView is Json { name: Text, material: Text, finish: Text }
 
@@ -30,6 +33,9 @@ pub data Report is Json {
   parts: List<PartView>,
   finishes: List<NamedFinish>,
   credits: List<Credit>,
+  approvals: List<Approval>,
+  unchecked_parts: List<Text>,
+  unchecked_joins: List<Join>,
 }
 
 pub fn load(edit tx: Tx, id: Int) -> Report {
@@ -37,6 +43,7 @@ pub fn load(edit tx: Tx, id: Int) -> Report {
   (layout, car) = (proposal.layout, proposal.car)
   filled = (layout.required + layout.optional).filter(position => car.has(position))
   missing_positions = layout.missing_from(filled)
+  given = reviews.load_approvals(edit tx, proposal.heading.project_id)
   Report {
     heading: format.Flat(proposal.heading),
     is_complete: missing_positions.is_empty(),
@@ -44,6 +51,9 @@ pub fn load(edit tx: Tx, id: Int) -> Report {
     parts: filled.map(position => part_view(position, car[position])),
     finishes: finishes_in(car),
     credits: load_credits(edit tx, car),
+    approvals: approvals.standing(given, car),
+    unchecked_parts: approvals.unchecked_parts(given, car).sorted(),
+    unchecked_joins: approvals.unchecked_joins(given, layout, car),
   }
 }
 

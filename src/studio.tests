@@ -89,3 +89,13 @@ pub fn arrow(based_on: Int? = none) -> Text {
     based_on,
   )
 }
+
+pub fn approve(client: TestClient, id: Int, about: [Text], depends_on: [Text] = []) -> Reply {
+  body = json.object().put("about", about).put("depends_on", depends_on).finish()
+  client.post("/proposals/{id}/approvals", body)
+}
+
+// The ids of the records in one of a reply's lists.
+pub fn ids(reply: Reply, list: Str) -> List<Int> {
+  List.filled_by(reply.int_at("{list}.size"), at => reply.int_at("{list}.{at}.id"))
+}
