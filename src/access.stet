@@ -169,3 +169,15 @@ pub fn approvals_for(_: Engineer) -> sql.Writable<Approvals, sql.Everyone> { App
 pub fn approvals_to_withdraw(_: Closer) -> sql.Writable<Approvals, sql.Everyone> {
   Approvals.rows()
 }
+
+pub type Comments {}
+Comments is tables.Shared { name = "comment" }
+
+pub fn comments() -> sql.Rows<Comments> { Comments.rows().read_only() }
+pub fn comments_for(_: SignedIn<Text>) -> sql.Writable<Comments, sql.Everyone> { Comments.rows() }
+
+pub type Resolutions {}
+Resolutions is tables.Shared { name = "resolution" }
+
+pub fn resolutions() -> sql.Rows<Resolutions> { Resolutions.rows().read_only() }
+pub fn resolutions_for(_: Closer) -> sql.Writable<Resolutions, sql.Everyone> { Resolutions.rows() }

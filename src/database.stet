@@ -99,5 +99,26 @@ pub Migrations is db.Schema {
           where withdrawn_by is null
         """,
     ),
+    db.step(
+      "create_comment",
+      """
+        create table comment (
+          id bigserial primary key,
+          project_id bigint not null references project,
+          proposal_id bigint not null references proposal,
+          author_id bigint not null references account,
+          about jsonb not null,
+          text text not null,
+          created_at timestamptz not null default now());
+        create index comment_by_project on comment (project_id, id);
+        create table resolution (
+          comment_id bigint not null references comment,
+          proposal_id bigint not null references proposal,
+          resolved_by bigint not null references account,
+          about jsonb not null,
+          created_at timestamptz not null default now(),
+          primary key (comment_id, proposal_id))
+        """,
+    ),
   ]
 }

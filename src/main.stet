@@ -12,6 +12,7 @@ import server/http
 import ./access { Role }
 import ./accounts
 import ./approval_routes
+import ./comment_routes
 import ./database
 import ./project_routes
 import ./proposal_routes
@@ -22,6 +23,7 @@ fn add_routes(edit router: http.Router<Text>) {
   project_routes.add_routes(edit router)
   proposal_routes.add_routes(edit router)
   approval_routes.add_routes(edit router)
+  comment_routes.add_routes(edit router)
   router.health("/healthz", () => true)
 }
 

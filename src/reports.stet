@@ -2,12 +2,15 @@
 import format
 import json { Json }
 import server/db { Tx }
+import server/row_ids
 import ./access { Colleague }
 import ./approvals { Approval }
+import ./comments { Comment }
 import ./credits
 import ./finishes { Finish }
 import ./layouts { Join }
 import ./parts { Car, Part }
+import ./pins { Pin }
 import ./proposals { Heading }
 import ./reviews
 
@@ -26,6 +29,22 @@ data NamedFinish is Json { name: Text, finish: format.Flat<Finish> }
 
 data Credit is Json { designer_id: Int, name: Text, positions: List<Text> }
 
+// A comment is outdated if a part that it's about has been revised since.
+pub data CommentView is Json {
+  id: Int,
+  author_id: Int,
+  proposal_id: Int,
+  about: List<Pin>,
+  text: Text,
+  is_outdated: Bool,
+}
+
+// Nothing is ever deleted, so a repeated reply may always show these.
+pub CommentView is row_ids.Searchable {
+  skip about
+  skip text
+}
+
 pub data Report is Json {
   heading: format.Flat<Heading>,
   is_complete: Bool,
@@ -36,6 +55,7 @@ pub data Report is Json {
   approvals: List<Approval>,
   unchecked_parts: List<Text>,
   unchecked_joins: List<Join>,
+  open_comments: List<CommentView>,
 }
 
 pub fn load(edit tx: Tx, id: Int) -> Report {
@@ -44,6 +64,7 @@ pub fn load(edit tx: Tx, id: Int) -> Report {
   filled = (layout.required + layout.optional).filter(position => car.has(position))
   missing_positions = layout.missing_from(filled)
   given = reviews.load_approvals(edit tx, proposal.heading.project_id)
+  made = reviews.load_comments(edit tx, proposal.heading.project_id)
   Report {
     heading: format.Flat(proposal.heading),
     is_complete: missing_positions.is_empty(),
@@ -54,6 +75,7 @@ pub fn load(edit tx: Tx, id: Int) -> Report {
     approvals: approvals.standing(given, car),
     unchecked_parts: approvals.unchecked_parts(given, car).sorted(),
     unchecked_joins: approvals.unchecked_joins(given, layout, car),
+    open_comments: made.filter(each => each.is_open_in(car)).map(each => comment_view(each, car)),
   }
 }
 
@@ -68,6 +90,12 @@ fn part_view(position: Text, part: Part) -> PartView {
       SurfaceView { name: surface.name, material: surface.material, finish: surface.finish_name }
     }),
   }
+}
+
+fn comment_view(comment: Comment, car: Car) -> CommentView {
+  Comment { id, author_id, proposal_id, about, text, .. } = comment
+  is_outdated = not about.all(pin => pin.is_in(car))
+  CommentView { id, author_id, proposal_id, about, text, is_outdated }
 }
 
 fn finishes_in(car: Car) -> List<NamedFinish> {

@@ -4,6 +4,7 @@ import sql { Row }
 import server/db { Tx }
 import ./access
 import ./approvals { Approval }
+import ./comments { Comment }
 import ./pins { Pin }
 
 pub data ApprovalRow is Row {
@@ -31,4 +32,45 @@ pub fn load_approvals(edit tx: Tx, project_id: Int) -> List<Approval> {
   tx.all<ApprovalRow>(
     "select * from {access.approvals()} where project_id = {project_id} order by id"
   ).map(found => found.approval())
+}
+
+data CommentRow is Row {
+  id: Int,
+  project_id: Int,
+  author_id: Int,
+  proposal_id: Int,
+  about: json.AsText<List<Pin>>,
+  text: Text,
+  resolutions: json.AsText<List<List<Pin>>>,
+}
+
+fn comment_rows() -> sql.Rows<CommentRow> {
+  """
+    select id, project_id, author_id, proposal_id, about, text,
+      coalesce(
+        (select jsonb_agg(resolution.about) from {access.resolutions()} where comment_id = comment.id),
+        '[]') as resolutions
+    from {access.comments()}
+    """
+}
+
+fn CommentRow.comment(self) -> Comment {
+  Comment {
+    id: @id,
+    author_id: @author_id,
+    proposal_id: @proposal_id,
+    about: @about.value,
+    text: @text,
+    resolutions: @resolutions.value,
+  }
+}
+
+pub fn find_comment(edit tx: Tx, id: Int) -> Comment? {
+  tx.find<CommentRow>(comment_rows(), id).map(found => found.comment())
+}
+
+// Returns all of a project's comments, oldest first.
+pub fn load_comments(edit tx: Tx, project_id: Int) -> List<Comment> {
+  tx.all<CommentRow>("select * from {comment_rows()} where project_id = {project_id} order by id")
+    .map(found => found.comment())
 }

@@ -99,3 +99,12 @@ pub fn approve(client: TestClient, id: Int, about: [Text], depends_on: [Text] = 
 pub fn ids(reply: Reply, list: Str) -> List<Int> {
   List.filled_by(reply.int_at("{list}.size"), at => reply.int_at("{list}.{at}.id"))
 }
+
+pub fn comment_on(client: TestClient, id: Int, about: [Text]) -> Reply {
+  body = json.object().put("about", about).text("text", "Too low.").finish()
+  client.post("/proposals/{id}/comments", body)
+}
+
+pub fn resolve(client: TestClient, id: Int, comment_id: Int) -> Reply {
+  client.post("/proposals/{id}/comments/{comment_id}/resolve", "")
+}

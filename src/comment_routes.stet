@@ -1,0 +1,70 @@
+// Anyone in the studio comments on parts and joins.
+import error
+import json { Json }
+import server/db { Tx }
+import server/http { Created, SignedIn }
+import server/row
+import server/verbs { Verbs }
+import ./access
+import ./names { Subject }
+import ./pins
+import ./proposals
+import ./reports { CommentView }
+import ./reviews
+
+pub fn add_routes(edit router: http.Router<Text>) {
+  router.change("POST /proposals/:id/comments", add_comment)
+  router.change("POST /proposals/:id/comments/:comment_id/resolve", resolve_comment)
+}
+
+type Remark = Text where 1 <= it.char_count() <= 2000
+data NewComment is Json { about: Subject, text: Remark }
+
+fn add_comment(
+  caller: SignedIn<Text>,
+  edit tx: Tx,
+  id: Int,
+  new: NewComment,
+) -> Created<CommentView> {
+  proposal = proposals.load(edit tx, id)
+  positions = new.about.map(position => Text(position))
+  about = pins.subject(proposal.layout, proposal.car, positions) catch refusal {
+    fail refusal.error()
+  }
+
+  author_id = access.account_id(caller)
+  added = row.required(tx.execute_one<Int>("""
+    insert into {access.comments_for(caller)} (project_id, proposal_id, author_id, about, text)
+    values ({proposal.heading.project_id}, {id}, {author_id}, {json.AsText(about)}, {new.text})
+    returning id
+    """))
+
+  Created(CommentView {
+    id: added,
+    author_id,
+    proposal_id: id,
+    about,
+    text: new.text,
+    is_outdated: false,
+  })
+}
+
+// Settles the comment for this proposal's revisions. If it's settled for them already, this does
+// nothing.
+fn resolve_comment(caller: SignedIn<Text>, edit tx: Tx, id: Int, comment_id: Int) {
+  car = proposals.load(edit tx, id).car
+  comment = error.found(reviews.find_comment(edit tx, comment_id))
+  if not comment.applies_to(car) { fail error.not_found() }
+  closer = access.closer(caller, comment.author_id)
+  if not comment.is_open_in(car) { return }
+
+  about = pins.at(car, comment.about.map(pin => pin.position)) catch _ {
+    panic("a car that a comment applies to has its parts")
+  }
+
+  tx.execute("""
+    insert into {access.resolutions_for(closer)} (comment_id, proposal_id, resolved_by, about)
+    values ({comment_id}, {id}, {closer.id}, {json.AsText(about)})
+    on conflict do nothing
+    """)
+}

@@ -1,0 +1,25 @@
+import ./cars { car, front, roof }
+
+fn comment(about: [Pin], resolutions: [List<Pin>] = []) -> Comment {
+  Comment { id: 1, author_id: 5, proposal_id: 1, about, text: "Too low.", resolutions }
+}
+
+test "a comment follows its part's later revisions, and no other part" {
+  on_roof = comment([roof(4)])
+  expect on_roof.is_open_in(car([1], [2, 4], [3])) and on_roof.is_open_in(car([9], [2, 4, 5], []))
+  for revisions in [List<Int>(), [2], [2, 6], [7]] {
+    expect not on_roof.is_open_in(car([1], revisions, [3]))
+  }
+}
+
+test "a comment on a join needs both of its sides" {
+  on_join = comment([front(1), roof(2)])
+  expect on_join.is_open_in(car([1, 5], [2], [3])) and not on_join.is_open_in(car([7], [2], [3]))
+}
+
+test "a resolution covers the revisions from then on, and not those before or beside them" {
+  fixed = comment([front(1), roof(2)], [[front(1), roof(4)]])
+  expect not fixed.is_open_in(car([1], [2, 4], [3]))
+  expect not fixed.is_open_in(car([1, 8], [2, 4, 5], [3]))
+  expect fixed.is_open_in(car([1], [2], [3])) and fixed.is_open_in(car([1], [2, 6], [3]))
+}
