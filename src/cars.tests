@@ -1,6 +1,7 @@
 // Small cars for the tests of the pure rules.
+import ./finishes { Finish }
 import ./layouts { Join, Layout }
-import ./parts { Car, Design, Part }
+import ./parts { Car, Design, Part, Surface }
 import ./pins { Pin }
 
 pub const front_roof = Join { first: "front", second: "roof" }
@@ -31,3 +32,13 @@ pub fn car(front: [Int], roof: [Int], seats: [Int]) -> Car {
 pub fn front(revision: Int) -> Pin { Pin { position: "front", revision } }
 pub fn roof(revision: Int) -> Pin { Pin { position: "roof", revision } }
 pub fn seats(revision: Int) -> Pin { Pin { position: "seats", revision } }
+
+pub const navy = Finish { color: "#000080", texture: "gloss" }
+pub const black = Finish { color: "#000000", texture: "gloss" }
+
+// A part with one surface, whose designer has the same number as its revision.
+pub fn painted(revision: Int, finish_name: Text, finish: Finish) -> Part {
+  skin = Surface { name: "skin", material: "steel", finish_name, finish }
+  design = Design { name: "Part", model: "model", surfaces: [skin] }
+  Part { revision, earlier: [], designers: [revision], source_id: none, design }
+}

@@ -6,6 +6,16 @@ import unicode
 // Two finishes are the same only if both fields are. The color is "#rrggbb", in lower case.
 pub data Finish is Json, Row { color: Text, texture: Text }
 
+// Where a named finish is used, and which proposal it came from.
+pub data FinishUse is Json {
+  name: Text,
+  proposal_id: Int?,
+  position: Text,
+  surface: Text,
+  color: Text,
+  texture: Text,
+}
+
 // Names that differ only in case, or in spaces at their ends, are one name. Each is converted as it
 // comes in, so the rest of the program can compare them with `==`.
 pub fn canonical_name(typed: Str) -> Text { unicode.nfc(unicode.name_key(typed)) }

@@ -14,6 +14,7 @@ pub table Reason    | status: u16 | message: Literal {
   unknown_proposal  | 422         | "the project has no such proposal"
   empty_position    | 422         | "the proposal has no part in that position"
   not_neighbors     | 422         | "those positions aren't neighbors"
+  unused_finish     | 422         | "no part that was picked from that proposal has that finish"
 }
 
 // `names` has the positions, finishes or proposals that are at fault.

@@ -1,0 +1,63 @@
+import ./cars { black, navy, painted }
+
+fn piece(position: Text, source_id: Int, name: Text, finish: Finish) -> Piece {
+  Piece { position, source_id, part: painted(source_id, name, finish) }
+}
+
+fn rivals() -> List<Piece> {
+  [piece("front", 1, "midnight", navy), piece("roof", 2, "midnight", black)]
+}
+
+fn drafted(pieces: [Piece], choices: [Choice] = []) -> List<Draft> {
+  validate(choices, pieces)
+  pieces.map(each => each.drafted_as(reconciled(each, choices, pieces)))
+}
+
+fn for_roof(action: Action) -> Choice { Choice { proposal_id: 2, name: "midnight", action } }
+
+test "only a name with two different finishes is a clash" {
+  expect clashes(drafted(rivals())).map(use => (use.position, use.color))
+    == [("front", navy.color), ("roof", black.color)]
+
+  front = rivals()[0]
+  expect clashes(drafted([front, piece("roof", 2, "midnight", navy)])).is_empty()
+  expect clashes(drafted([front, piece("roof", 2, "ink", navy)])).is_empty()
+
+  matte = Finish { ..navy, texture: "matte" }
+  expect clashes(drafted([front, piece("roof", 2, "midnight", matte)])).size == 2
+}
+
+test "renaming one keeps both finishes, and replacing one revises its part" {
+  renamed = drafted(rivals(), [for_roof(:rename_to("ink"))])
+  expect clashes(renamed).is_empty() and renamed[1].design == painted(2, "ink", black).design
+  expect renamed[1].revision == 2
+
+  replaced = drafted(rivals(), [for_roof(:use_from(1))])
+  expect clashes(replaced).is_empty() and replaced[1].design == painted(2, "midnight", navy).design
+  expect replaced[0].revision == 1 and replaced[1].revision is none
+}
+
+test "a choice that only moves the clash doesn't settle it" {
+  with_seats = rivals() + [piece("seats", 3, "ink", navy)]
+  expect clashes(drafted(with_seats, [for_roof(:rename_to("ink"))])).map(use => use.name)
+    == ["ink", "ink"]
+
+  swap = [for_roof(:use_from(1)), Choice { proposal_id: 1, name: "midnight", action: :use_from(2) }]
+  expect clashes(drafted(rivals(), swap)).size == 2
+}
+
+test "a choice has to be the only one about a finish that the pieces have" {
+  rename = for_roof(:rename_to("ink"))
+  expect drafted(rivals(), [rename, for_roof(:use_from(1))]) fails Refusal {
+    reason: :repeated_finish,
+    ..,
+  }
+
+  for choice in [
+    Choice { ..rename, name: "noon" },
+    Choice { ..rename, proposal_id: 3 },
+    for_roof(:use_from(3)),
+  ] {
+    expect drafted(rivals(), [choice]) fails Refusal { reason: :unused_finish, .. }
+  }
+}
