@@ -2,6 +2,7 @@
 import error
 import json { Json }
 import server/http
+import ./finishes { FinishUse }
 
 // A case's name is the reply's `code`.
 pub table Reason    | status: u16 | message: Literal {
@@ -15,16 +16,19 @@ pub table Reason    | status: u16 | message: Literal {
   empty_position    | 422         | "the proposal has no part in that position"
   not_neighbors     | 422         | "those positions aren't neighbors"
   unused_finish     | 422         | "no part that was picked from that proposal has that finish"
+  missing_part      | 422         | "no part was picked for a required position"
+  finish_clash      | 409         | "different finishes share a name, so rename or replace one"
 }
 
 // `names` has the positions, finishes or proposals that are at fault.
-pub data Refusal { reason: Reason, names: List<Text> = [] }
+pub data Refusal { reason: Reason, names: List<Text> = [], clashes: List<FinishUse> = [] }
 
-data Details is Json { names: List<Text> }
+data Details is Json { names: List<Text>, clashes: List<FinishUse>? }
 
 // The details are the client's own text, so they're attached, which keeps them out of the log.
 pub fn Refusal.error(self) -> error.Error {
-  details = json.encode(Details { names: @names })
+  clashes = if @clashes.is_empty() { none } else { some(@clashes) }
+  details = json.encode(Details { names: @names, clashes })
   plain = error.new(@reason.status, "{@reason.message}", code: "{@reason}")
   error.with_attachment(plain, "details", details.into_bytes())
 }

@@ -35,6 +35,7 @@ test "a submission that contradicts itself or the layout is refused" {
   expect drafts_of(sample.replace("Trim", "MIDNIGHT")) fails Refusal {
     reason: :repeated_finish,
     names: ["midnight"],
+    ..,
   }
 }
 

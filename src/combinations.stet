@@ -1,0 +1,103 @@
+// Assembles a new car from the parts that a director picked.
+import ./layouts { Layout }
+import ./palettes { Choice }
+import ./parts { Car, Draft, Piece }
+import ./refusals { Refusal }
+
+// Asks for the part that the proposal `proposal_id` has in this position.
+pub data Pick { position: Text, proposal_id: Int }
+
+// `sources` has the cars of the proposals that the picks name, by their ids.
+pub fn gather(layout: Layout, sources: Map<Int, Car>, picks: [Pick]) -> List<Piece> {
+  // Each piece is the one that was picked, and each required position has exactly one.
+  claim if succeeds {
+    result.size == picks.size and every at, pick in picks {
+      result[at].position == pick.position
+        and result[at].source_id == pick.proposal_id
+        and sources.get(pick.proposal_id)?.get(pick.position) == result[at].part
+    }
+  }
+
+  claim succeeds
+    == (fills(layout, picks) and every pick in picks {
+      sources.get(pick.proposal_id) is some(car) and car.has(pick.position)
+    })
+
+  positions = picks.map(pick => pick.position)
+  layout.validate_positions(positions)
+  missing = layout.missing_from(positions)
+  if not missing.is_empty() { fail Refusal { reason: :missing_part, names: missing } }
+
+  picks.map(pick => {
+    part = sources.get(pick.proposal_id)?.get(pick.position)
+      else fail Refusal { reason: :empty_position, names: [pick.position] }
+
+    Piece { position: pick.position, source_id: pick.proposal_id, part }
+  })
+}
+
+// The picks have every required position, none twice, and none that the layout lacks.
+spec fn fills(layout: Layout, picks: [Pick]) -> Bool {
+  (every position in layout.required {
+    any pick in picks { pick.position == position }
+  })
+    and every at, pick in picks {
+      (layout.required.has(pick.position) or layout.optional.has(pick.position))
+        and every earlier in 0..at { picks[earlier].position != pick.position }
+    }
+}
+
+// Returns a draft for each piece, with the director's choices about finishes carried out.
+pub fn combine(pieces: [Piece], choices: [Choice]) -> List<Draft> {
+  claim if succeeds {
+    result.size == pieces.size and every at, piece in pieces {
+      result[at].position == piece.position
+        and result[at].source_id == piece.source_id
+        and palettes.is_reconciled(result[at].design, piece, choices, pieces)
+    }
+  }
+
+  // No name stands for two finishes.
+  claim if succeeds {
+    every one in result {
+      every other in result { palettes.agree_on_names(one.design, other.design) }
+    }
+  }
+
+  // The harm: a part looks different, but keeps the revision that its approvals are tied to.
+  claim if succeeds {
+    every at, piece in pieces {
+      if parts.is_unchanged(piece.part.design, result[at].design) {
+        result[at].revision == piece.part.revision and result[at].earlier == piece.part.earlier
+      } else {
+        result[at].revision is none
+          and result[at].earlier == piece.part.earlier + [piece.part.revision]
+      }
+    }
+  }
+
+  // The credit stays with the designers, even for a part that the director recolored.
+  claim if succeeds {
+    every at, piece in pieces {
+      every id: Int { result[at].designers.has(id) == piece.part.designers.has(id) }
+    }
+  }
+
+  // The director is only asked to choose if there's a clash.
+  claim if choices.is_empty() {
+    succeeds == every one in pieces {
+      every other in pieces { palettes.agree_on_names(one.part.design, other.part.design) }
+    }
+  }
+
+  palettes.validate(choices, pieces)
+  drafts = pieces.map(piece => piece.drafted_as(palettes.reconciled(piece, choices, pieces)))
+  clashes = palettes.clashes(drafts)
+  if not clashes.is_empty() {
+    var names = clashes.map(use => use.name).sorted()
+    names.dedup()
+    fail Refusal { reason: :finish_clash, names, clashes }
+  }
+
+  drafts
+}
