@@ -95,6 +95,7 @@ pub fn closer(caller: SignedIn<Text>, author_id: Int) -> Closer {
 pub check Author { pub id: Int }
 
 pub fn Designer.author(self) -> Author { Author { id: @id } }
+pub fn Director.author(self) -> Author { Author { id: @id } }
 
 // ## Tables
 

@@ -1,11 +1,12 @@
 // Assembles a new car from the parts that a director picked.
+import json { Json }
 import ./layouts { Layout }
 import ./palettes { Choice }
 import ./parts { Car, Draft, Piece }
 import ./refusals { Refusal }
 
 // Asks for the part that the proposal `proposal_id` has in this position.
-pub data Pick { position: Text, proposal_id: Int }
+pub data Pick is Json { position: Text, proposal_id: Int }
 
 // `sources` has the cars of the proposals that the picks name, by their ids.
 pub fn gather(layout: Layout, sources: Map<Int, Car>, picks: [Pick]) -> List<Piece> {

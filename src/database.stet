@@ -120,5 +120,8 @@ pub Migrations is db.Schema {
           primary key (comment_id, proposal_id))
         """,
     ),
+
+    // This is null unless a director made the proposal by combining others.
+    db.step("add_finish_choices", "alter table proposal add column finish_choices jsonb"),
   ]
 }

@@ -12,6 +12,7 @@ import server/http
 import ./access { Role }
 import ./accounts
 import ./approval_routes
+import ./combination_routes
 import ./comment_routes
 import ./database
 import ./project_routes
@@ -24,6 +25,7 @@ fn add_routes(edit router: http.Router<Text>) {
   proposal_routes.add_routes(edit router)
   approval_routes.add_routes(edit router)
   comment_routes.add_routes(edit router)
+  combination_routes.add_routes(edit router)
   router.health("/healthz", () => true)
 }
 

@@ -5,7 +5,7 @@ import server/owned
 import server/verbs { Verbs }
 import ./access { Designer }
 import ./parts { Car }
-import ./proposals { Heading }
+import ./proposals { Heading, Saved }
 import ./reports { Report }
 import ./submissions { Submission }
 
@@ -19,8 +19,6 @@ pub fn add_routes(edit router: http.Router<Text>) {
   router.query("GET /proposals/:id", show)
 }
 
-type Saved = http.Noted<db.NoNote, Int>
-
 fn submit(designer: Designer, edit tx: Tx, project_id: Int, new: Submission) -> Saved {
   layout = proposals.load_layout(edit tx, project_id)
   base = if new.based_on is some(id) {
@@ -30,10 +28,7 @@ fn submit(designer: Designer, edit tx: Tx, project_id: Int, new: Submission) -> 
   }
 
   drafts = new.drafts(layout, base, designer.id) catch refusal { fail refusal.error() }
-  Saved {
-    note: (),
-    reply: proposals.save(edit tx, designer.author(), project_id, new.title, drafts),
-  }
+  proposals.save(edit tx, designer.author(), project_id, new.title, drafts)
 }
 
 fn show_submitted(_: Designer, edit tx: Tx, id: Int) -> Created<Report>? {

@@ -4,10 +4,12 @@ import error
 import json { Json }
 import sql { Row }
 import server/db { Tx }
+import server/http
 import server/row
 import ./access { Author }
 import ./finishes { Finish }
 import ./layouts { Join, Layout }
+import ./palettes { Choice }
 import ./parts { Car, Design, Draft, Part, Surface }
 import ./refusals { Refusal }
 
@@ -41,6 +43,13 @@ pub fn load_source(edit tx: Tx, project_id: Int, id: Int) -> Car {
   }
 
   load_car(edit tx, id)
+}
+
+data ChoicesRow is Row { id: Int, finish_choices: json.AsText<List<Choice>>? }
+
+// Returns none unless the proposal is a combination.
+pub fn load_choices(edit tx: Tx, id: Int) -> List<Choice>? {
+  error.found(tx.find<ChoicesRow>(access.proposals(), id)).finish_choices?.value
 }
 
 data PartRow is Row {
@@ -85,11 +94,22 @@ fn load_car(edit tx: Tx, id: Int) -> Car {
   car
 }
 
-// Returns the new proposal's id.
-pub fn save(edit tx: Tx, author: Author, project_id: Int, title: Str, drafts: [Draft]) -> Int {
+// A new proposal's id, in the form that `change_then` takes.
+pub type Saved = http.Noted<db.NoNote, Int>
+
+// Only a combination has `choices`, which are kept as a record of what its director decided.
+pub fn save(
+  edit tx: Tx,
+  author: Author,
+  project_id: Int,
+  title: Str,
+  drafts: [Draft],
+  choices: List<Choice>? = none,
+) -> Saved {
+  finish_choices = choices.map(each => json.AsText(each))
   id = row.required(tx.execute_one<Int>("""
-    insert into {access.proposals_for(author)} (project_id, title, author_id)
-    values ({project_id}, {title}, {author.id}) returning id
+    insert into {access.proposals_for(author)} (project_id, title, author_id, finish_choices)
+    values ({project_id}, {title}, {author.id}, {finish_choices}) returning id
     """))
 
   for draft in drafts {
@@ -101,7 +121,7 @@ pub fn save(edit tx: Tx, author: Author, project_id: Int, title: Str, drafts: [D
   }
 
   save_surfaces(edit tx, author, id, drafts)
-  id
+  Saved { note: (), reply: id }
 }
 
 fn add_revision(edit tx: Tx, author: Author, draft: Draft) -> Int {

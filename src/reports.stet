@@ -9,6 +9,7 @@ import ./comments { Comment }
 import ./credits
 import ./finishes { Finish }
 import ./layouts { Join }
+import ./palettes { Choice }
 import ./parts { Car, Part }
 import ./pins { Pin }
 import ./proposals { Heading }
@@ -51,6 +52,7 @@ pub data Report is Json {
   missing_positions: List<Text>,
   parts: List<PartView>,
   finishes: List<NamedFinish>,
+  finish_choices: List<Choice>?,
   credits: List<Credit>,
   approvals: List<Approval>,
   unchecked_parts: List<Text>,
@@ -71,6 +73,7 @@ pub fn load(edit tx: Tx, id: Int) -> Report {
     missing_positions,
     parts: filled.map(position => part_view(position, car[position])),
     finishes: finishes_in(car),
+    finish_choices: proposals.load_choices(edit tx, id),
     credits: load_credits(edit tx, car),
     approvals: approvals.standing(given, car),
     unchecked_parts: approvals.unchecked_parts(given, car).sorted(),

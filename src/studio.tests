@@ -4,6 +4,7 @@ import keys { FakeKeys }
 import server/db { Schema }
 import server/scenarios { Reply, TestClient, as_user }
 import server/test_db
+import ./combinations { Pick }
 import ./database
 import ./main
 
@@ -107,4 +108,12 @@ pub fn comment_on(client: TestClient, id: Int, about: [Text]) -> Reply {
 
 pub fn resolve(client: TestClient, id: Int, comment_id: Int) -> Reply {
   client.post("/proposals/{id}/comments/{comment_id}/resolve", "")
+}
+
+pub fn combine(client: TestClient, picks: [Pick], choices: [Text] = []) -> Reply {
+  body = json.object()
+    .text("title", "Best of all")
+    .put("picks", picks)
+    .put("finish_choices", array(choices))
+  client.post("/projects/1/combinations", body.finish())
 }

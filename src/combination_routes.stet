@@ -1,0 +1,62 @@
+// A director combines parts of a project's proposals into a new one.
+import json { Json }
+import server/db { Tx }
+import server/http { Created }
+import server/verbs { Verbs }
+import ./access { Director }
+import ./combinations { Pick }
+import ./finishes
+import ./names { Name, Position }
+import ./palettes { Choice }
+import ./parts { Car }
+import ./proposals { Saved }
+import ./reports { Report }
+
+pub fn add_routes(edit router: http.Router<Text>) {
+  router.with(http.Options { max_body: 4 << 20 }, group => {
+    group.change_then("POST /projects/:project_id/combinations", add_combination, show_added)
+  })
+}
+
+data NewPick is Json { position: Position, proposal_id: Int }
+type NewPicks = List<NewPick> where it.size <= 50
+
+type NewAction = rename_to(Name) | use_from(Int)
+data NewChoice is Json { proposal_id: Int, name: Name, action: NewAction }
+type NewChoices = List<NewChoice> where it.size <= 1000
+
+data NewCombination is Json { title: Name, picks: NewPicks, finish_choices: NewChoices = [] }
+
+fn NewChoice.choice(self) -> Choice {
+  action: palettes.Action = match @action {
+    :rename_to(name) => :rename_to(finishes.canonical_name(name))
+    :use_from(other_id) => :use_from(other_id)
+  }
+
+  Choice { proposal_id: @proposal_id, name: finishes.canonical_name(@name), action }
+}
+
+fn add_combination(director: Director, edit tx: Tx, project_id: Int, new: NewCombination) -> Saved {
+  layout = proposals.load_layout(edit tx, project_id)
+  picks = new.picks.map(pick => Pick { position: pick.position, proposal_id: pick.proposal_id })
+  choices = new.finish_choices.map(each => each.choice())
+
+  var sources = Map<Int, Car>()
+  for pick in picks {
+    if sources.has(pick.proposal_id) { continue }
+    sources[pick.proposal_id] = proposals.load_source(edit tx, project_id, pick.proposal_id)
+  }
+
+  drafts = combinations.combine(
+    combinations.gather(layout, sources, picks),
+    choices,
+  ) catch refusal {
+    fail refusal.error()
+  }
+
+  proposals.save(edit tx, director.author(), project_id, new.title, drafts, choices)
+}
+
+fn show_added(_: Director, edit tx: Tx, id: Int) -> Created<Report>? {
+  Created(reports.load(edit tx, id))
+}

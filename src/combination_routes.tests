@@ -1,0 +1,140 @@
+import keys
+import tasks
+import server/scenarios { Reply, TestClient }
+import ./studio { Team, approve, arrow, comment_on, ids, open_studio, refusal, with_server }
+
+with scenarios, Keys, keys.KeyChecks = studio.test_keys()
+
+// Ann's Arrow is proposal 1, and Bo's Bolt is 2. Bolt's Midnight is `color`, and Arrow's is navy.
+fn with_rivals(color: Str) -> Team {
+  team = open_studio()
+  _ = team.ann.post("/projects/1/proposals", arrow())
+  _ = team.bo.post(
+    "/projects/1/proposals",
+    arrow().replace("arrow", "bolt").replace("#000080", color),
+  )
+  team
+}
+
+// Takes the front, the roof and the seats from these proposals.
+fn combine(client: TestClient, front: Int, roof: Int, seats: Int, choice: Str = "") -> Reply {
+  picks = [
+    Pick { position: "front", proposal_id: front },
+    Pick { position: "roof", proposal_id: roof },
+    Pick { position: "seats", proposal_id: seats },
+  ]
+  studio.combine(client, picks, if choice.is_empty() { List<Text>() } else { [Text(choice)] })
+}
+
+const rename: Str = `{"proposal_id":2,"name":"MIDNIGHT","action":{"rename_to":"Ink"}}`
+const recolor: Str = `{"proposal_id":2,"name":"midnight","action":{"use_from":1}}`
+
+test "a director takes the front of one proposal, the roof of another and the seats of a third" {
+  with_server(() => {
+    team = with_rivals("#000080")
+    _ = studio.hire("cy", "designer")
+      .post("/projects/1/proposals", arrow().replace("arrow", "comet"))
+    before = [1, 2, 3].map(id => team.dee.get("/proposals/{id}").body)
+
+    made = combine(team.dee, 1, 2, 3)
+    expect made.status() == 201 and made.json_at("is_complete") == "true"
+    expect [0, 1, 2].map(at => made.text_at("parts.{at}.model"))
+      == ["arrow-front", "bolt-roof", "comet-seats"]
+    expect [0, 1, 2].map(at => made.text_at("credits.{at}.name")) == ["ann", "bo", "cy"]
+    expect made.json_at("credits.1.positions") == `["roof"]` and made.int_at("credits.size") == 3
+    expect made.int_at("unchecked_joins.size") == 2 and made.int_at("finishes.size") == 2
+    expect team.ann.get("/proposals/4").body == made.body
+    expect [1, 2, 3].map(id => team.dee.get("/proposals/{id}").body) == before
+  })
+}
+
+test "two finishes with one name are refused, and the reply says where each is used" {
+  with_server(() => {
+    team = with_rivals("#000000")
+    refused = combine(team.dee, 1, 2, 2)
+    expect refusal(refused) == `409 finish_clash ["midnight"]`
+    expect refused.json_at("details.clashes.1")
+      == `{"name":"midnight","proposal_id":2,"position":"roof","surface":"skin","color":"#000000","texture":"gloss"}`
+    expect team.dee.get("/proposals/3").status() == 404
+
+    // A finish that only the parts left behind have is no clash.
+    expect combine(team.dee, 1, 1, 2).status() == 201
+  })
+}
+
+test "a renamed finish keeps its part's approvals, and a replaced one ends them" {
+  with_server(() => {
+    team = with_rivals("#000000")
+    _ = approve(team.eve, 2, ["roof"])
+    _ = approve(team.eve, 2, ["roof", "seats"])
+    _ = approve(team.eve, 2, ["front", "roof"])
+    _ = comment_on(team.fay, 2, ["roof"])
+
+    renamed = combine(team.dee, 1, 2, 2, rename)
+    expect renamed.json_at("finishes.0") == `{"name":"ink","color":"#000000","texture":"gloss"}`
+    expect renamed.json_at("finish_choices.0") == rename.lower_ascii()
+    expect ids(renamed, "approvals") == [1, 2] and ids(renamed, "open_comments") == [1]
+    expect renamed.json_at("unchecked_joins") == `[{"first":"front","second":"roof"}]`
+
+    recolored = combine(team.dee, 1, 2, 2, recolor)
+    expect recolored.text_at("finishes.0.color") == "#000080"
+      and recolored.int_at("finishes.size") == 2
+    expect ids(recolored, "approvals").is_empty() and recolored.int_at("unchecked_joins.size") == 2
+    expect recolored.json_at("open_comments.0.is_outdated") == "true"
+    expect recolored.json_at("credits") == renamed.json_at("credits")
+  })
+}
+
+test "a join that's approved in one combination stands in another with the same two revisions" {
+  with_server(() => {
+    team = with_rivals("#000080")
+    _ = combine(team.dee, 1, 2, 1)
+    _ = approve(team.eve, 3, ["front", "roof"])
+    expect ids(combine(team.dee, 3, 2, 2), "approvals") == [1]
+    expect ids(combine(team.dee, 2, 3, 3), "approvals").is_empty()
+  })
+}
+
+test "only a director combines, and only a whole car from the project's own proposals" {
+  with_server(() => {
+    team = with_rivals("#000080")
+    _ = team.dee.post("/projects", studio.coupe)
+    _ = team.ann.post("/projects/2/proposals", arrow())
+    for other in [team.ann, team.eve] { expect combine(other, 1, 2, 1).status() == 403 }
+    expect refusal(combine(team.dee, 1, 2, 3)) == `422 unknown_proposal ["3"]`
+    expect refusal(studio.combine(team.dee, [Pick { position: "roof", proposal_id: 1 }]))
+      == `422 missing_part ["front","seats"]`
+  })
+}
+
+test "directors combine while an engineer withdraws, and no result keeps the approval" {
+  with_server(() => {
+    team = with_rivals("#000080")
+    _ = approve(team.eve, 2, ["roof", "seats"])
+    statuses = tasks.map_index(3, at => {
+      if at == 1 {
+        team.eve.delete("/approvals/1").status()
+      } else {
+        combine(team.dee, 1, 2, 2).status()
+      }
+    })
+
+    expect statuses == [201, 204, 201]
+    for id in ids(team.dee.get("/projects/1/proposals"), "items") {
+      expect team.dee.get("/proposals/{id}").int_at("unchecked_joins.size") == 2
+    }
+  })
+}
+
+test "a retry makes one whole proposal, whatever failed the first time" {
+  set_time_limit(5m)
+  with_server(() => {
+    dee = with_rivals("#000000").dee.with_header("idempotency-key", "k")
+    _ = simulate(() => combine(dee, 1, 2, 2, recolor))
+    expect scenarios.becomes_true(1m, () => dee.get("/projects").end is :status(200))
+
+    again = combine(dee, 1, 2, 2, recolor)
+    expect again.status() == 201 and again.int_at("parts.2.surfaces.size") == 1
+    expect ids(dee.get("/projects/1/proposals"), "items") == [1, 2, again.int_at("id")]
+  })
+}
