@@ -85,6 +85,27 @@ test "a renamed finish keeps its part's approvals, and a replaced one ends them"
   })
 }
 
+test "the reply says what the picked parts lost, and which change was the cause" {
+  with_server(() => {
+    team = with_rivals("#000000")
+    _ = approve(team.eve, 1, ["roof"])  // This roof isn't picked, so the new car lost nothing.
+    _ = approve(team.eve, 1, ["front", "roof"])
+    _ = approve(team.eve, 2, ["roof"])
+    _ = approve(team.eve, 2, ["seats"], depends_on: ["front"])
+    _ = approve(team.eve, 1, ["front"])
+    _ = comment_on(team.fay, 2, ["front", "roof"])
+    _ = comment_on(team.fay, 2, ["roof", "seats"])
+    _ = comment_on(team.fay, 2, ["front"])
+
+    made = combine(team.dee, 1, 2, 2, recolor)
+    expect ids(made, "approvals") == [5] and ids(made, "dropped_approvals") == [2, 3, 4]
+    expect [0, 1, 2].map(at => made.json_at("dropped_approvals.{at}.changed"))
+      == [`["roof"]`, `["roof"]`, `["front"]`]
+    expect ids(made, "open_comments") == [2] and ids(made, "dropped_comments") == [1]
+    expect made.json_at("dropped_comments.0.changed") == `["front"]`
+  })
+}
+
 test "a join that's approved in one combination stands in another with the same two revisions" {
   with_server(() => {
     team = with_rivals("#000080")

@@ -45,6 +45,12 @@ pub fn load_source(edit tx: Tx, project_id: Int, id: Int) -> Car {
   load_car(edit tx, id)
 }
 
+// Loads the cars that this one's parts came from, by their proposals' ids.
+pub fn load_sources_of(edit tx: Tx, car: Car) -> Map<Int, Car> {
+  ids = Set.of(car.filter_map((_, part) => part.source_id))
+  Map.of(ids.keys(), id => (id, load_car(edit tx, id)))
+}
+
 data ChoicesRow is Row { id: Int, finish_choices: json.AsText<List<Choice>>? }
 
 // Returns none unless the proposal is a combination.

@@ -9,6 +9,7 @@ import ./comments { Comment }
 import ./credits
 import ./finishes { Finish }
 import ./layouts { Join }
+import ./losses { Loss }
 import ./palettes { Choice }
 import ./parts { Car, Part }
 import ./pins { Pin }
@@ -58,6 +59,8 @@ pub data Report is Json {
   unchecked_parts: List<Text>,
   unchecked_joins: List<Join>,
   open_comments: List<CommentView>,
+  dropped_approvals: List<Loss>,
+  dropped_comments: List<Loss>,
 }
 
 pub fn load(edit tx: Tx, id: Int) -> Report {
@@ -67,6 +70,7 @@ pub fn load(edit tx: Tx, id: Int) -> Report {
   missing_positions = layout.missing_from(filled)
   given = reviews.load_approvals(edit tx, proposal.heading.project_id)
   made = reviews.load_comments(edit tx, proposal.heading.project_id)
+  sources = proposals.load_sources_of(edit tx, car)
   Report {
     heading: format.Flat(proposal.heading),
     is_complete: missing_positions.is_empty(),
@@ -79,6 +83,8 @@ pub fn load(edit tx: Tx, id: Int) -> Report {
     unchecked_parts: approvals.unchecked_parts(given, car).sorted(),
     unchecked_joins: approvals.unchecked_joins(given, layout, car),
     open_comments: made.filter(each => each.is_open_in(car)).map(each => comment_view(each, car)),
+    dropped_approvals: losses.of_approvals(given, car, sources),
+    dropped_comments: losses.of_comments(made, car, sources),
   }
 }
 
