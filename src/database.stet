@@ -1,5 +1,6 @@
 // The tables. `stet test` checks every statement in the program against them.
 import server/db
+import server/db_rules
 import server/idempotency_sql
 
 pub type Migrations {}
@@ -123,5 +124,51 @@ pub Migrations is db.Schema {
 
     // This is null unless a director made the proposal by combining others.
     db.step("add_finish_choices", "alter table proposal add column finish_choices jsonb"),
+
+    // Approvals rely on these rows never changing.
+    db_rules.on_update("project_is_final", "project", "false"),
+    db_rules.on_update("proposal_is_final", "proposal", "false"),
+    db_rules.on_update("revision_is_final", "revision", "false"),
+    db_rules.on_update("part_is_final", "part", "false"),
+    db_rules.on_update("finish_is_final", "finish", "false"),
+    db_rules.on_update("surface_is_final", "surface", "false"),
+    db_rules.on_insert(
+      "combination_is_complete",
+      "proposal",
+      """
+        new.finish_choices is null or
+          (select required from project where id = new.project_id)
+            <@ array(select position from part where proposal_id = new.id)
+        """,
+    ),
+
+    // Showing a proposal reads all of its project's reviews, so these quotas bound that work.
+    db_rules.always(
+      "proposals_fit_quota",
+      "project",
+      "(select count(*) from proposal where project_id = project.id) <= 1000",
+      message: "The project has reached its limit of 1,000 proposals.",
+    ),
+    db_rules.always(
+      "approvals_fit_quota",
+      "project",
+      "(select count(*) from approval where project_id = project.id) <= 10000",
+      message: "The project has reached its limit of 10,000 approvals.",
+    ),
+    db_rules.always(
+      "comments_fit_quota",
+      "project",
+      "(select count(*) from comment where project_id = project.id) <= 5000",
+      message: "The project has reached its limit of 5,000 comments.",
+    ),
+    db_rules.always(
+      "resolutions_fit_quota",
+      "project",
+      """
+        (select count(*) from resolution join comment on comment.id = resolution.comment_id
+          where comment.project_id = project.id) <= 20000
+        """,
+      message: "The project has reached its limit of 20,000 resolutions.",
+    ),
   ]
 }
