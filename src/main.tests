@@ -1,5 +1,9 @@
 // Who may call what. The other routes' scenes are beside their modules.
+import json
+import server/access_test { Customer }
 import server/scenarios { anonymous }
+import server/test_db
+import ./combinations { Pick }
 import ./studio { admin, coupe, hire, with_server }
 
 with scenarios, Keys, KeyChecks = studio.test_keys()
@@ -21,4 +25,40 @@ test "colleagues see each other's names and roles, and nothing more" {
     expect listed.json_at("items.1") == `{"id":2,"name":"ann","role":"designer"}`
     expect anonymous().get("/accounts").status() == 401
   })
+}
+
+// Passes through each route once, so that the test below has a request that works for it.
+fn set_up_team(name: Str) -> Customer {
+  director = hire("{name} director", "director")
+  designer = hire("{name} designer", "designer")
+  engineer = hire("{name} engineer", "engineer")
+  project = director.post("/projects", coupe).int_at("id")
+  id = designer.post("/projects/{project}/proposals", studio.arrow()).int_at("id")
+  _ = studio.approve(engineer, id, ["roof"])
+  _ = engineer.delete("/approvals/{studio.approve(engineer, id, ["front"]).int_at("id")}")
+  _ = studio.comment_on(director, id, ["roof"])
+  _ = studio.resolve(director, id, studio.comment_on(director, id, ["front"]).int_at("id"))
+
+  picks = ["front", "roof", "seats"].map(position => Pick { position, proposal_id: id })
+  body = json.object().text("title", name).put("picks", picks).finish()
+  _ = director.post("/projects/{project}/combinations", body)
+
+  Customer {
+    people: [director, engineer, designer],
+    never_changes: [
+      ([director, engineer, designer], "select id, role, token_hash::text from account"),
+      ([engineer, designer], "select id from project"),
+      ([engineer], "select id from proposal"),
+      ([designer], "select id from proposal where finish_choices is not null"),
+      ([designer], "select id, withdrawn_by from approval"),
+      ([director], "select id from approval"),
+    ],
+  }
+}
+
+// This finds each route by itself, including any that's added later. The studio shares its data, so
+// what's tested is the roles, and that a stranger gets nothing.
+test "no route lets a role do another's job" {
+  set_time_limit(5m)
+  access_test.run(with_server, set_up_team, [:shared("/*")], read_rows: test_db.rows)
 }

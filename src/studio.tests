@@ -76,7 +76,9 @@ pub fn proposal(finishes: [Text], parts: [Text], based_on: Int? = none) -> Text 
     .finish()
 }
 
-fn array(items: [Text]) -> json.Tree { json.decode<json.Tree>("[{items.join(",")}]") }
+fn array(items: [Text]) -> json.Tree {
+  json.try_decode<json.Tree>("[{items.join(",")}]") else panic("each item is JSON")
+}
 
 // A complete coupe, whose body is a navy that it calls Midnight.
 pub fn arrow(based_on: Int? = none) -> Text {
