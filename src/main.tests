@@ -4,6 +4,7 @@ import server/access_test { Customer }
 import server/scenarios { anonymous }
 import server/test_db
 import ./combinations { Pick }
+import ./palettes { Choice }
 import ./studio { admin, coupe, hire, with_server }
 
 with scenarios, Keys, KeyChecks = studio.test_keys()
@@ -34,13 +35,16 @@ fn set_up_team(name: Str) -> Customer {
   engineer = hire("{name} engineer", "engineer")
   project = director.post("/projects", coupe).int_at("id")
   id = designer.post("/projects/{project}/proposals", studio.arrow()).int_at("id")
-  _ = studio.approve(engineer, id, ["roof"])
+  _ = studio.approve(engineer, id, ["roof", "seats"])
+  _ = studio.approve(engineer, id, ["roof"], depends_on: ["front", "seats"])
   _ = engineer.delete("/approvals/{studio.approve(engineer, id, ["front"]).int_at("id")}")
   _ = studio.comment_on(director, id, ["roof"])
   _ = studio.resolve(director, id, studio.comment_on(director, id, ["front"]).int_at("id"))
 
   picks = ["front", "roof", "seats"].map(position => Pick { position, proposal_id: id })
-  body = json.object().text("title", name).put("picks", picks).finish()
+  choices = [Choice { proposal_id: id, name: "tan", action: :rename_to("sand") }]
+  body =
+    json.object().text("title", name).put("picks", picks).put("finish_choices", choices).finish()
   _ = director.post("/projects/{project}/combinations", body)
 
   Customer {
