@@ -1,0 +1,148 @@
+#!/usr/bin/env python3
+"""Runs the built server on the largest car that it allows, and then with many people at once."""
+import itertools
+import json
+import os
+import subprocess
+import time
+import urllib.error
+import urllib.request
+from concurrent.futures import ThreadPoolExecutor
+
+ADMIN = "the-admin-token-for-this-script"
+POSITIONS = [f"{n:02}".ljust(40, "p") for n in range(50)]
+JOINS = list(itertools.combinations(POSITIONS, 2))[:200]
+HTTP = urllib.request.build_opener(urllib.request.ProxyHandler({}))
+
+
+def call(token, path, body=None, status=None):
+    data = None if body is None else json.dumps(body, ensure_ascii=False).encode()
+    headers = {"authorization": f"Bearer {token}", "content-type": "application/json"}
+    try:
+        reply = HTTP.open(urllib.request.Request(os.environ["URL"] + path, data, headers), timeout=60)
+    except urllib.error.HTTPError as refusal:
+        reply = refusal
+    text = reply.read()
+    assert reply.status == (status or (200 if body is None else 201)), (path, reply.status, text[:300])
+    return json.loads(text) if text.startswith(b"{") else None
+
+
+def wait_for_server():
+    for _ in range(300):
+        try:
+            return call(ADMIN, "/accounts")
+        except urllib.error.URLError:
+            time.sleep(0.1)
+    raise SystemExit("the server didn't start")
+
+
+def hire(role):
+    account = call(ADMIN, "/accounts", {"name": role, "role": role})
+    return call(ADMIN, f"/accounts/{account['id']}/token", {})["token"]
+
+
+def longest(start, size=100):
+    return start.ljust(size, "🚗")
+
+
+def finish_name(at, surface):
+    return longest(f"finish {surface} " if at is None else f"finish {surface} of {at} ")
+
+
+def largest_proposal(rival):
+    """Every rival has the same 20 finish names, each for a color of its own."""
+    finishes = [
+        {"name": finish_name(None, n), "color": f"#{rival:03}{n:03}", "texture": longest("")}
+        for n in range(20)
+    ]
+    surfaces = [
+        {"name": longest(str(n)), "material": longest(""), "finish": finish_name(None, n)}
+        for n in range(20)
+    ]
+    parts = [
+        {"position": position, "name": longest(""), "model": longest("", 500), "surfaces": surfaces}
+        for position in POSITIONS
+    ]
+    return {"title": longest(""), "finishes": finishes, "parts": parts}
+
+
+def open_project(director):
+    joins = [{"first": first, "second": second} for first, second in JOINS]
+    return call(director, "/projects", {"name": "Largest", "required": POSITIONS, "joins": joins})["id"]
+
+
+def combine_fifty_rivals(director, designer, engineer):
+    project = f"/projects/{open_project(director)}"
+    rivals = [call(designer, f"{project}/proposals", largest_proposal(n))["id"] for n in range(50)]
+    for rival, position in zip(rivals, POSITIONS):
+        call(engineer, f"/proposals/{rival}/approvals", {"about": [position]})
+    everything = {"about": JOINS[0], "depends_on": POSITIONS[2:]}
+    call(engineer, f"/proposals/{rivals[0]}/approvals", everything)
+    call(engineer, f"/proposals/{rivals[0]}/comments", {"about": JOINS[0][:1], "text": longest("", 2000)})
+
+    picks = [{"position": p, "proposal_id": rival} for rival, p in zip(rivals, POSITIONS)]
+    request = {"title": "All fifty", "picks": picks}
+    refused = call(director, f"{project}/combinations", request, status=409)
+    assert len(refused["details"]["clashes"]) == 1000
+
+    request["finish_choices"] = [
+        {"proposal_id": rival, "name": finish_name(None, n), "action": {"rename_to": finish_name(at, n)}}
+        for at, rival in enumerate(rivals)
+        for n in range(20)
+    ]
+    began = time.time()
+    made = call(director, f"{project}/combinations", request)
+    print(f"combined 50 rivals in {time.time() - began:.2f} s")
+    assert len(made["finishes"]) == 1000 and len(made["unchecked_joins"]) == 200
+    assert len(made["approvals"]) == 50 and len(made["open_comments"]) == 1
+    assert [len(lost["changed"]) for lost in made["dropped_approvals"]] == [49]
+
+    # This is the largest submission: the same car again, with its 1,000 finishes.
+    fields = ["position", "name", "model", "surfaces"]
+    parts = [{field: part[field] for field in fields} for part in made["parts"]]
+    again = {"title": "Again", "based_on": made["id"], "finishes": made["finishes"], "parts": parts}
+    assert call(designer, f"{project}/proposals", again)["approvals"] == made["approvals"]
+    return project, rivals[0]
+
+
+def work_at_once(director, project, rival):
+    engineers = [hire("engineer") for _ in range(16)]
+    picks = [{"position": position, "proposal_id": rival} for position in POSITIONS]
+
+    def work(n):
+        engineer = engineers[n % len(engineers)]
+        call(engineer, f"/proposals/{rival}/approvals", {"about": JOINS[n]})
+        call(engineer, f"/proposals/{rival}/comments", {"about": JOINS[n], "text": "Mind the gap."})
+        if n % 5 == 0:
+            return call(director, f"{project}/combinations", {"title": "Copy", "picks": picks})["id"]
+
+    began = time.time()
+    with ThreadPoolExecutor(len(engineers)) as pool:
+        made = [id for id in pool.map(work, range(len(JOINS))) if id]
+    print(f"440 writes, 16 at a time, took {time.time() - began:.2f} s")
+    assert len(set(made)) == 40
+    shown = call(director, f"/proposals/{made[0]}")
+    assert shown["unchecked_joins"] == [] and len(shown["open_comments"]) == 201
+
+
+def with_server(scene):
+    with open("server.log", "w") as log:
+        settings = {**os.environ, "ADMIN_TOKEN": ADMIN}
+        server = subprocess.Popen([os.environ["PROGRAM"]], env=settings, stdout=log, stderr=log)
+    try:
+        wait_for_server()
+        scene(hire("director"), hire("designer"), hire("engineer"))
+    except BaseException:
+        print("".join(open("server.log").readlines()[-30:]))
+        raise
+    finally:
+        server.terminate()
+        server.wait()
+
+
+def main(director, designer, engineer):
+    work_at_once(director, *combine_fifty_rivals(director, designer, engineer))
+
+
+if __name__ == "__main__":
+    with_server(main)
