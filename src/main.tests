@@ -42,10 +42,11 @@ fn set_up_team(name: Str) -> Customer {
   _ = studio.resolve(director, id, studio.comment_on(director, id, ["front"]).int_at("id"))
 
   picks = ["front", "roof", "seats"].map(position => Pick { position, proposal_id: id })
-  choices = [Choice { proposal_id: id, name: "tan", action: :rename_to("sand") }]
-  body =
-    json.object().text("title", name).put("picks", picks).put("finish_choices", choices).finish()
-  _ = director.post("/projects/{project}/combinations", body)
+  for action in [palettes.Action.rename_to("sand"), :use_from(id)] {
+    choices = [Choice { proposal_id: id, name: "tan", action }]
+    body = json.object().text("title", name).put("picks", picks).put("finish_choices", choices)
+    expect director.post("/projects/{project}/combinations", body.finish()).status() == 201
+  }
 
   Customer {
     people: [director, engineer, designer],
