@@ -13,7 +13,7 @@ import ./proposals { Saved }
 import ./reports { Report }
 
 pub fn add_routes(edit router: http.Router<Text>) {
-  router.with(http.Options { max_body: 4 << 20 }, group => {
+  router.with(reports.limits(), group => {
     group.change_then("POST /projects/:project_id/combinations", add_combination, show_added)
   })
 }

@@ -11,12 +11,12 @@ import ./submissions { Submission }
 
 pub fn add_routes(edit router: http.Router<Text>) {
   // With `change_then`, a repeated request is shown the proposal's approvals as they are by then.
-  router.with(http.Options { max_body: 4 << 20 }, group => {
+  router.with(reports.limits(), group => {
     group.change_then("POST /projects/:project_id/proposals", submit, show_submitted)
+    group.query("GET /proposals/:id", show)
   })
 
   router.query("GET /projects/:project_id/proposals", list)
-  router.query("GET /proposals/:id", show)
 }
 
 fn submit(designer: Designer, edit tx: Tx, project_id: Int, new: Submission) -> Saved {

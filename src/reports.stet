@@ -2,6 +2,7 @@
 import format
 import json { Json }
 import server/db { Tx }
+import server/http
 import server/row_ids
 import ./access { Colleague }
 import ./approvals { Approval }
@@ -15,6 +16,10 @@ import ./parts { Car, Part }
 import ./pins { Pin }
 import ./proposals { Heading }
 import ./reviews
+
+// The limits for a route that replies with a Report. The defaults are too low for a project that's
+// at its quotas, as slow/full_project.py shows.
+pub fn limits() -> http.Options { http.Options { max_body: 4 << 20, memory: 1 << 30, cpu: 5s } }
 
 data SurfaceView is Json { name: Text, material: Text, finish: Text }
 
