@@ -14,3 +14,20 @@
 5. My open comment stays with its part or join, wherever that goes, until it's resolved for that revision or an earlier one.
 6. Whoever designed a part is credited wherever it's used, and nobody else is.
 7. Making a new proposal never changes the ones that it draws on.
+
+## Other rules that a user would notice
+- A project or a proposal never changes and is never deleted. To revise a proposal, send all of it again with `based_on`. Any designer may build on any proposal of the project.
+- In a new version, whatever is in a position is the next revision of the base's part there, however different it is, so it has that part's designers and open comments. Going back to an earlier design is a new revision too.
+- A part's `model` is a reference to geometry that's kept elsewhere, and the service can't see if that changes. So it should name a fixed version.
+- A designer's proposal may be incomplete, and still lend its parts. A combination has to be complete, and has an optional part only if that's picked.
+- A join with an empty side isn't listed. Approving a join doesn't approve its parts, and approving both parts doesn't approve the join.
+- One engineer's approval is enough, and each engineer can have one approval of the same thing with the same `depends_on`.
+- Approvals and comments belong to revisions. One that's added later shows in every proposal that it applies to, or that dropped it, including older ones.
+- A comment on a join is dropped if only one side comes along.
+- A finish is a color and a texture, and textures are compared exactly. Finishes' names are kept in lower case with no spaces at their ends, so "Midnight" and "midnight " are one name.
+- The same finish may have two names. A finish that no part uses isn't kept, so it can't clash.
+- A choice about a finish covers every part that's picked from that proposal. `use_from` has to name a proposal whose picked parts have that name.
+- A director who recolors a part isn't credited as its designer. They're the combination's author.
+- An account has one role, for good. To shut someone out, replace their token. Their approvals stand until they're withdrawn.
+- A project has up to 50 positions and 200 joins, and a part has 1 to 20 surfaces. A name has up to 100 characters, a model 500 and a comment 2,000.
+- A project holds up to 1,000 proposals, 10,000 approvals (counting withdrawn ones), 5,000 comments and 20,000 resolutions. Past that, a write gets 409.
