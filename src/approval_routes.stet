@@ -35,7 +35,20 @@ fn add_approval(engineer: Engineer, edit tx: Tx, id: Int, new: NewApproval) -> C
   Created(added.approval())
 }
 
+// Returns the pins for `about`, and those for `depends_on`.
 fn NewApproval.pins_in(self, proposal: proposals.Proposal) -> (List<Pin>, List<Pin>) {
+  spec subject = @about.map(position => Text(position))
+  spec relied_on = @depends_on.map(position => Text(position))
+  claim succeeds
+    == (pins.is_subject(proposal.layout, proposal.car, subject)
+      and proposal.layout.lists_once(subject + relied_on)
+      and every position in relied_on { proposal.car.has(position) })
+
+  claim if succeeds {
+    pins.is_exactly(result.0, proposal.car, subject)
+      and pins.is_exactly(result.1, proposal.car, relied_on)
+  }
+
   about = @about.map(position => Text(position))
   depends_on = @depends_on.map(position => Text(position))
   proposal.layout.validate_positions(about + depends_on)

@@ -71,6 +71,20 @@ test "an engineer can't approve one thing twice, even at the same moment" {
   })
 }
 
+test "an approval pins each part that it depends on, in whatever order they're listed" {
+  with_server(() => {
+    team = open_studio()
+    _ = team.ann.post("/projects/1/proposals", arrow())
+    expect approve(team.eve, 1, ["roof"], ["seats", "front"]).json_at("depends_on")
+      == `[{"position":"front","revision":1},{"position":"seats","revision":3}]`
+    expect approve(team.eve, 1, ["roof"], ["front", "seats"]).status() == 409
+    for model in ["arrow-front", "arrow-seats"] {
+      revised = team.ann.post("/projects/1/proposals", arrow(1).replace(model, "other"))
+      expect ids(revised, "approvals").is_empty()
+    }
+  })
+}
+
 test "only an engineer approves, and only what the proposal has" {
   with_server(() => {
     team = open_studio()

@@ -37,6 +37,24 @@ pub fn Approval.stands_in(self, car: Car) -> Bool {
   not @is_withdrawn and @about.all(pin => pin.is_in(car)) and @depends_on.all(pin => pin.is_in(car))
 }
 
+// The harm: an approval that was given in the car `seen` stands in a car where a part that its
+// engineer named is another revision, or is gone. It's also never lost while they're all the same.
+pub proof fn it_stands_for_just_what_was_seen(
+  approval: Approval,
+  about: [Text],
+  depends_on: [Text],
+  seen: Car,
+  car: Car,
+) {
+  require pins.is_exactly(approval.about, seen, about)
+  require pins.is_exactly(approval.depends_on, seen, depends_on)
+
+  claim approval.stands_in(car)
+    == (not approval.is_withdrawn and every position in about + depends_on {
+      car.get(position)?.revision == seen[position].revision
+    })
+}
+
 pub fn standing(all: [Approval], car: Car) -> List<Approval> {
   claim every approval: Approval {
     result.has(approval) == (all.has(approval) and is_in_force(approval, car))

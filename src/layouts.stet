@@ -36,8 +36,17 @@ pub fn Layout.validate(self) {
   }
 }
 
-// Fails unless these are positions of the layout, with none named twice.
+// These are positions of the layout, with none named twice.
+pub spec fn Layout.lists_once(self, positions: [Text]) -> Bool {
+  every at, position in positions {
+    (@required.has(position) or @optional.has(position))
+      and every earlier in 0..at { positions[earlier] != position }
+  }
+}
+
 pub fn Layout.validate_positions(self, positions: [Text]) {
+  claim succeeds == @lists_once(positions)
+
   for at, position in positions {
     if not @has(position) {
       fail Refusal { reason: :unknown_position, names: [position] }
