@@ -19,6 +19,10 @@ pub type Subject = List<Position> where 1 <= it.size <= 2, "must have one positi
 
 // Returns the first name that comes a second time.
 pub fn first_repeat(names: [Text]) -> Text? {
+  claim (result is none) == every at, name in names {
+    every earlier in 0..at { names[earlier] != name }
+  }
+
   var seen = Set<Text>()
   for name in names {
     if not seen.add(name) { return name }

@@ -64,6 +64,7 @@ fn Design.is_same_as(self, other: Design) -> Bool {
 
 // Drafts a part that follows no other.
 pub fn original(position: Text, design: Design, designer: Int) -> Draft {
+  claim result.position == position and result.source_id is none and result.design == design
   claim result.revision is none and result.earlier.is_empty()
   claim result.designers == [designer]
 
