@@ -84,6 +84,14 @@ pub fn combine(pieces: [Piece], choices: [Choice]) -> List<Draft> {
     }
   }
 
+  // Choices are accepted exactly when they're valid, and settle every clash.
+  claim if palettes.has_sound_sources(pieces) {
+    succeeds
+      == (palettes.are_about_pieces(choices, pieces)
+        and palettes.have_replacements(choices, pieces)
+        and palettes.settle_every_clash(choices, pieces))
+  }
+
   // The director is only asked to choose if there's a clash.
   claim if choices.is_empty() {
     succeeds == every one in pieces {
@@ -93,6 +101,9 @@ pub fn combine(pieces: [Piece], choices: [Choice]) -> List<Draft> {
 
   palettes.validate(choices, pieces)
   drafts = pieces.map(piece => piece.drafted_as(palettes.reconciled(piece, choices, pieces)))
+
+  // This step keeps the proof quick.
+  prove palettes.have_replacements(choices, pieces)
   clashes = palettes.clashes(drafts)
   if not clashes.is_empty() {
     var names = clashes.map(use => use.name).sorted()

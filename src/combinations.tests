@@ -29,6 +29,20 @@ test "picks that don't make exactly one car are refused" {
   }
 }
 
+test "choices are carried out together, so two names can trade places" {
+  pieces = [
+    Piece { position: "front", source_id: 1, part: painted(1, "midnight", navy) },
+    Piece { position: "roof", source_id: 2, part: painted(2, "midnight", black) },
+    Piece { position: "seats", source_id: 2, part: painted(3, "ink", navy) },
+  ]
+
+  to_ink = Choice { proposal_id: 2, name: "midnight", action: :rename_to("ink") }
+  to_midnight = Choice { proposal_id: 2, name: "ink", action: :rename_to("midnight") }
+  expect combine(pieces, [to_ink]) fails Refusal { reason: :finish_clash, names: ["ink"], .. }
+  expect combine(pieces, [to_ink, to_midnight]).map(draft => draft.design.surfaces[0].finish_name)
+    == ["midnight", "ink", "midnight"]
+}
+
 test "a clash is refused until the director has settled it" {
   pieces = [
     Piece { position: "front", source_id: 1, part: painted(1, "midnight", navy) },

@@ -21,7 +21,16 @@ pub spec fn is_offered(pieces: [Piece], source_id: Int, name: Text, finish: Fini
   }
 }
 
+// Some piece from that proposal has a finish with this name.
+pub spec fn is_used(pieces: [Piece], source_id: Int, name: Text) -> Bool {
+  any piece in pieces {
+    piece.source_id == source_id
+      and any surface in piece.part.design.surfaces { surface.finish_name == name }
+  }
+}
+
 fn offered_finish(pieces: [Piece], source_id: Int, name: Text) -> Finish {
+  claim succeeds == is_used(pieces, source_id, name)
   claim if succeeds { is_offered(pieces, source_id, name, result) }
 
   for piece in pieces {
@@ -34,9 +43,24 @@ fn offered_finish(pieces: [Piece], source_id: Int, name: Text) -> Finish {
   fail Refusal { reason: :unused_finish, names: [name] }
 }
 
-// Fails unless each choice is about a finish that the pieces have, and is the only one about it.
+// Each choice is about a finish that the pieces have, and is the only one about it.
+pub spec fn are_about_pieces(choices: [Choice], pieces: [Piece]) -> Bool {
+  every at, choice in choices {
+    is_used(pieces, choice.proposal_id, choice.name) and every earlier in 0..at {
+      choices[earlier].proposal_id != choice.proposal_id or choices[earlier].name != choice.name
+    }
+  }
+}
+
+// Each replacement is a finish that the pieces have too.
+pub spec fn have_replacements(choices: [Choice], pieces: [Piece]) -> Bool {
+  every choice in choices {
+    if choice.action is :use_from(other_id) { is_used(pieces, other_id, choice.name) }
+  }
+}
+
 pub fn validate(choices: [Choice], pieces: [Piece]) {
-  claim if choices.is_empty() { succeeds }
+  claim succeeds == are_about_pieces(choices, pieces)
 
   var seen = Set<(Int, Text)>()
   for choice in choices {
@@ -72,6 +96,7 @@ fn reconciled_surface(
   pieces: [Piece],
 ) -> Surface {
   claim if succeeds { is_as_chosen(surface, result, source_id, choices, pieces) }
+  claim if have_replacements(choices, pieces) { succeeds }
   claim if choices.is_empty() { succeeds and result == surface }
 
   choice = choices.first_where(
@@ -105,6 +130,7 @@ pub spec fn is_reconciled(
 
 pub fn reconciled(piece: Piece, choices: [Choice], pieces: [Piece]) -> Design {
   claim if succeeds { is_reconciled(result, piece, choices, pieces) }
+  claim if have_replacements(choices, pieces) { succeeds }
   claim if choices.is_empty() { succeeds and result == piece.part.design }
 
   design = piece.part.design
@@ -117,6 +143,30 @@ pub spec fn agree_on_names(one: Design, other: Design) -> Bool {
   every a in one.surfaces {
     every b in other.surfaces {
       if a.finish_name == b.finish_name { a.finish == b.finish }
+    }
+  }
+}
+
+// Once the choices are carried out, no name has two finishes.
+pub spec fn settle_every_clash(choices: [Choice], pieces: [Piece]) -> Bool {
+  every one in pieces {
+    every other in pieces {
+      every a: Design {
+        every b: Design {
+          if is_reconciled(a, one, choices, pieces) and is_reconciled(b, other, choices, pieces) {
+            agree_on_names(a, b)
+          }
+        }
+      }
+    }
+  }
+}
+
+// No proposal has two finishes under one name, which the database's keys see to.
+pub spec fn has_sound_sources(pieces: [Piece]) -> Bool {
+  every one in pieces {
+    every other in pieces {
+      if one.source_id == other.source_id { agree_on_names(one.part.design, other.part.design) }
     }
   }
 }
