@@ -25,7 +25,7 @@ pub Approval is row_ids.Searchable {
 }
 
 // The approval hasn't been withdrawn, and the car has every revision that its engineer saw.
-spec fn is_in_force(approval: Approval, car: Car) -> Bool {
+pub spec fn is_in_force(approval: Approval, car: Car) -> Bool {
   not approval.is_withdrawn
     and (every pin in approval.about { car.get(pin.position)?.revision == pin.revision })
     and every pin in approval.depends_on { car.get(pin.position)?.revision == pin.revision }

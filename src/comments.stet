@@ -14,12 +14,19 @@ pub data Comment {
   resolutions: List<List<Pin>>,
 }
 
-// The car has each of these revisions, or a later one of the same part.
-spec fn has_reached(car: Car, pinned: [Pin]) -> Bool {
-  every pin in pinned {
-    car.get(pin.position) is some(part)
-      and (part.revision == pin.revision or part.earlier.has(pin.revision))
-  }
+// The car has this revision, or a later one of the same part.
+pub spec fn has_reached_pin(car: Car, pin: Pin) -> Bool {
+  car.get(pin.position) is some(part)
+    and (part.revision == pin.revision or part.earlier.has(pin.revision))
+}
+
+pub spec fn has_reached(car: Car, pinned: [Pin]) -> Bool {
+  every pin in pinned { has_reached_pin(car, pin) }
+}
+
+pub spec fn is_open(comment: Comment, car: Car) -> Bool {
+  has_reached(car, comment.about)
+    and not any resolution in comment.resolutions { has_reached(car, resolution) }
 }
 
 pub fn Comment.applies_to(self, car: Car) -> Bool {
@@ -31,9 +38,7 @@ pub fn Comment.applies_to(self, car: Car) -> Bool {
 // A resolution doesn't reach back, so a proposal that still has the revision from before a fix
 // still has the comment.
 pub fn Comment.is_open_in(self, car: Car) -> Bool {
-  claim result
-    == (has_reached(car, @about)
-      and not any resolution in @resolutions { has_reached(car, resolution) })
+  claim result == is_open(self, car)
 
   @applies_to(car) and not @resolutions.any(resolution => resolution.all(pin => pin.leads_to(car)))
 }

@@ -8,13 +8,52 @@ import ./pins { Pin }
 // `changed` has the positions whose parts are the cause.
 pub data Loss is Json { id: Int, about: List<Pin>, changed: List<Text> }
 
-// Both of these take the cars that `car` draws on, by their proposals' ids.
+// Each `sources` here has the cars that `car` draws on, by their proposals' ids. This is the one
+// that its part in `position` came from.
+spec fn source_of(position: Text, car: Car, sources: Map<Int, Car>) -> Car? {
+  sources.get(try car.get(position)?.source_id)
+}
+
+// It stood where one of the parts that it's about came from, and doesn't stand here.
+spec fn is_approval_lost(approval: Approval, car: Car, sources: Map<Int, Car>) -> Bool {
+  not approvals.is_in_force(approval, car) and any pin in approval.about {
+    source_of(pin.position, car, sources) is some(source)
+      and approvals.is_in_force(approval, source)
+  }
+}
+
+// `changed` has each position where the car lacks the revision that the engineer saw.
+spec fn explains_approval(loss: Loss, approval: Approval, car: Car) -> Bool {
+  loss.id == approval.id and loss.about == approval.about and every position: Text {
+    loss.changed.has(position) == any pin in approval.about + approval.depends_on {
+      pin.position == position and car.get(position)?.revision != pin.revision
+    }
+  }
+}
+
 pub fn of_approvals(all: [Approval], car: Car, sources: Map<Int, Car>) -> List<Loss> {
+  spec expected = all.filter(approval => is_approval_lost(approval, car, sources))
+  claim result.size == expected.size
+    and every at, loss in result { explains_approval(loss, expected[at], car) }
+
+  // The harm: an approval is reported lost with no cause, as if a withdrawal were a change.
+  claim every loss in result { not loss.changed.is_empty() }
+
+  // The harm: a part arrives without an approval that it had, and the director isn't told.
+  claim every approval in all {
+    every pin in approval.about {
+      if source_of(pin.position, car, sources) is some(source) and approval.stands_in(source) {
+        approval.stands_in(car) or any loss in result { loss.id == approval.id }
+      }
+    }
+  }
+
   lost = all.filter(approval => {
     not approval.stands_in(car)
       and came_from(approval.about, car, sources, source => approval.stands_in(source))
   })
 
+  prove lost == expected
   lost.map(approval => Loss {
     id: approval.id,
     about: approval.about,
@@ -22,17 +61,53 @@ pub fn of_approvals(all: [Approval], car: Car, sources: Map<Int, Car>) -> List<L
   })
 }
 
+// It was open where one of the parts that it's about came from, and this car lacks one of them.
+spec fn is_comment_lost(comment: Comment, car: Car, sources: Map<Int, Car>) -> Bool {
+  not comments.has_reached(car, comment.about) and any pin in comment.about {
+    source_of(pin.position, car, sources) is some(source) and comments.is_open(comment, source)
+  }
+}
+
+// `changed` has each position where the car has neither the comment's revision nor a later one.
+spec fn explains_comment(loss: Loss, comment: Comment, car: Car) -> Bool {
+  loss.id == comment.id and loss.about == comment.about and every position: Text {
+    loss.changed.has(position) == any pin in comment.about {
+      pin.position == position and not comments.has_reached_pin(car, pin)
+    }
+  }
+}
+
 pub fn of_comments(all: [Comment], car: Car, sources: Map<Int, Car>) -> List<Loss> {
+  spec expected = all.filter(comment => is_comment_lost(comment, car, sources))
+  claim result.size == expected.size
+    and every at, loss in result { explains_comment(loss, expected[at], car) }
+
+  // The harm: a part arrives without a comment that nobody has resolved, and the director isn't
+  // told.
+  claim every comment in all {
+    every pin in comment.about {
+      if comment.resolutions.is_empty()
+          and source_of(pin.position, car, sources) is some(source)
+          and comment.is_open_in(source) {
+        comment.is_open_in(car) or any loss in result { loss.id == comment.id }
+      }
+    }
+  }
+
   lost = all.filter(comment => {
     not comment.applies_to(car)
       and came_from(comment.about, car, sources, source => comment.is_open_in(source))
   })
 
-  lost.map(comment => Loss {
-    id: comment.id,
-    about: comment.about,
-    changed: comment.about.filter(pin => not pin.leads_to(car)).map(pin => pin.position),
-  })
+  prove lost == expected
+  lost.map(comment => loss_of(comment, car))
+}
+
+fn loss_of(comment: Comment, car: Car) -> Loss {
+  claim explains_comment(result, comment, car)
+
+  changed = comment.about.filter(pin => not pin.leads_to(car)).map(pin => pin.position)
+  Loss { id: comment.id, about: comment.about, changed }
 }
 
 // The car took one of these positions from a source that passes the test.

@@ -20,6 +20,14 @@ pub fn Pin.leads_to(self, car: Car) -> Bool {
 
 // Returns the positions at which the car doesn't have the pinned revision.
 pub fn changed_in(pinned: [Pin], car: Car) -> List<Text> {
+  claim every position: Text {
+    result.has(position) == any pin in pinned {
+      pin.position == position and car.get(position)?.revision != pin.revision
+    }
+  }
+
+  claim result.is_empty() == every pin in pinned { car.get(pin.position)?.revision == pin.revision }
+
   pinned.filter(pin => not pin.is_in(car)).map(pin => pin.position)
 }
 
