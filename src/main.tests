@@ -28,12 +28,16 @@ test "colleagues see each other's names and roles, and nothing more" {
   })
 }
 
+// To try a case of `action`, the access test writes a combination of its own with just one pick,
+// which is the set-up's first. That has to make a whole car, and have the finish that's chosen.
+const only_a_front: Str = `{"name": "Buggy", "required": ["front"], "optional": ["roof", "seats"], "joins": [{"first": "front", "second": "roof"}, {"first": "roof", "second": "seats"}]}`
+
 // Passes through each route once, so that the test below has a request that works for it.
 fn set_up_team(name: Str) -> Customer {
   director = hire("{name} director", "director")
   designer = hire("{name} designer", "designer")
   engineer = hire("{name} engineer", "engineer")
-  project = director.post("/projects", coupe).int_at("id")
+  project = director.post("/projects", only_a_front).int_at("id")
   id = designer.post("/projects/{project}/proposals", studio.arrow()).int_at("id")
   _ = studio.approve(engineer, id, ["roof", "seats"])
   _ = studio.approve(engineer, id, ["roof"], depends_on: ["front", "seats"])
@@ -43,7 +47,7 @@ fn set_up_team(name: Str) -> Customer {
 
   picks = ["front", "roof", "seats"].map(position => Pick { position, proposal_id: id })
   for action in [palettes.Action.rename_to("sand"), :use_from(id)] {
-    choices = [Choice { proposal_id: id, name: "tan", action }]
+    choices = [Choice { proposal_id: id, name: "midnight", action }]
     body = json.object().text("title", name).put("picks", picks).put("finish_choices", choices)
     expect director.post("/projects/{project}/combinations", body.finish()).status() == 201
   }
