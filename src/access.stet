@@ -83,6 +83,9 @@ pub Engineer is verbs.Caller<Text> {
 pub check Closer { pub id: Int }
 
 pub fn closer(caller: SignedIn<Text>, author_id: Int) -> Closer {
+  claim succeeds == (caller.id.to_int() == author_id or caller.role == Int(Role.director))
+  claim if succeeds { caller.id.to_int() == result.id }
+
   id = account_id(caller)
   if id != author_id and caller.role != Int(Role.director) {
     fail error.forbidden("only its author or a director may do that")

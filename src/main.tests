@@ -1,6 +1,7 @@
 // Who may call what. The other routes' scenes are beside their modules.
 import json
 import server/access_test { Customer }
+import server/request_search
 import server/scenarios { anonymous }
 import server/test_db
 import ./combinations { Pick }
@@ -42,7 +43,7 @@ fn set_up_team(name: Str) -> Customer {
   _ = studio.approve(engineer, id, ["roof", "seats"])
   _ = studio.approve(engineer, id, ["roof"], depends_on: ["front", "seats"])
   _ = engineer.delete("/approvals/{studio.approve(engineer, id, ["front"]).int_at("id")}")
-  _ = studio.comment_on(director, id, ["roof"])
+  director_id = studio.comment_on(director, id, ["roof"]).int_at("author_id")
   _ = studio.resolve(director, id, studio.comment_on(director, id, ["front"]).int_at("id"))
 
   picks = ["front", "roof", "seats"].map(position => Pick { position, proposal_id: id })
@@ -61,6 +62,14 @@ fn set_up_team(name: Str) -> Customer {
       ([designer], "select id from proposal where finish_choices is not null"),
       ([designer], "select id, withdrawn_by from approval"),
       ([director], "select id from approval"),
+      ([director], "select id from proposal where finish_choices is null"),
+      (
+        [engineer, designer],
+        """
+          select comment_id, resolution.proposal_id from resolution
+          join comment on comment.id = comment_id where author_id = {director_id}
+          """,
+      ),
     ],
   }
 }
@@ -70,4 +79,11 @@ fn set_up_team(name: Str) -> Customer {
 test "no route lets a role do another's job" {
   set_time_limit(5m)
   access_test.run(with_server, set_up_team, [:shared("/*")], read_rows: test_db.rows)
+}
+
+// The admin isn't one of the team, so nobody here can add an account or a token.
+test "no run of requests breaks a rule or gets a 500" (seed: request_search.Seed) {
+  set_time_limit(5m)
+  for_admin: [Str] = ["POST /accounts", "POST /accounts/:id/token"]
+  request_search.run(with_server, seed, set_up_team, except: for_admin, requests: 200)
 }
