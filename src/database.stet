@@ -5,6 +5,11 @@ import server/idempotency_sql
 
 pub type Migrations {}
 
+// This transaction added the row's proposal, since `now()` is the microsecond that it began. Steps
+// that have run use this, so it mustn't be edited either.
+const proposal_is_new: Literal =
+  "(select created_at from proposal where id = new.proposal_id) = now()"
+
 // At startup the server runs any of these that it hasn't run before. To change a table, add a step
 // at the end, and never edit one that has run. For a rule that spans rows, such as a total, add a
 // step from server/db_rules (`stet doc SQL-RULES.checked`).
@@ -170,5 +175,16 @@ pub Migrations is db.Schema {
         """,
       message: "The project has reached its limit of 20,000 resolutions.",
     ),
+
+    // A saved proposal loses no rows, and gains none after the transaction that saved it.
+    db_rules.on_delete("project_is_kept", "project", "false"),
+    db_rules.on_delete("proposal_is_kept", "proposal", "false"),
+    db_rules.on_delete("revision_is_kept", "revision", "false"),
+    db_rules.on_delete("part_is_kept", "part", "false"),
+    db_rules.on_delete("finish_is_kept", "finish", "false"),
+    db_rules.on_delete("surface_is_kept", "surface", "false"),
+    db_rules.on_insert("part_comes_with_proposal", "part", proposal_is_new),
+    db_rules.on_insert("finish_comes_with_proposal", "finish", proposal_is_new),
+    db_rules.on_insert("surface_comes_with_proposal", "surface", proposal_is_new),
   ]
 }

@@ -8,45 +8,91 @@ import ./studio { approve, arrow, comment_on, open_studio, resolve, with_server 
 
 with scenarios, Keys, keys.KeyChecks = studio.test_keys()
 
-// Returns false if the database refuses the statement.
-fn is_accepted(statement: Sql) -> Bool {
+// Sends these in one transaction. Returns "saved", or else why the database refused them, so that a
+// slip in a statement can't pass for a rule at work.
+fn outcome(statements: [Sql]) -> Text {
   with db.Pool = db.new_pool(), Db = test_db.of_scene() {
-    _ = db.execute(db.unchecked(statement)) catch _ { return false }
+    db.transaction(tx => for each in statements { tx.execute(db.unchecked(each)) }) catch e {
+      return "{e}"
+    }
   }
 
-  true
+  "saved"
 }
+
+fn broke(rule: Str) -> Text { "it broke the rule {rule}" }
 
 test "a saved proposal can't be altered, or given a second part or finish under one name" {
   with_server(() => {
     _ = open_studio().ann.post("/projects/1/proposals", arrow())
-    expect not is_accepted("update project set joins = '[]'")
-    expect not is_accepted("update proposal set title = 'Other'")
-    expect not is_accepted("update revision set model = 'other'")
-    expect not is_accepted("update part set source_id = 1")
-    expect not is_accepted("update finish set color = '#ffffff'")
-    expect not is_accepted("update surface set material = 'wood'")
-    expect not is_accepted("insert into part values (1, 'roof', 2)")
-    expect not is_accepted("insert into finish values (1, 'tan', '#ffffff', 'gloss')")
-    expect is_accepted("insert into finish values (1, 'white', '#ffffff', 'gloss')")
+    expect outcome(["update project set joins = '[]'"]) == broke("project_is_final")
+    expect outcome(["update proposal set title = 'Other'"]) == broke("proposal_is_final")
+    expect outcome(["update revision set model = 'other'"]) == broke("revision_is_final")
+    expect outcome(["update part set source_id = 1"]) == broke("part_is_final")
+    expect outcome(["update finish set color = '#ffffff'"]) == broke("finish_is_final")
+    expect outcome(["update surface set material = 'wood'"]) == broke("surface_is_final")
+    expect outcome(["insert into part values (1, 'roof', 2)"]) == "it already exists"
+    expect outcome(["insert into finish values (1, 'tan', '#ffffff', 'gloss')"])
+      == "it already exists"
+  })
+}
+
+const add_bare: Sql =
+  "insert into proposal (id, project_id, title, author_id) values (9, 1, 'Bare', 3)"
+
+const add_wing: Sql = "insert into revision values (9, 'spoiler', 'Wing', 'wing', '\{}', '\{3}')"
+const add_wing_part: Sql = "insert into part values (9, 'spoiler', 9)"
+const add_white: Sql = "insert into finish values (9, 'white', '#ffffff', 'gloss')"
+const add_wing_surface: Sql = "insert into surface values (9, 'spoiler', 'skin', 'steel', 'white')"
+
+test "a proposal's rows are saved with it, and none can be added later" {
+  with_server(() => {
+    _ = open_studio().ann.post("/projects/1/proposals", arrow())
+    expect outcome([add_bare, add_wing, add_wing_part, add_white, add_wing_surface]) == "saved"
+    expect outcome(["insert into part values (9, 'roof', 2)"]) == broke("part_comes_with_proposal")
+    expect outcome(["insert into finish values (1, 'white', '#ffffff', 'gloss')"])
+      == broke("finish_comes_with_proposal")
+    expect outcome(["insert into surface values (1, 'roof', 'rail', 'steel', 'tan')"])
+      == broke("surface_comes_with_proposal")
+  })
+}
+
+// Each row that's deleted here is one that nothing refers to, so no foreign key would stop it.
+test "no row of a project or a proposal can be deleted" {
+  with_server(() => {
+    team = open_studio()
+    _ = team.dee.post("/projects", studio.coupe)
+    _ = team.ann.post("/projects/1/proposals", arrow())
+    expect outcome([
+      add_wing,
+      "insert into proposal (id, project_id, title, author_id) values (8, 1, 'Empty', 3)",
+    ]) == "saved"
+    expect outcome(["delete from project where id = 2"]) == broke("project_is_kept")
+    expect outcome(["delete from proposal where id = 8"]) == broke("proposal_is_kept")
+    expect outcome(["delete from revision where id = 9"]) == broke("revision_is_kept")
+    expect outcome(["delete from surface"]) == broke("surface_is_kept")
+
+    expect outcome([add_bare, add_wing_part, add_white]) == "saved"
+    expect outcome(["delete from part where proposal_id = 9"]) == broke("part_is_kept")
+    expect outcome(["delete from finish where proposal_id = 9"]) == broke("finish_is_kept")
   })
 }
 
 test "a combination can't be saved without its required parts" {
   with_server(() => {
     _ = open_studio()
-    expect is_accepted("insert into proposal (project_id, title, author_id) values (1, 'Bare', 2)")
-    expect not is_accepted(
-      "insert into proposal (project_id, title, author_id, finish_choices) values (1, 'Bare', 2, '[]')"
-    )
+    expect outcome([add_bare]) == "saved"
+    expect outcome([
+      "insert into proposal (project_id, title, author_id, finish_choices) values (1, 'Bare', 2, '[]')",
+    ]) == broke("combination_is_complete")
   })
 }
 
 // A quota is counted again for each row that's added, so filler goes in with the rules turned off.
 fn fill(table: Literal, insert: Sql) {
-  expect is_accepted("alter table {Sql.name(table)} disable trigger user")
-  expect is_accepted(insert)
-  expect is_accepted("alter table {Sql.name(table)} enable trigger user")
+  expect outcome(["alter table {Sql.name(table)} disable trigger user"]) == "saved"
+  expect outcome([insert]) == "saved"
+  expect outcome(["alter table {Sql.name(table)} enable trigger user"]) == "saved"
 }
 
 test "a project takes proposals, approvals and comments up to its quotas, and no more" {
