@@ -186,5 +186,40 @@ pub Migrations is db.Schema {
     db_rules.on_insert("part_comes_with_proposal", "part", proposal_is_new),
     db_rules.on_insert("finish_comes_with_proposal", "finish", proposal_is_new),
     db_rules.on_insert("surface_comes_with_proposal", "surface", proposal_is_new),
+
+    // Surfaces are stored for each proposal, since it names their finishes. But a revision is only
+    // shared by taking it from an older proposal, with the same materials and finishes. So all that
+    // have it agree with the first, and an approval of it covers the same thing in each.
+    db.step(
+      "index_part_by_revision",
+      "create index concurrently if not exists part_by_revision on part (revision_id)",
+    ),
+    db_rules.on_insert(
+      "shared_revision_is_the_same",
+      "part",
+      """
+        case when exists (
+          select 1 from part source
+          where source.proposal_id = new.source_id and source.position = new.position
+            and source.revision_id = new.revision_id)
+        then new.source_id < new.proposal_id
+          and array(
+            select array[surface.name, surface.material, finish.color, finish.texture]
+            from surface join finish
+              on finish.proposal_id = surface.proposal_id and finish.name = surface.finish_name
+            where surface.proposal_id = new.proposal_id and surface.position = new.position
+            order by surface.name)
+          = array(
+            select array[surface.name, surface.material, finish.color, finish.texture]
+            from surface join finish
+              on finish.proposal_id = surface.proposal_id and finish.name = surface.finish_name
+            where surface.proposal_id = new.source_id and surface.position = new.position
+            order by surface.name)
+        else not exists (
+          select 1 from part other
+          where other.revision_id = new.revision_id and other.proposal_id <> new.proposal_id)
+        end
+        """,
+    ),
   ]
 }

@@ -49,7 +49,10 @@ test "a proposal's rows are saved with it, and none can be added later" {
   with_server(() => {
     _ = open_studio().ann.post("/projects/1/proposals", arrow())
     expect outcome([add_bare, add_wing, add_wing_part, add_white, add_wing_surface]) == "saved"
-    expect outcome(["insert into part values (9, 'roof', 2)"]) == broke("part_comes_with_proposal")
+    expect outcome([
+      "insert into revision values (10, 'spoiler', 'Lip', 'lip', '\{}', '\{3}')",
+      "insert into part values (1, 'spoiler', 10)",
+    ]) == broke("part_comes_with_proposal")
     expect outcome(["insert into finish values (1, 'white', '#ffffff', 'gloss')"])
       == broke("finish_comes_with_proposal")
     expect outcome(["insert into surface values (1, 'roof', 'rail', 'steel', 'tan')"])
@@ -75,6 +78,38 @@ test "no row of a project or a proposal can be deleted" {
     expect outcome([add_bare, add_wing_part, add_white]) == "saved"
     expect outcome(["delete from part where proposal_id = 9"]) == broke("part_is_kept")
     expect outcome(["delete from finish where proposal_id = 9"]) == broke("finish_is_kept")
+  })
+}
+
+// Saves a proposal with the Arrow's roof, whose one surface is "skin, steel, #000080, gloss". Each
+// finish gets a new name.
+fn share_roof(surfaces: [Str], source_id: Int? = 1) -> Text {
+  var statements: List<Sql> = [add_bare, "insert into part values (9, 'roof', 2, {source_id})"]
+  for surface in surfaces {
+    [name, material, color, texture] = surface.split_text(", ").list() else panic("it has four")
+    statements.push("insert into finish values (9, {name}, {color}, {texture})")
+    statements.push("insert into surface values (9, 'roof', {name}, {material}, {name})")
+  }
+
+  outcome(statements)
+}
+
+test "proposals that share a revision agree on all but the names of its finishes" {
+  with_server(() => {
+    team = open_studio()
+    for _ in 0..2 { _ = team.ann.post("/projects/1/proposals", arrow()) }
+    (skin, refused) = ("skin, steel, #000080, gloss", broke("shared_revision_is_the_same"))
+    for (from, to) in [("skin", "hide"), ("steel", "wood"), ("80", "81"), ("gloss", "matte")] {
+      expect share_roof([skin.replace(from, to)]) == refused
+    }
+
+    expect share_roof([]) == refused
+    expect share_roof([skin, skin.replace("skin", "rail")]) == refused
+
+    // It can't avoid the comparison by naming no source, one with another roof, or itself.
+    sources: List<Int?> = [none, 2, 9]
+    for source_id in sources { expect share_roof([skin], source_id) == refused }
+    expect share_roof([skin]) == "saved"
   })
 }
 
