@@ -221,5 +221,21 @@ pub Migrations is db.Schema {
         end
         """,
     ),
+
+    // No review is deleted or reworded. The only change is an approval's withdrawal, for good.
+    db_rules.on_update(
+      "approval_is_only_withdrawn",
+      "approval",
+      """
+        old.withdrawn_by is null and new.withdrawn_by is not null
+          and (new.id, new.project_id, new.proposal_id, new.engineer_id, new.about, new.depends_on)
+            = (old.id, old.project_id, old.proposal_id, old.engineer_id, old.about, old.depends_on)
+        """,
+    ),
+    db_rules.on_update("comment_is_final", "comment", "false"),
+    db_rules.on_update("resolution_is_final", "resolution", "false"),
+    db_rules.on_delete("approval_is_kept", "approval", "false"),
+    db_rules.on_delete("comment_is_kept", "comment", "false"),
+    db_rules.on_delete("resolution_is_kept", "resolution", "false"),
   ]
 }

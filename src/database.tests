@@ -123,6 +123,29 @@ test "a combination can't be saved without its required parts" {
   })
 }
 
+test "a withdrawal can't be undone, and no review can be moved, reworded or deleted" {
+  with_server(() => {
+    team = open_studio()
+    _ = team.ann.post("/projects/1/proposals", arrow())
+    _ = approve(team.eve, 1, ["roof"], ["seats"])
+    for _ in 0..2 { _ = comment_on(team.eve, 1, ["roof"]) }
+    _ = resolve(team.eve, 1, 1)
+
+    refused = broke("approval_is_only_withdrawn")
+    expect outcome(["update approval set about = '[]'"]) == refused
+    expect outcome(["update approval set withdrawn_by = 5, depends_on = '[]'"]) == refused
+    expect outcome(["update approval set withdrawn_by = 5"]) == "saved"
+    expect outcome(["update approval set withdrawn_by = null"]) == refused
+    expect outcome(["update approval set withdrawn_by = 2"]) == refused
+
+    expect outcome(["update comment set text = 'Fine.'"]) == broke("comment_is_final")
+    expect outcome(["update resolution set about = '[]'"]) == broke("resolution_is_final")
+    expect outcome(["delete from approval"]) == broke("approval_is_kept")
+    expect outcome(["delete from comment where id = 2"]) == broke("comment_is_kept")
+    expect outcome(["delete from resolution"]) == broke("resolution_is_kept")
+  })
+}
+
 // A quota is counted again for each row that's added, so filler goes in with the rules turned off.
 fn fill(table: Literal, insert: Sql) {
   expect outcome(["alter table {Sql.name(table)} disable trigger user"]) == "saved"
