@@ -21,7 +21,7 @@ pub fn add_routes(edit router: http.Router<Text>) {
 data NewPick is Json { position: Position, proposal_id: Int }
 type NewPicks = List<NewPick> where it.size <= 50
 
-type NewAction = rename_to(Name) | use_from(Int)
+type NewAction = rename_to(finishes.NewName) | use_from(Int)
 data NewChoice is Json { proposal_id: Int, name: Name, action: NewAction }
 type NewChoices = List<NewChoice> where it.size <= 1000
 

@@ -62,6 +62,21 @@ test "two finishes with one name are refused, and the reply says where each is u
   })
 }
 
+// In lower case "ß" is "ss", so a name can be longer as it's kept than as it was typed.
+test "a finish's name is only kept if it can be sent back in a choice" {
+  with_server(() => {
+    team = with_rivals("#000000")
+    (longest, too_long) = ("ß".repeat(50), "ß".repeat(50) + "x")
+    expect team.ann.post("/projects/1/proposals", arrow().replace("Tan", too_long)).status() == 400
+    expect combine(team.dee, 1, 2, 2, rename.replace("Ink", too_long)).status() == 400
+
+    renamed = combine(team.dee, 1, 2, 2, rename.replace("Ink", longest))
+    kept = renamed.text_at("parts.1.surfaces.0.finish")
+    back = rename.replace("2", "3").replace("MIDNIGHT", kept)
+    expect kept.size == 100 and combine(team.dee, 3, 3, 3, back).status() == 201
+  })
+}
+
 test "a renamed finish keeps its part's approvals, and a replaced one ends them" {
   with_server(() => {
     team = with_rivals("#000000")

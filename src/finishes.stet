@@ -2,6 +2,7 @@
 import json { Json }
 import sql { Row }
 import unicode
+import ./names
 
 // Two finishes are the same only if both fields are. The color is "#rrggbb", in lower case.
 pub data Finish is Json, Row { color: Text, texture: Text }
@@ -19,6 +20,12 @@ pub data FinishUse is Json {
 // Names that differ only in case, or in spaces at their ends, are one name. Each is converted as it
 // comes in, so the rest of the program can compare them with `==`.
 pub fn canonical_name(typed: Str) -> Text { unicode.nfc(unicode.name_key(typed)) }
+
+// A name that's being given to a finish. It can grow as it's converted, as "ß" does to "ss", and
+// what's shown has to be short enough for a client to send back.
+pub type NewName = Text
+  where names.is_name(it) and names.is_name(canonical_name(it)),
+    "must have 1 to 100 characters, also in lower case, and not be blank"
 
 expect canonical_name(" Midnight Blue ") == "midnight blue"
 expect canonical_name("CRE\u{300}ME") == "crème"

@@ -3,7 +3,7 @@ import unicode
 
 pub type Name = Text where is_name(it), "must have 1 to 100 characters, and not be blank"
 
-fn is_name(text: Str) -> Bool {
+pub fn is_name(text: Str) -> Bool {
   text.char_count() <= 100 and not unicode.trim(text).is_empty()
 }
 

@@ -17,7 +17,7 @@ fn is_color(text: Str) -> Bool {
 
 type Model = Text where 1 <= it.char_count() <= 500
 
-data NewFinish is Json { name: Name, color: Color, texture: Name }
+data NewFinish is Json { name: finishes.NewName, color: Color, texture: Name }
 type NewFinishes = List<NewFinish> where it.size <= 1000
 
 // `finish` is the name of one of the submission's finishes.
