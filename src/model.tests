@@ -1,7 +1,7 @@
 // Runs generated reviews on the real server and on a plain model of the spec, and compares them.
 // The model has no revisions: a part is the story of how it came to be, and two parts are the very
 // same one if their stories are equal.
-import json
+import json { Json }
 import keys
 import server/scenarios { Reply }
 import ./combinations { Pick }
@@ -10,12 +10,31 @@ import ./studio { Team, ids, open_studio, refusal, with_server }
 with scenarios, Keys, keys.KeyChecks = studio.test_keys()
 
 type Spot = front | roof | seats | spoiler
-type Paint = navy | black
 type Subject = part(Spot) | front_roof | roof_seats | roof_spoiler
-type Settle = leave | rename(Spot) | recolor(Spot, Spot)
+type Area = skin | trim
+type Material = steel | wood
+type PaintName = midnight | ink | hide
+
+table Paint | color: Str | texture: Str {
+  navy      | "#000080"  | "gloss"
+  black     | "#000000"  | "gloss"
+  matte     | "#000080"  | "matte"
+}
+
+// A director's choice about the paint on this area of a picked part. `recolor` takes the paint
+// with that name from wherever the part in the second spot came from.
+type Settle = rename(Spot, Area, PaintName) | recolor(Spot, Area, Spot)
+type Settles = List<Settle> where it.size <= 4
 
 // What a designer does to a copy of a car. Reshaping an empty spot puts a part there.
-type Edit = reshape(Spot) | remove(Spot)
+type Edit =
+  | reshape(Spot)
+  | remove(Spot)
+  | cover(Spot, Area, Material, PaintName)
+  | strip_trim(Spot)
+  | repaint(PaintName, Paint)
+  | rename(PaintName, PaintName)
+
 type Edits = List<Edit> where it.size <= 4
 
 // A u8 chooses among the proposals, approvals or comments that there are by then. `copy_of` doesn't
@@ -27,13 +46,16 @@ type Action =
   | withdraw(u8)
   | comment(u8, Subject)
   | resolve(u8, u8)
-  | combine([u8; 4], left_out: Spot?, Settle)
+  | combine([u8; 4], left_out: Spot?, Settles)
 
 type Actions = List<Action> where it.size <= 20
 
 const required: List<Spot> = [:front, :roof, :seats]
 
-data Design { shape: Text, paint_name: Text, paint: Paint }
+data Cover { material: Material, paint_name: Text, paint: Paint }
+
+// There's a cover for the skin, and perhaps a second for the trim.
+data Design { shape: Text, covers: List<Cover> }
 
 // `story` has each proposal that created or changed the part.
 data ModelPart { design: Design, story: List<Int>, designers: Set<Int>, source_id: Int? }
@@ -55,10 +77,6 @@ type Model {
   cars: List<ModelCar> = [],
   approvals: List<ModelApproval> = [],
   comments: List<ModelComment> = [],
-}
-
-fn Paint.color(self) -> Text {
-  if self is :navy { "#000080" } else { "#000000" }
 }
 
 fn ModelCar.filled(self) -> List<Spot> { Spot.all.filter(spot => @parts.has(spot)) }
@@ -103,8 +121,27 @@ fn Model.sources(self, car: ModelCar, spots: [Spot]) -> List<ModelCar> {
 
 // ## Designing
 
-// All that an engineer would see, which leaves out what the paint is called.
-fn Design.look(self) -> (Text, Paint) { (@shape, @paint) }
+// All that an engineer would see, which leaves out what the paints are called.
+fn Design.look(self) -> (Text, List<(Material, Paint)>) {
+  (@shape, @covers.map(cover => (cover.material, cover.paint)))
+}
+
+fn covers_of(designs: Map<Spot, Design>) -> List<Cover> {
+  designs.values().flat_map(design => design.covers)
+}
+
+fn paint_called(name: Str, designs: Map<Spot, Design>) -> Paint? {
+  covers_of(designs).first_where(cover => cover.paint_name == name)?.paint
+}
+
+// Gives whatever has the paint called `name` this name and paint instead.
+fn replace_paint(edit designs: Map<Spot, Design>, name: Str, new_name: Str, paint: Paint) {
+  for spot in designs.keys() {
+    for edit cover in designs[spot].covers {
+      if cover.paint_name == name { cover = Cover { ..cover, paint_name: new_name, paint } }
+    }
+  }
+}
 
 // The part that `source` has in this spot, as it goes into the next proposal with this design.
 fn Model.carried(self, source: ModelCar, spot: Spot, design: Design, by: Int?) -> ModelPart {
@@ -126,15 +163,42 @@ fn edited(car: ModelCar, edits: [Edit]) -> Map<Spot, Design> {
         design.shape = if design.shape == "round" { "square" } else { "round" }
       }
       :remove(spot) => if designs.size > 1 { _ = designs.swap_remove(spot) }
+      :cover(spot, area, material, name) => {
+        paint = paint_called(name.name, designs) else Paint.matte
+        edit design = designs.get(spot) else continue
+        design.covers.grow_to(Int(area) + 1, design.covers[0])
+        design.covers[Int(area)] = Cover { material, paint_name: name.name, paint }
+      }
+      :strip_trim(spot) => if edit designs.get(spot) is some(design) { design.covers.truncate(1) }
+      :repaint(name, paint) => replace_paint(edit designs, name.name, name.name, paint)
+      :rename(name, new) => {
+        paint = paint_called(new.name, designs) else paint_called(name.name, designs) else continue
+        replace_paint(edit designs, name.name, new.name, paint)
+      }
     }
   }
 
   designs
 }
 
+fn Design.surfaces(self) -> List<Text> {
+  List.filled_by(@covers.size, at => {
+    studio.surface(Area.all[at].name, @covers[at].material.name, @covers[at].paint_name)
+  })
+}
+
+// Bo lists a part's surfaces backward and his finishes in capitals, which should change nothing.
 fn Model.submit(edit self, designs: Map<Spot, Design>, is_ann: Bool, base: ModelCar? = none) {
-  finishes = Set.of(designs.map((_, each) => studio.finish(each.paint_name, each.paint.color())))
-  listed = designs.map((spot, each) => studio.part(spot.name, each.shape, each.paint_name))
+  finishes = Set.of(covers_of(designs).map(cover => {
+    name = if is_ann { cover.paint_name } else { cover.paint_name.upper_ascii() }
+    studio.finish(name, cover.paint.color, cover.paint.texture)
+  }))
+
+  listed = designs.map((spot, design) => {
+    surfaces = if is_ann { design.surfaces() } else { design.surfaces().reversed() }
+    studio.part_with(spot.name, design.shape, surfaces)
+  })
+
   (client, designer) = if is_ann { (@team.ann, 3) } else { (@team.bo, 4) }
   reply = client.post("/projects/1/proposals", studio.proposal(finishes.keys(), listed, base?.id))
 
@@ -155,9 +219,13 @@ fn Model.submit(edit self, designs: Map<Spot, Design>, is_ann: Bool, base: Model
 // The car that each part is to come from.
 type Picks = Map<Spot, ModelCar>
 
-fn send(team: Team, picks: Picks, choices: [Text]) -> Reply {
+// A choice says what one proposal's paint becomes: another name, or another proposal's paint.
+type Becomes = rename_to(Text) | use_from(Int)
+data ModelChoice is Json { proposal_id: Int, name: Text, action: Becomes }
+
+fn send(team: Team, picks: Picks, choices: [ModelChoice]) -> Reply {
   sent = picks.map((spot, source) => Pick { position: spot.name, proposal_id: source.id })
-  studio.combine(team.dee, sent, choices)
+  studio.combine(team.dee, sent, choices.map(choice => json.encode(choice)))
 }
 
 // If the picks that were drawn don't make a car, they're refused, and the director mends them.
@@ -180,40 +248,84 @@ fn Model.pick(self, drawn: [u8], left_out: Spot?) -> Picks {
   picks
 }
 
-fn Model.combine(edit self, picks: Picks, settle: Settle) {
-  var designs = Map.of(picks.keys(), spot => (spot, picks[spot].parts[spot].design))
-  var sent = List<Text>()
-  if settle is :rename(spot) | :recolor(spot, _) and picks.has(spot) {
-    (source_id, name) = (picks[spot].id, designs[spot].paint_name)
-    var action = json.object().text("rename_to", "ink"), paint: Paint? = none
-    if settle is :recolor(_, like) {
-      if designs.get(like)?.paint_name != name { return }
-      action = json.object().int("use_from", picks[like].id)
-      paint = designs[like].paint
-    }
+// A spot that wasn't picked stands for the front, and a trim that isn't there for the skin.
+fn Settle.choice(self, picks: Picks) -> ModelChoice {
+  (spot, area, action) = match self {
+    :rename(spot, area, name) => (spot, area, Becomes.rename_to(name.name))
+    :recolor(spot, area, like) =>
+      (spot, area, Becomes.use_from((picks.get(like) else picks[:front]).id))
+  }
 
-    sent.push(
-      json.object()
-        .int("proposal_id", source_id)
-        .text("name", name)
-        .object("action", action)
-        .finish()
-    )
-    for each, source in picks {
-      edit design = designs[each]
-      if source.id != source_id or design.paint_name != name { continue }
-      if paint is some(new) { design.paint = new } else { design.paint_name = "ink" }
+  picked = if picks.has(spot) { spot } else { Spot.front }
+  covers = picks[picked].parts[picked].design.covers
+  name = (covers.get(Int(area)) else covers[0]).paint_name
+  ModelChoice { proposal_id: picks[picked].id, name, action }
+}
+
+// Each picked paint, by its proposal's id and its name there.
+fn offered(picks: Picks) -> Map<(Int, Text), Paint> {
+  var paints = Map<(Int, Text), Paint>()
+  for spot, source in picks {
+    for cover in source.parts[spot].design.covers {
+      paints[(source.id, cover.paint_name)] = cover.paint
     }
   }
 
-  reply = send(@team, picks, sent)
-  is_mixed = designs.any(
-    (_, a) => designs.any((_, b) => a.paint_name == b.paint_name and a.paint != b.paint)
-  )
-  expect reply.status() == if is_mixed { 409 } else { 201 }
-  if is_mixed { return }
-  parts = Map.of(picks.keys(), spot => (spot, @carried(picks[spot], spot, designs[spot], none)))
-  @cars.push(ModelCar { id: reply.int_at("id"), parts })
+  paints
+}
+
+// Returns false if they're refused, as they should be.
+fn Model.try_choices(edit self, picks: Picks, choices: [ModelChoice]) -> Bool {
+  reply = send(@team, picks, choices)
+  paints = offered(picks)
+  actions = Map.of(choices, choice => ((choice.proposal_id, choice.name), choice.action))
+  if actions.size < choices.size { return refused(reply, 422, "repeated_finish") }
+
+  var car = ModelCar { id: 0, parts: Map() }, covers = List<Cover>()
+  for spot, source in picks {
+    var design = copy source.parts[spot].design
+    for edit cover in design.covers {
+      match actions.get((source.id, cover.paint_name)) else continue {
+        :rename_to(name) => cover.paint_name = name
+        :use_from(id) => cover.paint =
+          paints.get((id, cover.paint_name)) else return refused(reply, 422, "unused_finish")
+      }
+    }
+
+    covers.extend(design.covers)
+    car.parts[spot] = @carried(source, spot, design, none)
+  }
+
+  mixed = covers.filter(a => covers.any(b => a.paint_name == b.paint_name and a.paint != b.paint))
+  if not mixed.is_empty() {
+    expect texts(reply, "details.clashes", ".name") == mixed.map(cover => cover.paint_name)
+    return refused(reply, 409, "finish_clash")
+  }
+
+  expect reply.status() == 201
+  @cars.push(ModelCar { ..car, id: reply.int_at("id") })
+  true
+}
+
+fn refused(reply: Reply, status: Int, code: Str) -> Bool {
+  expect reply.status() == status and reply.text_at("code") == code
+  false
+}
+
+// If the choices that were drawn are refused, the director settles every name that has two paints.
+// They all get the paint of the first proposal that has the name, or else names of their own.
+fn Model.combine(edit self, picks: Picks, drawn: [Settle]) {
+  if @try_choices(picks, drawn.map(settle => settle.choice(picks))) { return }
+  var choices = List<ModelChoice>(), firsts = Map<Text, (Int, Paint)>()
+  for (proposal_id, name), paint in offered(picks) {
+    (first_id, first_paint) = firsts.get_or_insert(name, (proposal_id, paint))
+    if paint == first_paint { continue }
+    own_name = "paint {@cars.size}-{choices.size}"
+    action: Becomes = if drawn.size % 2 == 0 { :use_from(first_id) } else { :rename_to(own_name) }
+    choices.push(ModelChoice { proposal_id, name, action })
+  }
+
+  expect @try_choices(picks, choices)
 }
 
 // ## Running and comparing
@@ -261,7 +373,7 @@ fn Model.apply(edit self, action: Action) {
         == if applies { 204 } else { 404 }
       if applies { @comments[at].resolved_on.push(car) }
     }
-    :combine(drawn, left_out, settle) => @combine(@pick(drawn, left_out), settle)
+    :combine(drawn, left_out, settles) => @combine(@pick(drawn, left_out), settles)
   }
 }
 
@@ -273,9 +385,20 @@ fn ModelCar.compare_parts(self, shown: Reply) {
   designs = @filled().map(spot => @parts[spot].design)
   expect texts(shown, "parts", ".position") == names_of(@filled())
   expect texts(shown, "parts", ".model") == designs.map(design => design.shape)
-  expect texts(shown, "parts", ".surfaces.0.finish") == designs.map(design => design.paint_name)
-  palette = Map.of(designs, design => (design.paint_name, design.paint.color()))
-  expect texts(shown, "finishes", ".color") == palette.keys().sorted().map(name => palette[name])
+  for at, design in designs {
+    surfaces = List.filled_by(
+      shown.int_at("parts.{at}.surfaces.size"),
+      n => shown.json_at("parts.{at}.surfaces.{n}"),
+    )
+    expect surfaces == design.surfaces()
+  }
+
+  palette =
+    Map.of(designs.flat_map(design => design.covers), cover => (cover.paint_name, cover.paint))
+  finishes = palette.keys()
+    .sorted()
+    .map(name => studio.finish(name, palette[name].color, palette[name].texture))
+  expect shown.json_at("finishes") == "[{finishes.join(",")}]"
 
   expect texts(shown, "missing_positions", "")
     == names_of(required.filter(spot => not @parts.has(spot)))
@@ -333,14 +456,21 @@ fn Model.compare_comments(self, car: ModelCar, shown: Reply) {
 }
 
 // Each run starts from two rivals, whose midnights differ, and which have been reviewed. Only the
-// second has a spoiler.
+// second has a spoiler, and a trim on its roof.
 fn check(actions: [Action]) {
   with_server(() => {
     var model = Model { team: open_studio() }
-    for at, paint in Paint.all {
-      body = Design { shape: "round", paint_name: "midnight", paint }
-      var designs = Map.of(Spot.all.first_items(3 + at), spot => (spot, body))
-      designs[:seats] = Design { ..body, paint_name: "hide", paint: :black }
+    for at, paint in [Paint.navy, :black] {
+      body = Cover { material: :steel, paint_name: "midnight", paint }
+      var designs = Map.of(
+        Spot.all.first_items(3 + at),
+        spot => (spot, Design { shape: "round", covers: [body] }),
+      )
+      designs[:seats].covers = [Cover { ..body, paint_name: "hide", paint: :black }]
+      if at == 1 {
+        designs[:roof].covers.push(Cover { material: :wood, paint_name: "ink", paint: :navy })
+      }
+
       model.submit(designs, is_ann: at == 0)
       for subject in [Subject.part(:roof), :front_roof, :roof_seats, :roof_spoiler] {
         model.apply(:approve(u8(at), subject, none))
@@ -365,13 +495,13 @@ test "the server agrees with a plain model" (actions: Actions) {
 
 test "they agree on a review that combines combinations" {
   check([
-    :combine([0, 1, 1, 0], :spoiler, :rename(:roof)),
-    :combine([0, 1, 1, 0], :spoiler, :recolor(:roof, :front)),
+    :combine([0, 1, 1, 0], :spoiler, [:rename(:roof, :skin, :hide)]),
+    :combine([0, 1, 1, 0], :spoiler, [:recolor(:roof, :skin, :front)]),
     :approve(3, :front_roof, :seats),
     :revise(3, [:reshape(:seats)], true),
     :resolve(4, 5),
-    :combine([2, 4, 1, 0], :spoiler, :leave),
-    :combine([1, 2, 4, 0], :spoiler, :leave),
+    :combine([2, 4, 1, 0], :spoiler, []),
+    :combine([1, 2, 4, 0], :spoiler, []),
     :withdraw(3),
   ])
 }
@@ -382,8 +512,37 @@ test "they agree on parts that are taken out, put back, and lent by an incomplet
     :approve(2, :part(:roof), :front),
     :revise(2, [:reshape(:spoiler)], false),
     :approve(3, :roof_spoiler, none),
-    :combine([2, 2, 0, 3], none, :leave),
-    :combine([1, 2, 2, 1], :roof, :leave),
+    :combine([2, 2, 0, 3], none, []),
+    :combine([1, 2, 2, 1], :roof, []),
     :copy_of(1, [], true),
   ])
+}
+
+test "they agree on choices that meet each other" {
+  (to_ink, like_front) = (Settle.rename(:roof, :skin, :ink), Settle.recolor(:roof, :skin, :front))
+  choices: List<Settles> = [
+    [to_ink],  // The clash only moves, since the roof's trim is another ink.
+    [to_ink, :rename(:roof, :trim, :midnight)],  // The two names trade places.
+    [like_front, :recolor(:front, :skin, :roof)],  // So do the two paints, which settles nothing.
+    [like_front, :rename(:front, :skin, :ink)],  // The roof takes a paint that's being renamed.
+    [like_front, :recolor(:front, :skin, :front)],
+    [like_front, :rename(:spoiler, :skin, :hide)],  // These are about the same paint.
+    [:recolor(:roof, :trim, :front)],               // The front's proposal has no ink.
+  ]
+
+  check(choices.map(settles => Action.combine([0, 1, 1, 1], none, settles)))
+}
+
+test "they agree on which of a designer's changes to surfaces and paints make a revision" {
+  edits: List<Edits> = [
+    [:rename(:hide, :ink)],
+    [:rename(:hide, :midnight)],
+    [:repaint(:ink, :matte)],
+    [:strip_trim(:roof)],
+    [:cover(:front, :trim, :wood, :ink)],
+    [:cover(:roof, :trim, :steel, :ink)],
+    [],
+  ]
+
+  check(edits.flat_map(each => [Action.revise(1, each, true), :revise(1, each, false)]))
 }

@@ -53,18 +53,25 @@ pub fn open_studio() -> Team {
   team
 }
 
-pub fn finish(name: Str, color: Str) -> Text {
-  json.object().text("name", name).text("color", color).text("texture", "gloss").finish()
+pub fn finish(name: Str, color: Str, texture: Str = "gloss") -> Text {
+  json.object().text("name", name).text("color", color).text("texture", texture).finish()
 }
 
-pub fn part(position: Str, model: Str, finish_name: Str) -> Text {
-  surface = json.object().text("name", "skin").text("material", "steel").text("finish", finish_name)
+pub fn surface(name: Str, material: Str, finish_name: Str) -> Text {
+  json.object().text("name", name).text("material", material).text("finish", finish_name).finish()
+}
+
+pub fn part_with(position: Str, model: Str, surfaces: [Text]) -> Text {
   json.object()
     .text("position", position)
     .text("name", "Part")
     .text("model", model)
-    .put("surfaces", array([surface.finish()]))
+    .put("surfaces", array(surfaces))
     .finish()
+}
+
+pub fn part(position: Str, model: Str, finish_name: Str) -> Text {
+  part_with(position, model, [surface("skin", "steel", finish_name)])
 }
 
 pub fn proposal(finishes: [Text], parts: [Text], based_on: Int? = none) -> Text {
