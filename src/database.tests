@@ -4,6 +4,7 @@ import sql
 import server/db { Db }
 import server/scenarios
 import server/test_db
+import ./main
 import ./studio { approve, arrow, comment_on, open_studio, resolve, with_server }
 
 with scenarios, Keys, keys.KeyChecks = studio.test_keys()
@@ -143,6 +144,21 @@ test "a withdrawal can't be undone, and no review can be moved, reworded or dele
     expect outcome(["delete from approval"]) == broke("approval_is_kept")
     expect outcome(["delete from comment where id = 2"]) == broke("comment_is_kept")
     expect outcome(["delete from resolution"]) == broke("resolution_is_kept")
+  })
+}
+
+// The tests' database sorts text by its bytes, and most real ones sort it as a dictionary does.
+test "an unchanged part keeps its revision, however the database sorts its surfaces' names" {
+  // A column can't be altered once a rule reads it, so the server runs the later steps afterward.
+  as_dictionary: Sql = `alter table surface alter name type text collate "und-x-icu"`
+  test_db.run(main.main, Migrations.steps[..5], inserts: [as_dictionary], () => {
+    team = open_studio()
+    finishes = [studio.finish("Red", "#ff0000")]
+    surfaces = ["arch", "Zinc strip"].map(name => studio.surface(name, "steel", "Red"))
+    parts = [studio.part_with("roof", "targa", surfaces)]
+    _ = team.ann.post("/projects/1/proposals", studio.proposal(finishes, parts))
+    again = team.bo.post("/projects/1/proposals", studio.proposal(finishes, parts, based_on: 1))
+    expect again.int_at("parts.0.revision") == 1 and again.int_at("credits.size") == 1
   })
 }
 
