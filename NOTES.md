@@ -14,6 +14,7 @@
 5. My open comment stays with its part or join, wherever that goes, until it's resolved for that revision or an earlier one.
 6. Whoever designed a part is credited wherever it's used, and nobody else is.
 7. Making a new proposal never changes the ones that it draws on.
+8. A revision has the same materials and finishes in every proposal that has it, whatever they're called there.
 
 ## Other rules that a user would notice
 - A project or a proposal never changes and is never deleted. To revise a proposal, send all of it again with `based_on`. Any designer may build on any proposal of the project.

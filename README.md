@@ -70,14 +70,31 @@ A proposal is shown with its `parts`, `finishes`, `credits`, `missing_positions`
 A request that's malformed gets 400. One that breaks the studio's rules gets 422, or 409 for a clash of finishes, with a `code` and `details` (src/refusals.stet lists the codes).
 
 ## What's proved, and what's tested
-These are proved of the functions that decide, for any proposals and reviews that they're given:
-- Picks are accepted exactly when they fill every required position, name no position twice, and name only positions and parts that exist. Each part of the result is the one that was picked.
-- No name stands for two finishes in a combination. A finish is only renamed or replaced as the director chose, and nothing else about a part changes. With no choices, combining the picked parts is refused only for a clash.
-- A part keeps its revision exactly when nothing about it has changed but the names of its finishes.
-- An approval stands exactly when it isn't withdrawn and the proposal has every revision that it names. A part or a join is listed as unchecked exactly when no standing approval is about that very revision, or those two.
-- A comment is open exactly when the proposal has its revisions or later ones, and hasn't reached those of a resolution.
-- A part keeps its designers, and gains only a designer who changes it. The credits have exactly the designers of the proposal's parts, each with their positions.
+### Proved
+These are proved of the functions that decide, for any proposals and reviews that they're given. The numbers are those of the rules in NOTES.md.
+- Picks are accepted exactly when they fill every required position, name no position twice, and name only positions and parts that exist. Each part of the result is the one that was picked (1).
+- A designer's submission is accepted exactly when its positions exist, it repeats no position, finish or surface of a part, and it lists each finish that it uses. Each part is then just as it was sent.
+- No name stands for two finishes, in a submission or a combination. In a combination, a finish is only renamed or replaced as the director chose, and nothing else about a part changes (4).
+- A director's choices are accepted exactly when they name only finishes that the picked parts have, no two are about the same one, and no clash is left. This takes it that no saved proposal has two finishes under one name, which the database checks.
+- In a new version or a combination, a part keeps its revision exactly when nothing about it has changed but the names of its finishes. If it has changed, it follows its last revision. A part with none before it is a new revision (2, 3, 5).
+- An approval names the proposal's revision at every position in `about` and `depends_on`, and no others. A comment does the same for `about`. Either can be about any one part that the proposal has, or two that are neighbors, and nothing else (3, 5).
+- An approval stands exactly when it isn't withdrawn and the proposal has every revision that it names. A part or a join is listed as unchecked exactly when no standing approval is about that very revision, or those two (2, 3).
+- A comment is open exactly when the proposal has its revisions or later ones, and hasn't reached those of a resolution (5).
+- An approval is listed as dropped exactly when it stands where one of the parts that it's about came from, and doesn't stand here. A comment is listed exactly when it's open there, and this proposal lacks one of its parts. `changed` has exactly the positions that are the cause.
+- A part keeps its designers, and gains only a designer who changes it. A new part has only its own. The credits have exactly the designers of the proposal's parts, each with their positions (6).
+- The check for withdrawing an approval or resolving a comment passes exactly its author and the directors.
 
-The database refuses two parts in one position, two finishes under one name, an incomplete combination, an update to a saved proposal, and anything over a quota.
+The proofs stop at those functions. They don't cover what a route passes to one or does with its answer, or any SQL, and they don't rule out a panic. They also take it as given which spellings are one finish's name.
 
-The rest is only tested: reading requests, including a designer's submission and the spelling of finishes' names; saving and loading; putting replies together; the lists of what was dropped; and the roles. The tests run the real server against a plain model of the spec, with callers at the same time, and with crashes and lost replies during a combination. test/largest.py runs the largest car, and slow/full_project.py a project at its quotas.
+### Checked by the database at each commit
+Whichever program writes to it, the database refuses:
+- Two parts in one position, two finishes under one name, or an incomplete combination (1, 4).
+- Updating or deleting any row of a project or a proposal, or adding a part, a finish or a surface to a proposal that's already saved (7).
+- A proposal that shares a revision with another, unless it took that part from an older one and has the same surfaces, materials, colors and textures for it (8). Proposals from before this check was added weren't checked again.
+- Deleting or changing an approval, a comment or a resolution, apart from withdrawing an approval once (3, 5).
+- Anything over a quota.
+
+### Only tested
+The rest is only tested: reading requests, including the spelling of finishes' names; checking a new project's layout; saving and loading; putting replies together; and which role may use each route.
+
+The tests run the real server against a plain model of the spec. Its generated reviews have optional parts, incomplete proposals, parts with one or two finishes, and up to four finish choices that may meet each other. Other tests have callers at the same time, crashes and lost replies during a combination, and a search for any request that gets a 500. test/largest.py runs the largest car. slow/full_project.py runs a project at its quotas, and takes about three minutes. To run it, copy it into test/.
