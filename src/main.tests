@@ -87,3 +87,15 @@ test "no run of requests breaks a rule or gets a 500" (seed: request_search.Seed
   for_admin: [Str] = ["POST /accounts", "POST /accounts/:id/token"]
   request_search.run(with_server, seed, set_up_team, except: for_admin, requests: 200)
 }
+
+test "a new ADMIN_TOKEN shuts out whoever had the last one" {
+  with_server(() => {
+    reply = admin().post("/accounts/1/token", "")
+    Keys.put("ADMIN_TOKEN", "the admin's next token".bytes)
+    scenarios.start([])
+    expect admin().get("/accounts").status() == 401
+    if reply.status() == 201 {
+      expect studio.with_token("spare", reply.text_at("token")).get("/accounts").status() == 401
+    }
+  })
+}
