@@ -2,7 +2,7 @@
 import json
 import server/access_test { Customer }
 import server/request_search
-import server/scenarios { anonymous }
+import server/scenarios { TestClient, anonymous }
 import server/test_db
 import ./combinations { Pick }
 import ./palettes { Choice }
@@ -96,6 +96,45 @@ test "a new ADMIN_TOKEN shuts out whoever had the last one" {
     expect admin().get("/accounts").status() == 401
     if reply.status() == 201 {
       expect studio.with_token("spare", reply.text_at("token")).get("/accounts").status() == 401
+    }
+  })
+}
+
+// The accounts are the first admin, whose token is a setting, a second admin and an engineer.
+type AccountId = Int where 1 <= it <= 3
+type Renewal = by_route(AccountId) | by_setting
+type Renewals = List<Renewal> where it.size <= 6
+
+test "each account has just one token that works, which is its latest" (renewals: Renewals) {
+  set_time_limit(2m)
+  with_server(() => {
+    var holders: List<List<TestClient>> = [
+      [admin()],
+      [hire("al", "admin")],
+      [hire("eve", "engineer")],
+    ]
+    for at, renewal in renewals {
+      (id, token) = match renewal {
+        :by_route(id) => {
+          reply = (holders[0].last() else panic("it has one")).post("/accounts/{id}/token", "")
+          if id == 1 and reply.status() == 409 { continue }
+          (Int(id), reply.text_at("token"))
+        }
+        :by_setting => {
+          token = "the admin's token number {at}"
+          Keys.put("ADMIN_TOKEN", token.bytes)
+          scenarios.start([])
+          (1, token)
+        }
+      }
+
+      holders[id - 1].push(studio.with_token("holder {at}", token))
+    }
+
+    for clients in holders {
+      for at, client in clients {
+        expect client.get("/accounts").status() == if at == clients.size - 1 { 200 } else { 401 }
+      }
     }
   })
 }
