@@ -29,6 +29,7 @@
 - The same finish may have two names. A finish that no part uses isn't kept, so it can't clash.
 - A choice about a finish covers every part that's picked from that proposal. `use_from` has to name a proposal whose picked parts have that name.
 - A director who recolors a part isn't credited as its designer. They're the combination's author.
-- An account has one role, for good. To shut someone out, replace their token. Their approvals stand until they're withdrawn.
+- An account has one role, for good. To shut someone out, replace their token. Their approvals stand until they're withdrawn, and any tokens that they handed out as an admin work until those are replaced.
+- The first admin's only token is `ADMIN_TOKEN`, so asking the service to replace it gets 409.
 - A project has up to 50 positions and 200 joins, and a part has 1 to 20 surfaces. A name has up to 100 characters, a model 500 and a comment 2,000.
 - A project holds up to 1,000 proposals, 10,000 approvals (counting withdrawn ones), 5,000 comments and 20,000 resolutions. Past that, a write gets 409.

@@ -237,5 +237,15 @@ pub Migrations is db.Schema {
     db_rules.on_delete("approval_is_kept", "approval", "false"),
     db_rules.on_delete("comment_is_kept", "comment", "false"),
     db_rules.on_delete("resolution_is_kept", "resolution", "false"),
+
+    // The first admin's token is ADMIN_TOKEN. A stored one would outlast a change of that.
+    db.step(
+      "first_admin_has_no_stored_token",
+      """
+        update account set token_hash = null where id = 1;
+        alter table account add constraint first_admin_has_no_stored_token
+          check (id <> 1 or token_hash is null)
+        """,
+    ),
   ]
 }

@@ -162,6 +162,17 @@ test "an unchanged part keeps its revision, however the database sorts its surfa
   })
 }
 
+test "a token that an older build stored for the first admin stops working, and no other does" {
+  stored: Sql = """
+    update account set token_hash = sha256('spare') where id = 1;
+    insert into account (name, role, token_hash) values ('al', 'admin', sha256('al'))
+    """
+  test_db.run(main.main, Migrations.steps[..5], inserts: [stored], () => {
+    expect studio.with_token("spare", "spare").get("/accounts").status() == 401
+    expect studio.with_token("al", "al").get("/accounts").status() == 200
+  })
+}
+
 // A quota is counted again for each row that's added, so filler goes in with the rules turned off.
 fn fill(table: Literal, insert: Sql) {
   expect outcome(["alter table {Sql.name(table)} disable trigger user"]) == "saved"

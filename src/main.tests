@@ -90,13 +90,10 @@ test "no run of requests breaks a rule or gets a 500" (seed: request_search.Seed
 
 test "a new ADMIN_TOKEN shuts out whoever had the last one" {
   with_server(() => {
-    reply = admin().post("/accounts/1/token", "")
+    expect admin().post("/accounts/1/token", "").text_at("code") == "token_is_a_setting"
     Keys.put("ADMIN_TOKEN", "the admin's next token".bytes)
     scenarios.start([])
     expect admin().get("/accounts").status() == 401
-    if reply.status() == 201 {
-      expect studio.with_token("spare", reply.text_at("token")).get("/accounts").status() == 401
-    }
   })
 }
 
@@ -117,7 +114,8 @@ test "each account has just one token that works, which is its latest" (renewals
       (id, token) = match renewal {
         :by_route(id) => {
           reply = (holders[0].last() else panic("it has one")).post("/accounts/{id}/token", "")
-          if id == 1 and reply.status() == 409 { continue }
+          expect reply.status() == if id == 1 { 409 } else { 201 }
+          if id == 1 { continue }
           (Int(id), reply.text_at("token"))
         }
         :by_setting => {
