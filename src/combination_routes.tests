@@ -1,6 +1,10 @@
 import keys
+import sql
 import tasks
 import server/scenarios { Reply, TestClient }
+import server/test_db
+import ./database
+import ./main
 import ./studio { Team, approve, arrow, comment_on, ids, open_studio, refusal, with_server }
 
 with scenarios, Keys, keys.KeyChecks = studio.test_keys()
@@ -74,6 +78,28 @@ test "a finish's name is only kept if it can be sent back in a choice" {
     kept = renamed.text_at("parts.1.surfaces.0.finish")
     back = rename.replace("2", "3").replace("MIDNIGHT", kept)
     expect kept.size == 100 and combine(team.dee, 3, 3, 3, back).status() == 201
+  })
+}
+
+// Two rivals' fronts and roofs, as a build saved them before that limit. Both have a finish that
+// was typed as 100 of "ß", in different colors.
+const with_long_names: Sql = """
+  insert into project values (1, 'Buggy', '\{front,roof}', '\{}', '[]');
+  insert into proposal (id, project_id, title, author_id) values (8, 1, 'A', 1), (9, 1, 'B', 1);
+  insert into revision values
+    (8, 'front', 'Nose', 'nose', '\{}', '\{1}'), (9, 'roof', 'Roof', 'roof', '\{}', '\{1}');
+  insert into part values (8, 'front', 8), (9, 'roof', 9);
+  insert into finish select id, repeat('ss', 100), '#00000' || id, 'gloss' from proposal;
+  insert into surface select proposal_id, position, 'skin', 'steel', repeat('ss', 100) from part
+  """
+
+test "a clash under a longer name, which an older build saved, is settled by the name that's shown" {
+  test_db.run(main.main, database.Migrations.steps[..5], inserts: [with_long_names], () => {
+    dee = studio.hire("dee", "director")
+    picks = [Pick { position: "front", proposal_id: 8 }, Pick { position: "roof", proposal_id: 9 }]
+    shown = studio.combine(dee, picks).text_at("details.names.0")
+    choice = rename.replace("2", "9").replace("MIDNIGHT", shown)
+    expect shown.size == 200 and studio.combine(dee, picks, [choice]).status() == 201
   })
 }
 
