@@ -103,6 +103,17 @@ test "a clash under a longer name, which an older build saved, is settled by the
   })
 }
 
+// Every build has allowed 100 characters as they're typed.
+test "whichever letter fills a saved name, a choice that repeats what's shown is about that name" {
+  set_time_limit(2m)
+  for code in 0..=0x10ffff {
+    letter = "{Char.of(u32(code)) else continue}"
+    if finishes.canonical_name(letter) == letter or not names.is_name(letter) { continue }
+    shown = finishes.canonical_name(letter.repeat(100))
+    expect json.decode<NewChoice>(recolor.replace("midnight", shown)).choice().name == shown
+  }
+}
+
 test "a renamed finish keeps its part's approvals, and a replaced one ends them" {
   with_server(() => {
     team = with_rivals("#000000")
