@@ -25,7 +25,7 @@
 - One engineer's approval is enough, and each engineer can have one approval of the same thing with the same `depends_on`.
 - Approvals and comments belong to revisions. One that's added later shows in every proposal that it applies to, or that dropped it, including older ones.
 - A comment on a join is dropped if only one side comes along.
-- A finish is a color and a texture, and textures are compared exactly. Finishes' names are kept in lower case with no spaces at their ends, so "Midnight" and "midnight " are one name. The limit of 100 characters applies to that form too, in which "ß" is "ss".
+- A finish is a color and a texture, and textures are compared exactly. Finishes' names are kept in lower case with no spaces at their ends, so "Midnight" and "midnight " are one name. The limit of 100 characters applies to that form too, in which "ß" is "ss". A longer name that's already saved can be sent in a director's choice, but a designer's new version has to shorten it, which keeps the revision.
 - The same finish may have two names. A finish that no part uses isn't kept, so it can't clash.
 - A choice about a finish covers every part that's picked from that proposal. `use_from` has to name a proposal whose picked parts have that name.
 - A director who recolors a part isn't credited as its designer. They're the combination's author.

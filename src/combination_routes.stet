@@ -22,7 +22,7 @@ data NewPick is Json { position: Position, proposal_id: Int }
 type NewPicks = List<NewPick> where it.size <= 50
 
 type NewAction = rename_to(finishes.NewName) | use_from(Int)
-data NewChoice is Json { proposal_id: Int, name: Name, action: NewAction }
+data NewChoice is Json { proposal_id: Int, name: finishes.SavedName, action: NewAction }
 type NewChoices = List<NewChoice> where it.size <= 1000
 
 data NewCombination is Json { title: Name, picks: NewPicks, finish_choices: NewChoices = [] }

@@ -85,10 +85,10 @@ test "a finish's name is only kept if it can be sent back in a choice" {
 // was typed as 100 of "ß", in different colors.
 const with_long_names: Sql = """
   insert into project values (1, 'Buggy', '\{front,roof}', '\{}', '[]');
-  insert into proposal (id, project_id, title, author_id) values (8, 1, 'A', 1), (9, 1, 'B', 1);
-  insert into revision values
-    (8, 'front', 'Nose', 'nose', '\{}', '\{1}'), (9, 'roof', 'Roof', 'roof', '\{}', '\{1}');
-  insert into part values (8, 'front', 8), (9, 'roof', 9);
+  insert into proposal (project_id, title, author_id) values (1, 'Arrow', 1), (1, 'Bolt', 1);
+  insert into revision (position, name, model, earlier, designers) values
+    ('front', 'Nose', 'nose', '\{}', '\{1}'), ('roof', 'Roof', 'roof', '\{}', '\{1}');
+  insert into part values (1, 'front', 1), (2, 'roof', 2);
   insert into finish select id, repeat('ss', 100), '#00000' || id, 'gloss' from proposal;
   insert into surface select proposal_id, position, 'skin', 'steel', repeat('ss', 100) from part
   """
@@ -96,9 +96,9 @@ const with_long_names: Sql = """
 test "a clash under a longer name, which an older build saved, is settled by the name that's shown" {
   test_db.run(main.main, database.Migrations.steps[..5], inserts: [with_long_names], () => {
     dee = studio.hire("dee", "director")
-    picks = [Pick { position: "front", proposal_id: 8 }, Pick { position: "roof", proposal_id: 9 }]
+    picks = [Pick { position: "front", proposal_id: 1 }, Pick { position: "roof", proposal_id: 2 }]
     shown = studio.combine(dee, picks).text_at("details.names.0")
-    choice = rename.replace("2", "9").replace("MIDNIGHT", shown)
+    choice = rename.replace("MIDNIGHT", shown)
     expect shown.size == 200 and studio.combine(dee, picks, [choice]).status() == 201
   })
 }

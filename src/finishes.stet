@@ -27,5 +27,11 @@ pub type NewName = Text
   where names.is_name(it) and names.is_name(canonical_name(it)),
     "must have 1 to 100 characters, also in lower case, and not be blank"
 
+// A name that picks out a saved finish. Older builds only limited a name as it was typed, and each
+// of its 100 characters can become up to four.
+pub type SavedName = Text
+  where it.char_count() <= 400 and not unicode.trim(it).is_empty(),
+    "must have 1 to 400 characters, and not be blank"
+
 expect canonical_name(" Midnight Blue ") == "midnight blue"
 expect canonical_name("CRE\u{300}ME") == "crème"
