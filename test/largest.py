@@ -15,8 +15,8 @@ JOINS = list(itertools.combinations(POSITIONS, 2))[:200]
 HTTP = urllib.request.build_opener(urllib.request.ProxyHandler({}))
 
 
-def call(token, path, body=None, status=None):
-    data = None if body is None else json.dumps(body, ensure_ascii=False).encode()
+def call(token, path, body=None, status=None, escaped=False):
+    data = None if body is None else json.dumps(body, ensure_ascii=escaped).encode()
     headers = {"authorization": f"Bearer {token}", "content-type": "application/json"}
     try:
         reply = HTTP.open(urllib.request.Request(os.environ["URL"] + path, data, headers), timeout=60)
@@ -101,7 +101,9 @@ def combine_fifty_rivals(director, designer, engineer):
     fields = ["position", "name", "model", "surfaces"]
     parts = [{field: part[field] for field in fields} for part in made["parts"]]
     again = {"title": "Again", "based_on": made["id"], "finishes": made["finishes"], "parts": parts}
-    assert call(designer, f"{project}/proposals", again)["approvals"] == made["approvals"]
+    for escaped in (False, True):
+        version = call(designer, f"{project}/proposals", again, escaped=escaped)
+        assert version["approvals"] == made["approvals"]
     return project, rivals[0]
 
 
