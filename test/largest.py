@@ -15,7 +15,8 @@ JOINS = list(itertools.combinations(POSITIONS, 2))[:200]
 HTTP = urllib.request.build_opener(urllib.request.ProxyHandler({}))
 
 
-def call(token, path, body=None, status=None, escaped=False):
+def call(token, path, body=None, status=None, escaped=True):
+    """An escaped character takes up to 12 bytes, so that's the longest that a body can be."""
     data = None if body is None else json.dumps(body, ensure_ascii=escaped).encode()
     headers = {"authorization": f"Bearer {token}", "content-type": "application/json"}
     try:
@@ -37,7 +38,7 @@ def wait_for_server():
 
 
 def hire(role):
-    account = call(ADMIN, "/accounts", {"name": role, "role": role})
+    account = call(ADMIN, "/accounts", {"name": longest(role), "role": role})
     return call(ADMIN, f"/accounts/{account['id']}/token", {})["token"]
 
 
@@ -68,7 +69,7 @@ def largest_proposal(rival):
 
 def open_project(director):
     joins = [{"first": first, "second": second} for first, second in JOINS]
-    return call(director, "/projects", {"name": "Largest", "required": POSITIONS, "joins": joins})["id"]
+    return call(director, "/projects", {"name": longest(""), "required": POSITIONS, "joins": joins})["id"]
 
 
 def combine_fifty_rivals(director, designer, engineer):
