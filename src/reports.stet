@@ -18,8 +18,9 @@ import ./proposals { Heading }
 import ./reviews
 
 // The limits for a route that replies with a Report. The defaults are too low for a project that's
-// at its quotas, as slow/full_project.py shows.
-pub fn limits() -> http.Options { http.Options { max_body: 4 << 20, memory: 1 << 30, cpu: 5s } }
+// at its quotas, as slow/full_project.py shows. The largest submission is over 6 MB if its text is
+// escaped, as in test/largest.py.
+pub fn limits() -> http.Options { http.Options { max_body: 8 << 20, memory: 1 << 30, cpu: 5s } }
 
 data SurfaceView is Json { name: Text, material: Text, finish: Text }
 
