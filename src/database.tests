@@ -135,6 +135,8 @@ test "a withdrawal can't be undone, and no review can be moved, reworded or dele
     refused = broke("approval_is_only_withdrawn")
     expect outcome(["update approval set about = '[]'"]) == refused
     expect outcome(["update approval set withdrawn_by = 5, depends_on = '[]'"]) == refused
+    expect outcome(["update approval set withdrawn_by = 5, created_at = '2020-01-01'"])
+      == broke("approval_keeps_its_date")
     expect outcome(["update approval set withdrawn_by = 5"]) == "saved"
     expect outcome(["update approval set withdrawn_by = null"]) == refused
     expect outcome(["update approval set withdrawn_by = 2"]) == refused
