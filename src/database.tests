@@ -149,6 +149,33 @@ test "a withdrawal can't be undone, and no review can be moved, reworded or dele
   })
 }
 
+// This finds the columns by itself, including any that's added later.
+test "a withdrawal changes no other column of its approval" {
+  with_server(() => {
+    team = open_studio()
+    _ = team.dee.post("/projects", studio.coupe)
+    for _ in 0..2 { _ = team.ann.post("/projects/1/proposals", arrow()) }
+    _ = approve(team.eve, 1, ["roof"], ["seats"])
+
+    updates = test_db.rows("""
+      select format('update approval set withdrawn_by = 5, %1$I = %1$I + %2$L', column_name, '1')
+      from information_schema.columns
+      where table_name = 'approval' and column_name not like 'withdrawn%' and data_type <> 'jsonb'
+      union all
+      select format('update approval set withdrawn_by = 5, %I = %L', column_name, '[]')
+      from information_schema.columns where table_name = 'approval' and data_type = 'jsonb'
+      """)
+
+    expect updates.size >= 7
+    for update in updates {
+      expect outcome([
+        "select set_config('test.update', {update[0]}, true)",
+        "do $$ begin execute current_setting('test.update'); end $$",
+      ]).starts_with("it broke the rule approval_")
+    }
+  })
+}
+
 // The tests' database sorts text by its bytes, and most real ones sort it as a dictionary does.
 test "an unchanged part keeps its revision, however the database sorts its surfaces' names" {
   // A column can't be altered once a rule reads it, so the server runs the later steps afterward.
