@@ -247,5 +247,8 @@ pub Migrations is db.Schema {
           check (id <> 1 or token_hash is null)
         """,
     ),
+
+    // `approval_is_only_withdrawn` keeps an approval's other columns.
+    db_rules.on_update("approval_keeps_its_date", "approval", "new.created_at = old.created_at"),
   ]
 }
