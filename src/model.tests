@@ -50,6 +50,9 @@ type Action =
 
 type Actions = List<Action> where it.size <= 20
 
+// The reviews are of a coupe that isn't the studio's first project.
+const project = 2
+
 const required: List<Spot> = [:front, :roof, :seats]
 
 data Cover { material: Material, paint_name: Text, paint: Paint }
@@ -200,7 +203,8 @@ fn Model.submit(edit self, designs: Map<Spot, Design>, is_ann: Bool, base: Model
   })
 
   (client, designer) = if is_ann { (@team.ann, 3) } else { (@team.bo, 4) }
-  reply = client.post("/projects/1/proposals", studio.proposal(finishes.keys(), listed, base?.id))
+  reply =
+    client.post("/projects/{project}/proposals", studio.proposal(finishes.keys(), listed, base?.id))
 
   var car = ModelCar { id: reply.int_at("id"), parts: Map() }
   for spot, design in designs {
@@ -225,7 +229,7 @@ data ModelChoice is Json { proposal_id: Int, name: Text, action: Becomes }
 
 fn send(team: Team, picks: Picks, choices: [ModelChoice]) -> Reply {
   sent = picks.map((spot, source) => Pick { position: spot.name, proposal_id: source.id })
-  studio.combine(team.dee, sent, choices.map(choice => json.encode(choice)))
+  studio.combine(team.dee, sent, choices.map(choice => json.encode(choice)), project)
 }
 
 // If the picks that were drawn don't make a car, they're refused, and the director mends them.
@@ -455,11 +459,21 @@ fn Model.compare_comments(self, car: ModelCar, shown: Reply) {
   }
 }
 
+// The first project has reviews of its own, which shouldn't show in the model's.
+fn open_busy_studio() -> Team {
+  team = open_studio()
+  _ = team.ann.post("/projects/1/proposals", studio.arrow())
+  _ = studio.approve(team.eve, 1, ["front", "roof"])
+  _ = studio.comment_on(team.fay, 1, ["roof"])
+  expect team.dee.post("/projects", studio.coupe).int_at("id") == project
+  team
+}
+
 // Each run starts from two rivals, whose midnights differ, and which have been reviewed. Only the
 // second has a spoiler, and a trim on its roof.
 fn check(actions: [Action]) {
   with_server(() => {
-    var model = Model { team: open_studio() }
+    var model = Model { team: open_busy_studio() }
     for at, paint in [Paint.navy, :black] {
       body = Cover { material: :steel, paint_name: "midnight", paint }
       var designs = Map.of(

@@ -1,5 +1,6 @@
 import keys
 import server/scenarios { kill, start }
+import ./combinations { Pick }
 import ./studio { arrow, finish, open_studio, part, proposal, refusal, with_server }
 
 with scenarios, Keys, keys.KeyChecks = studio.test_keys()
@@ -66,6 +67,23 @@ test "a project lists its own proposals, and can't draw on another's" {
     expect team.eve.get("/projects/1/proposals").int_at("items.size") == 1
     expect team.eve.get("/projects/2/proposals").int_at("items.size") == 0
     expect team.eve.get("/projects/3/proposals").status() == 404
+  })
+}
+
+test "a proposal is judged by its own project's positions and joins" {
+  with_server(() => {
+    team = open_studio()
+    pickup = studio.coupe.replace("seats", "bed")
+    _ = team.dee.post("/projects", pickup)
+    expect refusal(team.ann.post("/projects/2/proposals", arrow()))
+      == `422 unknown_position ["seats"]`
+    added = team.ann.post("/projects/2/proposals", arrow().replace("seats", "bed"))
+    expect added.json_at("is_complete") == "true"
+    expect added.json_at("unchecked_joins.1") == `{"first":"roof","second":"bed"}`
+    expect studio.approve(team.eve, 1, ["roof", "bed"]).status() == 201
+
+    picks = ["front", "roof", "bed"].map(position => Pick { position, proposal_id: 1 })
+    expect studio.combine(team.dee, picks, project: 2).int_at("unchecked_joins.size") == 1
   })
 }
 

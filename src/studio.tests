@@ -119,10 +119,10 @@ pub fn resolve(client: TestClient, id: Int, comment_id: Int) -> Reply {
   client.post("/proposals/{id}/comments/{comment_id}/resolve", "")
 }
 
-pub fn combine(client: TestClient, picks: [Pick], choices: [Text] = []) -> Reply {
+pub fn combine(client: TestClient, picks: [Pick], choices: [Text] = [], project: Int = 1) -> Reply {
   body = json.object()
     .text("title", "Best of all")
     .put("picks", picks)
     .put("finish_choices", array(choices))
-  client.post("/projects/1/combinations", body.finish())
+  client.post("/projects/{project}/combinations", body.finish())
 }
