@@ -1,6 +1,7 @@
 import keys
 import tasks
 import server/scenarios
+import server/test_db
 import ./studio { approve, arrow, ids, open_studio, refusal, with_server }
 
 with scenarios, Keys, keys.KeyChecks = studio.test_keys()
@@ -52,6 +53,7 @@ test "its engineer or a director withdraws an approval, from every proposal at o
     for _ in 0..2 { expect team.eve.delete("/approvals/1").status() == 204 }
     expect team.dee.delete("/approvals/2").status() == 204
     expect team.dee.delete("/approvals/3").status() == 404
+    expect test_db.rows("select withdrawn_by from approval order by id") == [["5"], ["2"]]
     for id in [1, 2] {
       expect ids(team.bo.get("/proposals/{id}"), "approvals").is_empty()
     }

@@ -63,7 +63,7 @@ data Design { shape: Text, covers: List<Cover> }
 // `story` has each proposal that created or changed the part.
 data ModelPart { design: Design, story: List<Int>, designers: Set<Int>, source_id: Int? }
 
-data ModelCar { id: Int, parts: Map<Spot, ModelPart> }
+data ModelCar { id: Int, author_id: Int, parts: Map<Spot, ModelPart> }
 
 data ModelApproval {
   id: Int,
@@ -206,7 +206,7 @@ fn Model.submit(edit self, designs: Map<Spot, Design>, is_ann: Bool, base: Model
   reply =
     client.post("/projects/{project}/proposals", studio.proposal(finishes.keys(), listed, base?.id))
 
-  var car = ModelCar { id: reply.int_at("id"), parts: Map() }
+  var car = ModelCar { id: reply.int_at("id"), author_id: designer, parts: Map() }
   for spot, design in designs {
     car.parts[spot] = if base is some(source) and source.parts.has(spot) {
       @carried(source, spot, design, designer)
@@ -285,7 +285,7 @@ fn Model.try_choices(edit self, picks: Picks, choices: [ModelChoice]) -> Bool {
   actions = Map.of(choices, choice => ((choice.proposal_id, choice.name), choice.action))
   if actions.size < choices.size { return refused(reply, 422, "repeated_finish") }
 
-  var car = ModelCar { id: 0, parts: Map() }, covers = List<Cover>()
+  var car = ModelCar { id: 0, author_id: 2, parts: Map() }, covers = List<Cover>()
   for spot, source in picks {
     var design = copy source.parts[spot].design
     for edit cover in design.covers {
@@ -397,6 +397,12 @@ fn ModelCar.compare_parts(self, shown: Reply) {
     expect surfaces == design.surfaces()
   }
 
+  expect shown.int_at("author_id") == @author_id
+  for at, spot in @filled() {
+    expect json.parse(shown.json_at("parts.{at}")).at("source_id").opt_int()
+      == @parts[spot].source_id
+  }
+
   palette =
     Map.of(designs.flat_map(design => design.covers), cover => (cover.paint_name, cover.paint))
   finishes = palette.keys()
@@ -420,6 +426,11 @@ fn ModelCar.compare_parts(self, shown: Reply) {
 fn Model.compare_approvals(self, car: ModelCar, shown: Reply) {
   held = @approvals.filter(approval => approval.holds(car))
   expect ids(shown, "approvals") == held.map(approval => approval.id)
+  for at, approval in held {
+    expect shown.int_at("approvals.{at}.engineer_id") == 5
+    expect shown.int_at("approvals.{at}.proposal_id") == approval.on.id
+  }
+
   expect texts(shown, "unchecked_parts", "")
     == names_of(car.filled().filter(spot => not held.any(approval => approval.about == [spot])))
 
@@ -445,6 +456,8 @@ fn Model.compare_comments(self, car: ModelCar, shown: Reply) {
   for at, comment in open {
     is_outdated = not car.differs_from(comment.on, comment.about).is_empty()
     expect shown.json_at("open_comments.{at}.is_outdated") == "{is_outdated}"
+    expect shown.int_at("open_comments.{at}.author_id") == 6
+    expect shown.int_at("open_comments.{at}.proposal_id") == comment.on.id
   }
 
   dropped = @comments.filter(comment => {
