@@ -573,3 +573,16 @@ test "they agree on which of a designer's changes to surfaces and paints make a 
 
   check(edits.flat_map(each => [Action.revise(1, each, true), :revise(1, each, false)]))
 }
+
+test "they agree on a comment that's resolved in two lines of revisions, and open in a long third" {
+  roof_of = [0, 0, 0, 4, 5, 6, 7, 8].map(car => Action.revise(u8(car), [:reshape(:roof)], true))
+  check(
+    roof_of + [
+      :resolve(2, 0),
+      :resolve(3, 0),
+      // This is about a join, and stays resolved for the five revisions that follow.
+      :resolve(4, 1),
+      :combine([1, 9, 0, 0], :spoiler, [:recolor(:roof, :skin, :front)]),
+    ]
+  )
+}
