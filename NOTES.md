@@ -1,9 +1,12 @@
 # Notes
 
 ## Open questions about the spec
-- **What are a single part's "surroundings"?** Here, its own materials and finishes, and any other parts that the engineer lists in `depends_on`. A new neighbor alone doesn't end a part's approval, since the join's approval is what covers that.
+- **When is a part the same part?** Here, only when it was picked in a combination, or is in the same position of the proposal that a version is `based_on`. So a designer who sends a copy without `based_on`, or takes a part out and puts it back in a later version, gets its only credit and sheds its open comments, though it needs approving again. One who replaces a part outright shares the credit with its last designer. Rules 5 and 6 hold only in that sense. The alternative is for each submitted part to say where it came from, or to match parts by `model`.
+- **Should one person be able to use up a project's quotas?** The spec has none. Here they're shared and nothing frees them, so one designer's 1,000 proposals stop the director from combining, and anyone's 5,000 comments stop the engineers from commenting, for good. The alternative is a share for each account or role, which would also stop a busy designer sooner.
+- **What are a single part's "surroundings"?** Here, its own materials and finishes, and any other parts that the engineer lists in `depends_on`. A new neighbor alone doesn't end a part's approval, since the join's approval is what covers that, and an approval can't depend on a position staying empty. The alternative is to end it whenever a neighbor changes, arrives or leaves.
 - **Does a new finish make a new revision?** Here it does, so the part and its joins have to be approved again. A new name for the same finish doesn't.
 - **Does an open comment outlive a change to its part?** Here it does, marked as outdated, since a change needn't have answered it.
+- **Are finishes' names that only look alike one name?** Here they aren't, as with a doubled space or an invisible character. A combination then keeps both finishes, and the director isn't asked. The alternative is to report those as a clash too.
 - **May rivals see each other's proposals?** Here everyone with an account reads everything. One server is one studio.
 
 ## Rules that must always hold

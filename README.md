@@ -55,7 +55,7 @@ Each needs a bearer token. A write that's repeated with the same `Idempotency-Ke
 
 | Route | Who | What it does |
 |-|-|-|
-| `POST /accounts`, `POST /accounts/:id/token` | admin | Adds a `designer`, `engineer`, `director` or `admin`, and replaces their token |
+| `POST /accounts`, `POST /accounts/:id/token` | admin | Adds a `designer`, `engineer`, `director` or `admin`, and replaces their token. For the first admin, change `ADMIN_TOKEN` instead |
 | `POST /projects` | director | Sets a car's positions and joins |
 | `POST /projects/:id/proposals` | designer | Adds a proposal. With `"based_on": ID` it's a new version of that one, whose unchanged parts keep their revisions |
 | `POST /projects/:id/combinations` | director | Adds a proposal that's made of others' parts |
@@ -64,6 +64,8 @@ Each needs a bearer token. A write that's repeated with the same `Idempotency-Ke
 | `POST /proposals/:id/comments` | anyone | Comments on a part or a join |
 | `POST /proposals/:id/comments/:comment_id/resolve` | its author, or a director | Resolves it for that proposal's revisions, and later ones |
 | `GET /accounts`, `/projects`, `/projects/:id`, `/projects/:id/proposals`, `/proposals/:id` | anyone | Reads them |
+
+`GET /healthz` needs no token. It says that the server is up, even if the database isn't.
 
 A proposal is shown with its `parts`, `finishes`, `credits`, `missing_positions`, `approvals`, `unchecked_parts`, `unchecked_joins` and `open_comments`. `dropped_approvals` and `dropped_comments` have what its parts lost on the way from their sources, with the positions that `changed`.
 
@@ -78,23 +80,24 @@ These are proved of the functions that decide, for any proposals and reviews tha
 - A director's choices are accepted exactly when they name only finishes that the picked parts have, no two are about the same one, and no clash is left. This takes it that no saved proposal has two finishes under one name, which the database checks.
 - In a new version or a combination, a part keeps its revision exactly when nothing about it has changed but the names of its finishes. If it has changed, it follows its last revision. A part with none before it is a new revision (2, 3, 5).
 - An approval names the proposal's revision at every position in `about` and `depends_on`, and no others. A comment does the same for `about`. Either can be about any one part that the proposal has, or two that are neighbors, and nothing else (3, 5).
-- An approval stands exactly when it isn't withdrawn and the proposal has every revision that it names. A part or a join is listed as unchecked exactly when no standing approval is about that very revision, or those two (2, 3).
+- An approval stands exactly when it isn't withdrawn and the proposal has every revision that it names. A part, or a join that has both of its parts, is listed as unchecked exactly when no standing approval is about that very revision, or those two (2, 3).
 - A comment is open exactly when the proposal has its revisions or later ones, and hasn't reached those of a resolution (5).
 - An approval is listed as dropped exactly when it stands where one of the parts that it's about came from, and doesn't stand here. A comment is listed exactly when it's open there, and this proposal lacks one of its parts. `changed` has exactly the positions that are the cause.
-- A part keeps its designers, and gains only a designer who changes it. A new part has only its own. The credits have exactly the designers of the proposal's parts, each with their positions (6).
+- A part keeps its designers, and gains only a designer who changes it. A new part has only its own. The designers to credit are exactly those of the proposal's parts, each with their positions (6). Looking them up for the reply is only tested.
 - The check for withdrawing an approval or resolving a comment passes exactly its author and the directors.
 
-The proofs stop at those functions. They don't cover what a route passes to one or does with its answer, or any SQL, and they don't rule out a panic. They also take it as given which spellings are one finish's name.
+The proofs stop at those functions. They don't cover what a route passes to one or does with its answer, or any SQL, and they don't rule out a panic. They also take it as given which spellings are one finish's name. They follow a part only through `based_on` and picks, so a copy that's sent afresh has none of its comments or credit (the first question in NOTES.md).
 
 ### Checked by the database at each commit
 Whichever program writes to it, the database refuses:
 - Two parts in one position, two finishes under one name, or an incomplete combination (1, 4).
-- Updating or deleting any row of a project or a proposal, or adding a part, a finish or a surface to a proposal that's already saved (7).
+- Updating or deleting any row of a project or a proposal, or adding a part, a finish or a surface to a proposal that's already saved (7). That goes by the proposal's `created_at`, so an import that keeps old dates has to turn off the three `_comes_with_proposal` rules.
 - A proposal that shares a revision with another, unless it took that part from an older one and has the same surfaces, materials, colors and textures for it (8). Proposals from before this check was added weren't checked again.
 - Deleting or changing an approval, a comment or a resolution, apart from withdrawing an approval once (3, 5).
 - Anything over a quota.
+- A stored token for the first admin.
 
 ### Only tested
-The rest is only tested: reading requests, including the spelling of finishes' names; checking a new project's layout; saving and loading; putting replies together; and which role may use each route.
+The rest is only tested: reading requests, including the spelling of finishes' names; checking a new project's layout; saving and loading; putting replies together, including whether a designer's proposal is complete; tokens; and which role may use each route.
 
 The tests run the real server against a plain model of the spec. Its generated reviews have optional parts, incomplete proposals, parts with one or two finishes, and up to four finish choices that may meet each other. Other tests have callers at the same time, crashes and lost replies during a combination, and a search for any request that gets a 500. test/largest.py runs the largest car. slow/full_project.py runs a project at its quotas, and takes about three minutes. To run it, copy it into test/.
