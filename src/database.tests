@@ -1,8 +1,9 @@
 // The rules that the database keeps, whichever code writes to it.
 import keys
 import sql
+import tasks
 import server/db { Db }
-import server/scenarios
+import server/scenarios { Reply }
 import server/test_db
 import ./main
 import ./studio { approve, arrow, comment_on, open_studio, resolve, with_server }
@@ -254,5 +255,80 @@ test "a project takes proposals, approvals and comments up to its quotas, and no
         """,
     )
     expect resolve(team.eve, 1, 5000).status() == 409
+  })
+}
+
+// ## Each account's share of a quota
+
+fn is_over_share(reply: Reply, share: Str) -> Bool {
+  reply.status() == 409
+    and reply.text_at("error").contains("account has reached its share of {share}")
+}
+
+test "a designer's loop stops at 500 proposals, and everyone else carries on" {
+  set_time_limit(5m)
+  with_server(() => {
+    team = open_studio(studio.buggy)
+    body = studio.buggy_in("Navy", "#000080")
+    for _ in 0..500 {
+      expect team.bo.post("/projects/1/proposals", body).status() == 201
+    }
+
+    expect is_over_share(team.bo.post("/projects/1/proposals", body), "500")
+
+    expect team.ann.post("/projects/1/proposals", body).status() == 201
+    expect studio.combine(team.dee, studio.front_and_roof(1, 2)).status() == 201
+    expect comment_on(team.bo, 1, ["roof"]).status() == 201
+    _ = team.dee.post("/projects", studio.buggy)
+    expect team.bo.post("/projects/2/proposals", body).status() == 201
+  })
+}
+
+test "of eight comments that are sent at once, only one gets the last place in a share" {
+  set_time_limit(2m)
+  with_server(() => {
+    team = open_studio(studio.buggy)
+    _ = team.ann.post("/projects/1/proposals", studio.buggy_in("Navy", "#000080"))
+    fill(
+      "comment",
+      """
+        insert into comment (project_id, proposal_id, author_id, about, text)
+        select 1, 1, 4, '[]', 'Filler' from generate_series(1, 2499)
+        """,
+    )
+
+    replies = tasks.map_index(8, _ => comment_on(team.bo, 1, ["roof"]))
+    expect replies.count(reply => reply.status() == 201) == 1
+    expect replies.count(reply => is_over_share(reply, "2,500")) == 7
+    expect test_db.rows("select count(*) from comment where author_id = 4") == [["2500"]]
+    expect comment_on(team.eve, 1, ["roof"]).status() == 201
+  })
+}
+
+// Eve has approved the front 6,000 times, each depending on another choice of 13 optional parts.
+const with_many_approvals: Sql = """
+  insert into account (name, role, token_hash) values ('eve', 'engineer', sha256('eve'));
+  insert into project values
+    (1, 'Buggy', '\{front,roof}', array(select 'lamp-' || generate_series(10, 22)), '[]');
+  insert into proposal (project_id, title, author_id) values (1, 'Arrow', 1);
+  insert into revision (position, name, model, earlier, designers)
+  select unnest(required || optional), 'Part', 'part', '\{}', '\{1}' from project;
+  insert into part select 1, position, id from revision;
+  insert into approval (project_id, proposal_id, engineer_id, about, depends_on)
+  select 1, 1, 2, '[\{"position": "front", "revision": 1}]', (
+    select jsonb_agg(jsonb_build_object('position', position, 'revision', id) order by id)
+    from revision where id > 2 and (n >> (id::int - 3)) % 2 = 1)
+  from generate_series(1, 6000) n
+  """
+
+test "an engineer who was already over her share keeps her approvals, and can withdraw them" {
+  set_time_limit(2m)
+  test_db.run(main.main, Migrations.steps[..8], inserts: [with_many_approvals], () => {
+    eve = studio.with_token("eve", "eve")
+    expect eve.get("/proposals/1").int_at("approvals.size") == 6000
+    expect is_over_share(approve(eve, 1, ["roof"]), "5,000")
+    expect eve.delete("/approvals/1").status() == 204
+    expect eve.get("/proposals/1").int_at("approvals.size") == 5999
+    expect approve(studio.hire("fay", "engineer"), 1, ["roof"]).status() == 201
   })
 }

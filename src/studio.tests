@@ -31,6 +31,8 @@ pub fn hire(name: Str, role: Str) -> TestClient {
 
 pub const coupe: Str = `{"name": "Coupe", "required": ["front", "roof", "seats"], "optional": ["spoiler"], "joins": [{"first": "front", "second": "roof"}, {"first": "roof", "second": "seats"}, {"first": "roof", "second": "spoiler"}]}`
 
+pub const buggy: Str = `{"name": "Buggy", "required": ["front", "roof"], "joins": [{"first": "front", "second": "roof"}]}`
+
 // A refusal in one line, as in `422 unknown_position ["boot"]`.
 pub fn refusal(reply: Reply) -> Text {
   "{reply.status()} {reply.text_at("code")} {reply.json_at("details.names")}"
@@ -39,8 +41,8 @@ pub fn refusal(reply: Reply) -> Text {
 // Dee directs, Ann and Bo design, and Eve and Fay are engineers. Their ids are 2 to 6.
 pub data Team { dee: TestClient, ann: TestClient, bo: TestClient, eve: TestClient, fay: TestClient }
 
-// Hires the team, and opens the coupe as project 1.
-pub fn open_studio() -> Team {
+// Hires the team, and opens project 1.
+pub fn open_studio(project: Str = coupe) -> Team {
   team = Team {
     dee: hire("dee", "director"),
     ann: hire("ann", "designer"),
@@ -49,7 +51,7 @@ pub fn open_studio() -> Team {
     fay: hire("fay", "engineer"),
   }
 
-  expect team.dee.post("/projects", coupe).status() == 201
+  expect team.dee.post("/projects", project).status() == 201
   team
 }
 
@@ -98,6 +100,18 @@ pub fn arrow(based_on: Int? = none) -> Text {
     ],
     based_on,
   )
+}
+
+// A complete buggy, with one finish.
+pub fn buggy_in(name: Str, color: Str) -> Text {
+  proposal([finish(name, color)], [part("front", "nose", name), part("roof", "canopy", name)])
+}
+
+pub fn front_and_roof(front_id: Int, roof_id: Int) -> List<Pick> {
+  [
+    Pick { position: "front", proposal_id: front_id },
+    Pick { position: "roof", proposal_id: roof_id },
+  ]
 }
 
 pub fn approve(client: TestClient, id: Int, about: [Text], depends_on: [Text] = []) -> Reply {
