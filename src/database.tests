@@ -3,7 +3,7 @@ import keys
 import sql
 import tasks
 import server/db { Db }
-import server/scenarios { Reply }
+import server/scenarios { Reply, TestClient }
 import server/test_db
 import ./main
 import ./studio { approve, arrow, comment_on, open_studio, resolve, with_server }
@@ -330,5 +330,104 @@ test "an engineer who was already over her share keeps her approvals, and can wi
     expect eve.delete("/approvals/1").status() == 204
     expect eve.get("/proposals/1").int_at("approvals.size") == 5999
     expect approve(studio.hire("fay", "engineer"), 1, ["roof"]).status() == 201
+  })
+}
+
+// Each way of using up a quota, with the table that it adds to and the project's whole quota.
+table Write | rows: Literal | quota: Int | role: Str {
+  submit    | "proposal"    | 1000       | "designer"
+  combine   | "proposal"    | 1000       | "director"
+  approve   | "approval"    | 10_000     | "engineer"
+  comment   | "comment"     | 5000       | "designer"
+  resolve   | "resolution"  | 20_000     | "director"
+}
+
+// Projects 1 and 2 each have a proposal with the same id, and those take turns in having a comment.
+// Writes that differ in `nth`, which is 0 to 2, don't repeat each other.
+fn Write.send(self, client: TestClient, project: Int, nth: Int) -> Reply {
+  about: List<List<Text>> = [["front"], ["roof"], ["front", "roof"]]
+  match self {
+    :submit => client.post("/projects/{project}/proposals", studio.buggy_in("Navy", "#000080"))
+    :combine => studio.combine(client, studio.front_and_roof(project, project), project: project)
+    :approve => approve(client, project, about[nth])
+    :comment => comment_on(client, project, about[nth])
+    :resolve => resolve(client, project, 2 * nth + project)
+  }
+}
+
+// Gives the account this many rows in project 1. Its approvals have been withdrawn by the director,
+// and its resolutions are of the admin's comments.
+fn Write.fill_for(self, account: Int, count: Int) {
+  match self {
+    :submit | :combine => fill(
+      "proposal",
+      """
+        insert into proposal (project_id, title, author_id)
+        select 1, 'Filler', {account} from generate_series(1, {count})
+        """,
+    )
+    :approve => fill(
+      "approval",
+      """
+        insert into approval (project_id, proposal_id, engineer_id, about, depends_on, withdrawn_by)
+        select 1, 1, {account}, '[]', '[]', 2 from generate_series(1, {count})
+        """,
+    )
+    :comment => fill(
+      "comment",
+      """
+        insert into comment (project_id, proposal_id, author_id, about, text)
+        select 1, 1, {account}, '[]', 'Filler' from generate_series(1, {count})
+        """,
+    )
+    :resolve => {
+      Write.submit.fill_for(1, 100)
+      Write.comment.fill_for(1, 100)
+      fill(
+        "resolution",
+        """
+          insert into resolution (comment_id, proposal_id, resolved_by, about)
+          select comment.id, proposal.id, {account}, '[]'
+          from comment join proposal on title = 'Filler' where text = 'Filler' limit {count}
+          """,
+      )
+    }
+  }
+}
+
+test "whatever an account adds, it stops at half of that quota, and only there" {
+  set_time_limit(2m)
+  write = each(Write.all)
+  with_server(() => {
+    team = open_studio(studio.buggy)
+    _ = team.dee.post("/projects", studio.buggy)
+    for project in [1, 2] { _ = Write.submit.send(team.ann, project, 0) }
+    for at in 0..6 { _ = Write.comment.send(team.eve, at % 2 + 1, 0) }
+
+    // Its id is 7. What it adds to the other project doesn't count here.
+    busy = studio.hire("busy", write.role)
+    expect write.send(busy, 2, 0).status() < 300
+    share = write.quota / 2
+    write.fill_for(7, share - 1)
+
+    count: Sql = "select count(*) from {Sql.name(write.rows)}"
+    before = test_db.rows(count)[0][0]?.to_int() else panic("it's a count")
+    replies = tasks.map_index(3, nth => write.send(busy, 1, nth))
+    expect replies.count(reply => is_over_share(reply, share.with_commas())) == 2
+    expect test_db.rows(count) == [["{before + 1}"]]
+
+    refused = replies.find_where(reply => reply.status() == 409) else panic("two were")
+    expect write.send(studio.hire("colleague", write.role), 1, refused).status() < 300
+    expect write.send(busy, 2, 1).status() < 300
+    other = if write == :comment { Write.submit } else { Write.comment }
+    expect other.send(busy, 1, 0).status() == 201
+  })
+}
+
+test "every quota is among those writes, including any that's added later" {
+  with_server(() => {
+    quotas = test_db.rows("select name from st_step where name like '%_fit_quota'")
+    expect Set.of(quotas.filter_map(found => found[0]))
+      == Set.of(Write.all.map(write => "{write.rows}s_fit_quota"))
   })
 }
