@@ -2,7 +2,6 @@
 
 ## Open questions about the spec
 - **When is a part the same part?** Here, only when it was picked in a combination, or is in the same position of the proposal that a version is `based_on`. So a designer who sends a copy without `based_on`, or takes a part out and puts it back in a later version, gets its only credit and sheds its open comments, though it needs approving again. One who replaces a part outright shares the credit with its last designer. Rules 5 and 6 hold only in that sense. The alternative is for each submitted part to say where it came from, or to match parts by `model`.
-- **Should one person be able to use up a project's quotas?** The spec has none. Here they're shared and nothing frees them, so one designer's 1,000 proposals stop the director from combining, and anyone's 5,000 comments stop the engineers from commenting, for good. The alternative is a share for each account or role, which would also stop a busy designer sooner.
 - **What are a single part's "surroundings"?** Here, its own materials and finishes, and any other parts that the engineer lists in `depends_on`. A new neighbor alone doesn't end a part's approval, since the join's approval is what covers that, and an approval can't depend on a position staying empty. The alternative is to end it whenever a neighbor changes, arrives or leaves.
 - **Does a new finish make a new revision?** Here it does, so the part and its joins have to be approved again. A new name for the same finish doesn't.
 - **Does an open comment outlive a change to its part?** Here it does, marked as outdated, since a change needn't have answered it.
@@ -18,6 +17,7 @@
 6. Whoever designed a part is credited wherever it's used, and nobody else is.
 7. Making a new proposal never changes the ones that it draws on.
 8. A revision has the same materials and finishes in every proposal that has it, whatever they're called there.
+9. No account can add more than half of any of a project's quotas.
 
 ## Other rules that a user would notice
 - A project or a proposal never changes and is never deleted. To revise a proposal, send all of it again with `based_on`. Any designer may build on any proposal of the project.
@@ -36,3 +36,4 @@
 - The first admin's only token is `ADMIN_TOKEN`, so asking the service to replace it gets 409.
 - A project has up to 50 positions and 200 joins, and a part has 1 to 20 surfaces. A name has up to 100 characters, a model 500 and a comment 2,000.
 - A project holds up to 1,000 proposals, 10,000 approvals (counting withdrawn ones), 5,000 comments and 20,000 resolutions. Past that, a write gets 409.
+- An account's share of a project is 500 proposals (counting combinations), 5,000 approvals (counting withdrawn ones), 2,500 comments and 10,000 resolutions (those that it made, of anyone's comments). Past that, its write gets 409 `share_reached`, even if the project is full too. An account that's over its share keeps what it saved, and can still withdraw its approvals.

@@ -71,6 +71,8 @@ A proposal is shown with its `parts`, `finishes`, `credits`, `missing_positions`
 
 A request that's malformed gets 400. One that breaks the studio's rules gets 422, or 409 for a clash of finishes, with a `code` and `details` (src/refusals.stet lists the codes).
 
+A project has quotas for proposals, approvals, comments and resolutions, and one account can add at most half of each. Past its share, a write gets 409 `share_reached`. Several accounts together can still fill a project, and nothing frees the room.
+
 ## What's proved, and what's tested
 ### Proved
 These are proved of the functions that decide, for any proposals and reviews that they're given. The numbers are those of the rules in NOTES.md.
@@ -94,10 +96,10 @@ Whichever program writes to it, the database refuses:
 - Updating or deleting any row of a project or a proposal, or adding a part, a finish or a surface to a proposal that's already saved (7). That goes by the proposal's `created_at`, so an import that keeps old dates has to turn off the three `_comes_with_proposal` rules.
 - A proposal that shares a revision with another, unless it took that part from an older one and has the same surfaces, materials, colors and textures for it (8). Proposals from before this check was added weren't checked again.
 - Deleting or changing an approval, a comment or a resolution, apart from withdrawing an approval once (3, 5).
-- Anything over a quota.
+- Anything over one of a project's quotas.
 - A stored token for the first admin.
 
 ### Only tested
-The rest is only tested: reading requests, including the spelling of finishes' names; checking a new project's layout; saving and loading; putting replies together, including whether a designer's proposal is complete; tokens; and which role may use each route.
+The rest is only tested: reading requests, including the spelling of finishes' names; checking a new project's layout; each account's share of the quotas (9), which the server counts in the write's own transaction; saving and loading; putting replies together, including whether a designer's proposal is complete; tokens; and which role may use each route.
 
 The tests run the real server against a plain model of the spec. Its generated reviews have optional parts, incomplete proposals, parts with one or two finishes, and up to four finish choices that may meet each other. Other tests have callers at the same time, crashes and lost replies during a combination, and a search for any request that gets a 500. test/largest.py runs the largest car. slow/full_project.py runs a project at its quotas, and takes about three minutes. To run it, copy it into test/.

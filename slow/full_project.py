@@ -27,13 +27,14 @@ select project_id, proposal_id, author_id, about, text from comment, generate_se
 def main(director, designer, engineer):
     project = f"/projects/{open_project(director)}"
     versions = []
+    designers = [designer, hire("designer")]  # Each can only add half of the proposals.
     began = time.time()
     for n in range(998):
         proposal = largest_proposal(0)
         for part in proposal["parts"]:
             part["model"] = longest(str(n), 500)
         proposal["based_on"] = versions[-1] if versions else None
-        versions.append(call(designer, f"{project}/proposals", proposal)["id"])
+        versions.append(call(designers[n % 2], f"{project}/proposals", proposal)["id"])
     print(f"saved 998 versions in {time.time() - began:.0f} s")
 
     for join in JOINS:

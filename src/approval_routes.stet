@@ -10,6 +10,7 @@ import ./names { Position, Subject }
 import ./pins { Pin }
 import ./proposals
 import ./reviews { ApprovalRow }
+import ./shares
 
 pub fn add_routes(edit router: http.Router<Text>) {
   router.change("POST /proposals/:id/approvals", add_approval)
@@ -32,6 +33,7 @@ fn add_approval(engineer: Engineer, edit tx: Tx, id: Int, new: NewApproval) -> C
     """)
     else fail error.conflict("you have approved this already", code: "already_approved")
 
+  shares.check(edit tx, :approvals, proposal.heading.project_id, engineer.id)
   Created(added.approval())
 }
 

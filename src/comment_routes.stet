@@ -8,9 +8,10 @@ import server/verbs { Verbs }
 import ./access
 import ./names { Subject }
 import ./pins
-import ./proposals
+import ./proposals { Proposal }
 import ./reports { CommentView }
 import ./reviews
+import ./shares
 
 pub fn add_routes(edit router: http.Router<Text>) {
   router.change("POST /proposals/:id/comments", add_comment)
@@ -39,6 +40,7 @@ fn add_comment(
     returning id
     """))
 
+  shares.check(edit tx, :comments, proposal.heading.project_id, author_id)
   Created(CommentView {
     id: added,
     author_id,
@@ -52,7 +54,7 @@ fn add_comment(
 // Settles the comment for this proposal's revisions. If it's settled for them already, this does
 // nothing.
 fn resolve_comment(caller: SignedIn<Text>, edit tx: Tx, id: Int, comment_id: Int) {
-  car = proposals.load(edit tx, id).car
+  Proposal { heading, car, .. } = proposals.load(edit tx, id)
   comment = error.found(reviews.find_comment(edit tx, comment_id))
   if not comment.applies_to(car) { fail error.not_found() }
   closer = access.closer(caller, comment.author_id)
@@ -67,4 +69,6 @@ fn resolve_comment(caller: SignedIn<Text>, edit tx: Tx, id: Int, comment_id: Int
     values ({comment_id}, {id}, {closer.id}, {json.AsText(about)})
     on conflict do nothing
     """)
+
+  shares.check(edit tx, :resolutions, heading.project_id, closer.id)
 }

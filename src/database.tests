@@ -210,6 +210,7 @@ fn fill(table: Literal, insert: Sql) {
   expect outcome(["alter table {Sql.name(table)} enable trigger user"]) == "saved"
 }
 
+// The filler is other accounts', so those that call are well within their shares.
 test "a project takes proposals, approvals and comments up to its quotas, and no more" {
   set_time_limit(2m)
   with_server(() => {
@@ -219,7 +220,7 @@ test "a project takes proposals, approvals and comments up to its quotas, and no
       "proposal",
       """
         insert into proposal (project_id, title, author_id)
-        select 1, 'Filler', 3 from generate_series(1, 998)
+        select 1, 'Filler', 1 from generate_series(1, 998)
         """,
     )
     expect [201, 409].all(
@@ -230,7 +231,7 @@ test "a project takes proposals, approvals and comments up to its quotas, and no
       "approval",
       """
         insert into approval (project_id, proposal_id, engineer_id, about, depends_on, withdrawn_by)
-        select 1, 1, 5, '[]', '[]', 5 from generate_series(1, 9999)
+        select 1, 1, 6, '[]', '[]', 6 from generate_series(1, 9999)
         """,
     )
     expect approve(team.eve, 1, ["roof"]).status() == 201
@@ -241,7 +242,7 @@ test "a project takes proposals, approvals and comments up to its quotas, and no
       "comment",
       """
         insert into comment (project_id, proposal_id, author_id, about, text)
-        select 1, 1, 5, '[]', 'Filler' from generate_series(1, 4999)
+        select 1, 1, 6, '[]', 'Filler' from generate_series(1, 4999)
         """,
     )
     expect [201, 409].all(status => comment_on(team.eve, 1, ["roof"]).status() == status)
@@ -250,7 +251,7 @@ test "a project takes proposals, approvals and comments up to its quotas, and no
       "resolution",
       """
         insert into resolution (comment_id, proposal_id, resolved_by, about)
-        select comment_id, proposal_id, 5, '[]'
+        select comment_id, proposal_id, 6, '[]'
         from generate_series(1, 4000) comment_id, generate_series(1, 5) proposal_id
         """,
     )
@@ -388,7 +389,10 @@ fn Write.fill_for(self, account: Int, count: Int) {
         """
           insert into resolution (comment_id, proposal_id, resolved_by, about)
           select comment.id, proposal.id, {account}, '[]'
-          from comment join proposal on title = 'Filler' where text = 'Filler' limit {count}
+          from comment join proposal on title = 'Filler'
+          where text = 'Filler' and not exists (
+            select 1 from resolution where comment_id = comment.id and proposal_id = proposal.id)
+          limit {count}
           """,
       )
     }
@@ -429,5 +433,23 @@ test "every quota is among those writes, including any that's added later" {
     quotas = test_db.rows("select name from st_step where name like '%_fit_quota'")
     expect Set.of(quotas.filter_map(found => found[0]))
       == Set.of(Write.all.map(write => "{write.rows}s_fit_quota"))
+  })
+}
+
+test "two accounts can fill a project, and each caller is told which limit they met" {
+  set_time_limit(2m)
+  write = each(Write.all)
+  with_server(() => {
+    team = open_studio(studio.buggy)
+    _ = Write.submit.send(team.ann, 1, 0)
+    _ = Write.comment.send(team.eve, 1, 0)
+    busy = studio.hire("busy", write.role)
+    share = write.quota / 2
+    for account in [6, 7] { write.fill_for(account, share) }
+
+    expect is_over_share(write.send(busy, 1, 0), share.with_commas())
+    expect write.send(studio.hire("late", write.role), 1, 0)
+      .text_at("error")
+      .contains("project has reached its limit of {write.quota.with_commas()}")
   })
 }

@@ -12,6 +12,7 @@ import ./layouts { Join, Layout }
 import ./palettes { Choice }
 import ./parts { Car, Design, Draft, Part, Surface }
 import ./refusals { Refusal }
+import ./shares
 
 pub data Heading is Json, Row {
   id: Int,
@@ -118,6 +119,7 @@ pub fn save(
     values ({project_id}, {title}, {author.id}, {finish_choices}) returning id
     """))
 
+  shares.check(edit tx, :proposals, project_id, author.id)
   for draft in drafts {
     revision = draft.revision else add_revision(edit tx, author, draft)
     tx.execute("""
