@@ -1,0 +1,147 @@
+// Which spellings are one finish's name, wherever they're sent or were saved.
+import keys
+import sql
+import server/scenarios { Reply }
+import server/test_db
+import ./database
+import ./main
+import ./palettes { Choice }
+import ./studio { Team, buggy, buggy_in, combine, finish, front_and_roof, part, proposal, refusal }
+
+with scenarios, Keys, keys.KeyChecks = studio.test_keys()
+
+const navy: Str = "#000080"
+const black: Str = "#000000"
+
+fn rename(proposal_id: Int, name: Str, new_name: Str) -> Text {
+  json.encode(Choice { proposal_id, name, action: :rename_to(new_name) })
+}
+
+fn use_from(proposal_id: Int, name: Str, other_id: Int) -> Text {
+  json.encode(Choice { proposal_id, name, action: :use_from(other_id) })
+}
+
+// The name and the color of each part's finish.
+fn paints(shown: Reply) -> List<(Text, Text)> {
+  colors = Map.of_pairs(List.filled_by(shown.int_at("finishes.size"), at => {
+    (shown.text_at("finishes.{at}.name"), shown.text_at("finishes.{at}.color"))
+  }))
+
+  List.filled_by(shown.int_at("parts.size"), at => {
+    name = shown.text_at("parts.{at}.surfaces.0.finish")
+    (name, colors[name])
+  })
+}
+
+test "a name that's pasted with other spaces or invisible characters clashes with the plain one" {
+  pasted =
+    each("Deep\u{a0}Blue", "Deep  Blue", "Deep\tBlue", "Deep \u{200b}Blue", "Deep Bl\u{ad}ue")
+  studio.with_server(() => {
+    team = studio.open_studio(buggy)
+    _ = team.ann.post("/projects/1/proposals", buggy_in("Deep Blue", navy))
+    bolt = team.bo.post("/projects/1/proposals", buggy_in(pasted, black))
+    _ = studio.approve(team.eve, 2, ["roof"])
+    picks = front_and_roof(1, 2)
+    expect refusal(combine(team.dee, picks)) == `409 finish_clash ["deep blue"]`
+    expect bolt.text_at("finishes.0.name") == "deep blue"
+
+    made = combine(team.dee, picks, [rename(2, "DEEP  BLUE", "Ink")])
+    expect made.status() == 201 and paints(made) == [("deep blue", navy), ("ink", black)]
+    expect studio.ids(made, "approvals") == [1]
+    expect refusal(combine(team.dee, picks, [rename(2, "DEEP  BLUE", "Deep Blue\u{200b}")]))
+      == `409 finish_clash ["deep blue"]`
+  })
+}
+
+test "a submission can't list one name in two spellings, but a hyphen or no space makes another" {
+  studio.with_server(() => {
+    ann = studio.open_studio().ann
+    twice = [finish("Deep Blue", navy), finish("Deep Bl\u{ad}ue", black)]
+    refused = ann.post("/projects/1/proposals", proposal(twice, [part("roof", "a", "Deep Blue")]))
+    expect refusal(refused) == `422 repeated_finish ["deep blue"]`
+
+    three = proposal(
+      [finish("Deep Blue", navy), finish("Deep-Blue", black), finish("DeepBlue", "#0000ff")],
+      [
+        part("front", "a", "Deep\u{2003}Blue"),
+        part("roof", "b", "Deep-Blue"),
+        part("seats", "c", "DeepBlue"),
+      ],
+    )
+
+    expect paints(ann.post("/projects/1/proposals", three))
+      == [("deep blue", navy), ("deep-blue", black), ("deepblue", "#0000ff")]
+  })
+}
+
+// ## Names that an older build saved
+
+// Starts with proposal 1, whose front is navy and whose roof is black, under these names.
+fn with_saved_names(front: Str, roof: Str, scene: fn(Team)) {
+  inserts: List<Sql> = [
+    "insert into project (name, required, optional, joins) values ('Buggy', '\{front,roof}', '\{}', '[]')",
+    "insert into proposal (project_id, title, author_id) values (1, 'Bolt', 1)",
+    """
+      insert into revision (position, name, model, earlier, designers) values
+        ('front', 'Part', 'nose', '\{}', '\{1}'), ('roof', 'Part', 'canopy', '\{}', '\{1}')
+      """,
+    "insert into part select 1, position, id from revision",
+    "insert into finish values (1, {front}, {navy}, 'gloss'), (1, {roof}, {black}, 'gloss')",
+    "insert into surface values (1, 'front', 'skin', 'steel', {front}), (1, 'roof', 'skin', 'steel', {roof})",
+  ]
+
+  test_db.run(main.main, database.Migrations.steps[..5], inserts: inserts, () => {
+    scene(studio.open_studio())
+  })
+}
+
+test "a saved name is shown as it was, and clashes with its plain spelling" {
+  with_saved_names("sand", "deep  blue", team => {
+    expect paints(team.bo.get("/proposals/1")) == [("sand", navy), ("deep  blue", black)]
+    _ = team.ann.post("/projects/1/proposals", buggy_in("Deep Blue", navy))
+    picks = front_and_roof(2, 1)
+    expect refusal(combine(team.dee, picks)) == `409 finish_clash ["deep  blue","deep blue"]`
+    expect paints(combine(team.dee, picks, [use_from(1, "deep  blue", 2)]))
+      == [("deep blue", navy), ("deep  blue", navy)]
+    expect paints(combine(team.dee, picks, [use_from(2, "Deep Blue", 1)]))
+      == [("deep blue", black), ("deep  blue", black)]
+  })
+}
+
+test "no choice settles a clash within one saved proposal, but a new version does" {
+  with_saved_names("deep blue", "deep  blue", team => {
+    both = front_and_roof(1, 1)
+    to_ink = rename(1, "deep blue", "Ink")
+    tries: List<List<Text>> = [
+      [],
+      [to_ink],
+      [to_ink, rename(1, "deep  blue", "Jet")],
+      [use_from(1, "deep blue", 1)],
+      [rename(1, "noon", "Ink")],
+    ]
+
+    for choices in tries {
+      refused = combine(team.dee, both, choices)
+      expect refused.status() == 409 and refused.text_at("code") == "finish_clash"
+    }
+
+    finishes = [finish("deep blue", navy), finish("Ink", black)]
+    parts = [part("front", "nose", "deep blue"), part("roof", "canopy", "Ink")]
+    version = team.bo.post("/projects/1/proposals", proposal(finishes, parts, based_on: 1))
+    expect [0, 1].map(at => version.int_at("parts.{at}.revision")) == [1, 2]
+    expect combine(team.dee, front_and_roof(2, 2)).status() == 201
+
+    // Either of the old parts can still be picked without the other.
+    expect combine(team.dee, front_and_roof(1, 2)).status() == 201
+    expect paints(combine(team.dee, front_and_roof(2, 1), [rename(1, "deep  blue", "Jet")]))
+      == [("deep blue", navy), ("jet", black)]
+  })
+}
+
+test "a choice can name a saved finish whose name is all invisible" {
+  with_saved_names("sand", "\u{ad}", team => {
+    expect paints(combine(team.dee, front_and_roof(1, 1))) == [("sand", navy), ("\u{ad}", black)]
+    expect paints(combine(team.dee, front_and_roof(1, 1), [rename(1, "\u{ad}", "Ink")]))
+      == [("sand", navy), ("ink", black)]
+  })
+}
