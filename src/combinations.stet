@@ -1,5 +1,6 @@
 // Assembles a new car from the parts that a director picked.
 import json { Json }
+import ./finishes
 import ./layouts { Layout }
 import ./palettes { Choice }
 import ./parts { Car, Draft, Piece }
@@ -62,6 +63,21 @@ pub fn combine(pieces: [Piece], choices: [Choice]) -> List<Draft> {
   claim if succeeds {
     every one in result {
       every other in result { palettes.agree_on_names(one.design, other.design) }
+    }
+  }
+
+  // The harm: two finishes read the same, however their names were spelled when they were saved.
+  claim if succeeds {
+    every one in result {
+      every other in result {
+        every a in one.design.surfaces {
+          every b in other.design.surfaces {
+            if finishes.canonical_name(a.finish_name) == finishes.canonical_name(b.finish_name) {
+              a.finish == b.finish
+            }
+          }
+        }
+      }
     }
   }
 

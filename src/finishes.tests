@@ -74,6 +74,60 @@ test "a submission can't list one name in two spellings, but a hyphen or no spac
   })
 }
 
+test "between words, each space is a plain one, each invisible character is none, and the rest count" {
+  set_time_limit(2m)
+  for code in 0..=0x10ffff {
+    char = Char.of(u32(code)) else continue
+    kept = canonical_name("1{char}2")
+    expect (kept == "1 2") == char.is_space()
+    expect (kept == "12") == unicode.is_default_ignorable(char)
+    expect canonical_name(kept) == kept
+  }
+}
+
+// A letter may have its accent apart from it, with invisible characters in between.
+table Letter | kept: Str | typed: Str {
+  plain      | "x"       | "x"
+  capital    | "x"       | "X"
+  sharp      | "ss"      | "ß"
+  accented   | "é"       | "É"
+  apart      | "é"       | "e\u{34f}\u{200d}\u{301}"
+  hyphen     | "-"       | "-"
+}
+
+table Hidden  | typed: Str {
+  nothing     | ""
+  soft_hyphen | "\u{ad}"
+  zero_width  | "\u{200b}\u{feff}"
+  tag         | "\u{e0041}"
+}
+
+table Space | typed: Str {
+  plain     | " "
+  tab       | "\t"
+  line_end  | "\r\n"
+  no_break  | "\u{a0}"
+  wide      | "\u{3000}"
+}
+
+type Letters = List<(Letter, Hidden)> where it.size >= 1
+type Gap = List<(Space, Hidden)> where it.size >= 1
+
+test "a name is kept as its words, however it's typed" (start: Gap?, words: List<(Letters, Gap)>) {
+  var typed = Text(""), kept = List<Text>()
+  if start is some(gap) {
+    typed.add(gap.map(((space, hidden)) => hidden.typed + space.typed).join(""))
+  }
+
+  for (letters, gap) in words {
+    for (letter, hidden) in letters { typed.add(letter.typed + hidden.typed) }
+    for (space, hidden) in gap { typed.add(space.typed + hidden.typed) }
+    kept.push(letters.map(((letter, _)) => letter.kept).join(""))
+  }
+
+  expect canonical_name(typed) == kept.join(" ")
+}
+
 // ## Names that an older build saved
 
 // Starts with proposal 1, whose front is navy and whose roof is black, under these names.

@@ -13,7 +13,12 @@ type Spot = front | roof | seats | spoiler
 type Subject = part(Spot) | front_roof | roof_seats | roof_spoiler
 type Area = skin | trim
 type Material = steel | wood
-type PaintName = midnight | ink | hide
+
+table PaintName | words: Str {
+  midnight      | "midnight blue"
+  ink           | "ink"
+  hide          | "raw hide"
+}
 
 table Paint | color: Str | texture: Str {
   navy      | "#000080"  | "gloss"
@@ -167,16 +172,17 @@ fn edited(car: ModelCar, edits: [Edit]) -> Map<Spot, Design> {
       }
       :remove(spot) => if designs.size > 1 { _ = designs.swap_remove(spot) }
       :cover(spot, area, material, name) => {
-        paint = paint_called(name.name, designs) else Paint.matte
+        paint = paint_called(name.words, designs) else Paint.matte
         edit design = designs.get(spot) else continue
         design.covers.grow_to(Int(area) + 1, design.covers[0])
-        design.covers[Int(area)] = Cover { material, paint_name: name.name, paint }
+        design.covers[Int(area)] = Cover { material, paint_name: name.words, paint }
       }
       :strip_trim(spot) => if edit designs.get(spot) is some(design) { design.covers.truncate(1) }
-      :repaint(name, paint) => replace_paint(edit designs, name.name, name.name, paint)
+      :repaint(name, paint) => replace_paint(edit designs, name.words, name.words, paint)
       :rename(name, new) => {
-        paint = paint_called(new.name, designs) else paint_called(name.name, designs) else continue
-        replace_paint(edit designs, name.name, new.name, paint)
+        paint =
+          paint_called(new.words, designs) else paint_called(name.words, designs) else continue
+        replace_paint(edit designs, name.words, new.words, paint)
       }
     }
   }
@@ -184,21 +190,29 @@ fn edited(car: ModelCar, edits: [Edit]) -> Map<Spot, Design> {
   designs
 }
 
-fn Design.surfaces(self) -> List<Text> {
+// The same name, in capitals, with an invisible character and with `gap` around each word.
+fn respelled(name: Str, gap: Str) -> Text {
+  " {name} ".replace("i", "i\u{ad}").replace(" ", gap).upper_ascii()
+}
+
+fn Design.surfaces(self, gap: Str? = none) -> List<Text> {
   List.filled_by(@covers.size, at => {
-    studio.surface(Area.all[at].name, @covers[at].material.name, @covers[at].paint_name)
+    name = @covers[at].paint_name
+    spelling = if gap is some(spaces) { respelled(name, spaces) } else { name }
+    studio.surface(Area.all[at].name, @covers[at].material.name, spelling)
   })
 }
 
-// Bo lists a part's surfaces backward and his finishes in capitals, which should change nothing.
+// Bo lists a part's surfaces backward and spells his finishes in two other ways, which should
+// change nothing.
 fn Model.submit(edit self, designs: Map<Spot, Design>, is_ann: Bool, base: ModelCar? = none) {
   finishes = Set.of(covers_of(designs).map(cover => {
-    name = if is_ann { cover.paint_name } else { cover.paint_name.upper_ascii() }
+    name = if is_ann { cover.paint_name } else { respelled(cover.paint_name, "\u{a0}") }
     studio.finish(name, cover.paint.color, cover.paint.texture)
   }))
 
   listed = designs.map((spot, design) => {
-    surfaces = if is_ann { design.surfaces() } else { design.surfaces().reversed() }
+    surfaces = if is_ann { design.surfaces() } else { design.surfaces("  ").reversed() }
     studio.part_with(spot.name, design.shape, surfaces)
   })
 
@@ -227,9 +241,19 @@ type Picks = Map<Spot, ModelCar>
 type Becomes = rename_to(Text) | use_from(Int)
 data ModelChoice is Json { proposal_id: Int, name: Text, action: Becomes }
 
+// The director has her own ways of spelling a name.
+fn ModelChoice.typed(self) -> Text {
+  action: Becomes = match @action {
+    :rename_to(name) => :rename_to(respelled(name, " \u{200b} "))
+    :use_from(id) => :use_from(id)
+  }
+
+  json.encode(ModelChoice { ..self, name: respelled(@name, "\t"), action })
+}
+
 fn send(team: Team, picks: Picks, choices: [ModelChoice]) -> Reply {
   sent = picks.map((spot, source) => Pick { position: spot.name, proposal_id: source.id })
-  studio.combine(team.dee, sent, choices.map(choice => json.encode(choice)), project)
+  studio.combine(team.dee, sent, choices.map(choice => choice.typed()), project)
 }
 
 // If the picks that were drawn don't make a car, they're refused, and the director mends them.
@@ -255,7 +279,7 @@ fn Model.pick(self, drawn: [u8], left_out: Spot?) -> Picks {
 // A spot that wasn't picked stands for the front, and a trim that isn't there for the skin.
 fn Settle.choice(self, picks: Picks) -> ModelChoice {
   (spot, area, action) = match self {
-    :rename(spot, area, name) => (spot, area, Becomes.rename_to(name.name))
+    :rename(spot, area, name) => (spot, area, Becomes.rename_to(name.words))
     :recolor(spot, area, like) =>
       (spot, area, Becomes.use_from((picks.get(like) else picks[:front]).id))
   }
@@ -488,12 +512,12 @@ fn check(actions: [Action]) {
   with_server(() => {
     var model = Model { team: open_busy_studio() }
     for at, paint in [Paint.navy, :black] {
-      body = Cover { material: :steel, paint_name: "midnight", paint }
+      body = Cover { material: :steel, paint_name: "midnight blue", paint }
       var designs = Map.of(
         Spot.all.first_items(3 + at),
         spot => (spot, Design { shape: "round", covers: [body] }),
       )
-      designs[:seats].covers = [Cover { ..body, paint_name: "hide", paint: :black }]
+      designs[:seats].covers = [Cover { ..body, paint_name: "raw hide", paint: :black }]
       if at == 1 {
         designs[:roof].covers.push(Cover { material: :wood, paint_name: "ink", paint: :navy })
       }
