@@ -5,19 +5,19 @@
 - **What are a single part's "surroundings"?** Here, its own materials and finishes, and any other parts that the engineer lists in `depends_on`. A new neighbor alone doesn't end a part's approval, since the join's approval is what covers that, and an approval can't depend on a position staying empty. The alternative is to end it whenever a neighbor changes, arrives or leaves.
 - **Does a new finish make a new revision?** Here it does, so the part and its joins have to be approved again. A new name for the same finish doesn't.
 - **Does an open comment outlive a change to its part?** Here it does, marked as outdated, since a change needn't have answered it.
-- **Are finishes' names that only look alike one name?** Here they aren't, as with a doubled space or an invisible character. A combination then keeps both finishes, and the director isn't asked. The alternative is to report those as a clash too.
 - **May rivals see each other's proposals?** Here everyone with an account reads everything. One server is one studio.
 
 ## Rules that must always hold
 1. A combined car has exactly one part in each required position, and it's the part that I picked.
 2. A join is shown as approved only if an engineer approved these very two revisions together. Every other join is listed as unchecked.
 3. My approval never stands for something that I didn't see, and once it's withdrawn it stands nowhere.
-4. Two different finishes never share a name in one proposal, and no finish is renamed or replaced unless the director said so.
+4. Two different finishes never get into a new proposal under names that differ only in case, spacing between or around words, or invisible characters. No finish is renamed or replaced unless the director said so.
 5. My open comment stays with its part or join, wherever that goes, until it's resolved for that revision or an earlier one.
 6. Whoever designed a part is credited wherever it's used, and nobody else is.
 7. Making a new proposal never changes the ones that it draws on.
 8. A revision has the same materials and finishes in every proposal that has it, whatever they're called there.
 9. No account can add more than half of any of a project's quotas.
+10. Every saved proposal still opens, with the revisions, approvals and comments that it had.
 
 ## Other rules that a user would notice
 - A project or a proposal never changes and is never deleted. To revise a proposal, send all of it again with `based_on`. Any designer may build on any proposal of the project.
@@ -28,7 +28,9 @@
 - One engineer's approval is enough, and each engineer can have one approval of the same thing with the same `depends_on`.
 - Approvals and comments belong to revisions. One that's added later shows in every proposal that it applies to, or that dropped it, including older ones.
 - A comment on a join is dropped if only one side comes along.
-- A finish is a color and a texture, and textures are compared exactly. Finishes' names are kept in lower case with no spaces at their ends, so "Midnight" and "midnight " are one name. The limit of 100 characters applies to that form too, in which "ß" is "ss". A longer name that's already saved can be sent in a director's choice, but a designer's new version has to shorten it, which keeps the revision.
+- A finish is a color and a texture, and textures are compared exactly. Finishes' names are kept in lower case, without invisible characters (Unicode's default ignorable ones), and with one plain space between words and none at their ends. So "Deep Blue" and "deep  blue " are one name. The limit of 100 characters applies to that form too, in which "ß" is "ss". A longer name that's already saved can be sent in a director's choice, but a designer's new version has to shorten it, which keeps the revision.
+- A name that an older build saved keeps its spelling, also in a combination that picks it, and a clash lists it that way. But it's compared as any other is, and a choice can name it as it's shown.
+- If the parts that are picked from one saved proposal have two different finishes under what's now one name, the combination gets 409 `finish_clash`, whatever the choices. A designer's new version can rename one, which keeps the revisions.
 - The same finish may have two names. A finish that no part uses isn't kept, so it can't clash.
 - A choice about a finish covers every part that's picked from that proposal. `use_from` has to name a proposal whose picked parts have that name.
 - A director who recolors a part isn't credited as its designer. They're the combination's author.

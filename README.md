@@ -71,6 +71,8 @@ A proposal is shown with its `parts`, `finishes`, `credits`, `missing_positions`
 
 A request that's malformed gets 400. One that breaks the studio's rules gets 422, or 409 for a clash of finishes, with a `code` and `details` (src/refusals.stet lists the codes).
 
+Finishes' names are one name if they differ only in case, in invisible characters, or in the kind or number of spaces around their words. Hyphens, and different letters that resemble each other, still make different names. So "Deep Blue" doesn't clash with "Deep-Blue", with "DeepBlue" or with a spelling that has a Cyrillic "е".
+
 A project has quotas for proposals, approvals, comments and resolutions, and one account can add at most half of each. Past its share, a write gets 409 `share_reached`. Several accounts together can still fill a project, and nothing frees the room.
 
 ## What's proved, and what's tested
@@ -78,8 +80,8 @@ A project has quotas for proposals, approvals, comments and resolutions, and one
 These are proved of the functions that decide, for any proposals and reviews that they're given. The numbers are those of the rules in NOTES.md.
 - Picks are accepted exactly when they fill every required position, name no position twice, and name only positions and parts that exist. Each part of the result is the one that was picked (1).
 - A designer's submission is accepted exactly when its positions exist, it repeats no position, finish or surface of a part, and it lists each finish that it uses. Each part is then just as it was sent.
-- No name stands for two finishes, in a submission or a combination. In a combination, a finish is only renamed or replaced as the director chose, and nothing else about a part changes (4).
-- A director's choices are accepted exactly when they name only finishes that the picked parts have, no two are about the same one, and no clash is left. This takes it that no saved proposal has two finishes under one name, which the database checks.
+- No name stands for two finishes in a submission, whose names are kept in one spelling, or in a combination, however its names were spelled when they were saved. In a combination, a finish is only renamed or replaced as the director chose, and nothing else about a part changes (4).
+- A director's choices are accepted exactly when they name only finishes that the picked parts have, no two are about the same one, and no clash is left. If the parts from one proposal clash with each other, that's refused as a clash whatever the choices.
 - In a new version or a combination, a part keeps its revision exactly when nothing about it has changed but the names of its finishes. If it has changed, it follows its last revision. A part with none before it is a new revision (2, 3, 5).
 - An approval names the proposal's revision at every position in `about` and `depends_on`, and no others. A comment does the same for `about`. Either can be about any one part that the proposal has, or two that are neighbors, and nothing else (3, 5).
 - An approval stands exactly when it isn't withdrawn and the proposal has every revision that it names. A part, or a join that has both of its parts, is listed as unchecked exactly when no standing approval is about that very revision, or those two (2, 3).
@@ -92,7 +94,7 @@ The proofs stop at those functions. They don't cover what a route passes to one 
 
 ### Checked by the database at each commit
 Whichever program writes to it, the database refuses:
-- Two parts in one position, two finishes under one name, or an incomplete combination (1, 4).
+- Two parts in one position, two finishes under one name in the very same spelling, or an incomplete combination (1, 4).
 - Updating or deleting any row of a project or a proposal, or adding a part, a finish or a surface to a proposal that's already saved (7). That goes by the proposal's `created_at`, so an import that keeps old dates has to turn off the three `_comes_with_proposal` rules.
 - A proposal that shares a revision with another, unless it took that part from an older one and has the same surfaces, materials, colors and textures for it (8). Proposals from before this check was added weren't checked again.
 - Deleting or changing an approval, a comment or a resolution, apart from withdrawing an approval once (3, 5).
@@ -102,4 +104,4 @@ Whichever program writes to it, the database refuses:
 ### Only tested
 The rest is only tested: reading requests, including the spelling of finishes' names; checking a new project's layout; each account's share of the quotas (9), which the server counts in the write's own transaction; saving and loading; putting replies together, including whether a designer's proposal is complete; tokens; and which role may use each route.
 
-The tests run the real server against a plain model of the spec. Its generated reviews have optional parts, incomplete proposals, parts with one or two finishes, and up to four finish choices that may meet each other. Other tests have callers at the same time, crashes and lost replies during a combination, and a search for any request that gets a 500. test/largest.py runs the largest car. slow/full_project.py runs a project at its quotas, and takes about three minutes. To run it, copy it into test/.
+The tests run the real server against a plain model of the spec. Its generated reviews have optional parts, incomplete proposals, parts with one or two finishes, names in several spellings, and up to four finish choices that may meet each other. Each Unicode character is tried in a finish's name. Other tests have callers at the same time, crashes and lost replies during a combination, and a search for any request that gets a 500. test/largest.py runs the largest car. slow/full_project.py runs a project at its quotas, and takes about three minutes. To run it, copy it into test/.

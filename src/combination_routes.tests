@@ -1,6 +1,7 @@
 import keys
 import sql
 import tasks
+import unicode
 import server/scenarios { Reply, TestClient }
 import server/test_db
 import ./database
@@ -103,14 +104,17 @@ test "a clash under a longer name, which an older build saved, is settled by the
   })
 }
 
-// Every build has allowed 100 characters as they're typed.
+// Every build has allowed 100 characters as they're typed. Older ones kept those that are
+// invisible.
 test "whichever letter fills a saved name, a choice that repeats what's shown is about that name" {
   set_time_limit(2m)
   for code in 0..=0x10ffff {
     letter = "{Char.of(u32(code)) else continue}"
-    if finishes.canonical_name(letter) == letter or not names.is_name(letter) { continue }
-    shown = finishes.canonical_name(letter.repeat(100))
-    expect json.decode<NewChoice>(recolor.replace("midnight", shown)).choice().name == shown
+    if finishes.canonical_name(letter) == letter or unicode.trim(letter).is_empty() { continue }
+    typed = letter.repeat(100)
+    shown = unicode.nfc(unicode.name_key(typed))
+    expect json.decode<NewChoice>(recolor.replace("midnight", shown)).choice().name
+      == finishes.canonical_name(typed)
   }
 }
 

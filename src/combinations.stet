@@ -1,6 +1,5 @@
 // Assembles a new car from the parts that a director picked.
 import json { Json }
-import ./finishes
 import ./layouts { Layout }
 import ./palettes { Choice }
 import ./parts { Car, Draft, Piece }
@@ -59,25 +58,10 @@ pub fn combine(pieces: [Piece], choices: [Choice]) -> List<Draft> {
     }
   }
 
-  // No name stands for two finishes.
+  // No name stands for two finishes, however it was spelled when each was saved.
   claim if succeeds {
     every one in result {
       every other in result { palettes.agree_on_names(one.design, other.design) }
-    }
-  }
-
-  // The harm: two finishes read the same, however their names were spelled when they were saved.
-  claim if succeeds {
-    every one in result {
-      every other in result {
-        every a in one.design.surfaces {
-          every b in other.design.surfaces {
-            if finishes.canonical_name(a.finish_name) == finishes.canonical_name(b.finish_name) {
-              a.finish == b.finish
-            }
-          }
-        }
-      }
     }
   }
 
@@ -100,13 +84,15 @@ pub fn combine(pieces: [Piece], choices: [Choice]) -> List<Draft> {
     }
   }
 
-  // Choices are accepted exactly when they're valid, and settle every clash.
-  claim if palettes.has_sound_sources(pieces) {
-    succeeds
-      == (palettes.are_about_pieces(choices, pieces)
-        and palettes.have_replacements(choices, pieces)
-        and palettes.settle_every_clash(choices, pieces))
-  }
+  // Choices are accepted exactly when they're valid, and settle every clash. None can settle a
+  // clash within one proposal.
+  claim succeeds
+    == (palettes.has_sound_sources(pieces)
+      and palettes.are_about_pieces(choices, pieces)
+      and palettes.have_replacements(choices, pieces)
+      and palettes.settle_every_clash(choices, pieces))
+
+  claim if not palettes.has_sound_sources(pieces) { fails Refusal { reason: :finish_clash, .. } }
 
   // The director is only asked to choose if there's a clash.
   claim if choices.is_empty() {
@@ -115,17 +101,25 @@ pub fn combine(pieces: [Piece], choices: [Choice]) -> List<Draft> {
     }
   }
 
-  palettes.validate(choices, pieces)
-  drafts = pieces.map(piece => piece.drafted_as(palettes.reconciled(piece, choices, pieces)))
+  offers = palettes.offers_of(pieces)
+  palettes.validate(choices, offers)
+  var drafts = List<Draft>()
+  for at, piece in pieces {
+    invariant drafts.size == at
+    invariant every n in 0..at {
+      palettes.is_reconciled(drafts[n].design, pieces[n], choices, pieces)
+    }
+
+    design = palettes.reconciled(piece, choices, offers)
+    prove palettes.is_reconciled(design, piece, choices, offers.pieces)
+    prove palettes.is_reconciled(design, piece, choices, pieces)
+    drafts.push(piece.drafted_as(design))
+  }
 
   // This step keeps the proof quick.
   prove palettes.have_replacements(choices, pieces)
   clashes = palettes.clashes(drafts)
-  if not clashes.is_empty() {
-    var names = clashes.map(use => use.name).sorted()
-    names.dedup()
-    fail Refusal { reason: :finish_clash, names, clashes }
-  }
+  if not clashes.is_empty() { fail palettes.refusal_of(clashes) }
 
   drafts
 }

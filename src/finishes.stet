@@ -17,9 +17,17 @@ pub data FinishUse is Json {
   texture: Text,
 }
 
-// Names that differ only in case, or in spaces at their ends, are one name. Each is converted as it
-// comes in, so the rest of the program can compare them with `==`.
-pub fn canonical_name(typed: Str) -> Text { unicode.nfc(unicode.name_key(typed)) }
+// Names that differ only in case, in invisible characters or in the spaces around their words are
+// one name. Each is converted as it comes in. But older builds converted less, so a name that was
+// saved has to be converted again before it's compared.
+pub fn canonical_name(typed: Str) -> Text {
+  var visible = ""
+  for char in typed.chars {
+    if not unicode.is_default_ignorable(char) { visible.push_char(char) }
+  }
+
+  unicode.nfc(unicode.name_key(unicode.words(visible).join(" ")))
+}
 
 // A name that's being given to a finish. It can grow as it's converted, as "ß" does to "ss", and
 // what's shown has to be short enough for a client to send back.

@@ -1,7 +1,7 @@
 // Reconciles the named finishes of pieces that come from different proposals. Nothing is settled by
 // default: a name that has two finishes stays a clash until the director renames or replaces one.
 import json { Json }
-import ./finishes { Finish, FinishUse }
+import ./finishes { Finish, FinishUse, canonical_name }
 import ./parts { Design, Draft, Piece, Surface }
 import ./refusals { Refusal }
 
@@ -9,6 +9,7 @@ import ./refusals { Refusal }
 pub type Action = rename_to(Text) | use_from(Int)
 
 // What the director wants done with the finish that the proposal `proposal_id` calls `name`.
+// In this module a `name` is canonical, and a surface's `finish_name` may not be.
 pub data Choice { proposal_id: Int, name: Text, action: Action }
 pub Choice is Json { is_saved = true }
 
@@ -16,7 +17,7 @@ pub Choice is Json { is_saved = true }
 pub spec fn is_offered(pieces: [Piece], source_id: Int, name: Text, finish: Finish) -> Bool {
   any piece in pieces {
     piece.source_id == source_id and any surface in piece.part.design.surfaces {
-      surface.finish_name == name and surface.finish == finish
+      canonical_name(surface.finish_name) == name and surface.finish == finish
     }
   }
 }
@@ -25,22 +26,49 @@ pub spec fn is_offered(pieces: [Piece], source_id: Int, name: Text, finish: Fini
 pub spec fn is_used(pieces: [Piece], source_id: Int, name: Text) -> Bool {
   any piece in pieces {
     piece.source_id == source_id
-      and any surface in piece.part.design.surfaces { surface.finish_name == name }
+      and any surface in piece.part.design.surfaces { canonical_name(surface.finish_name) == name }
   }
 }
 
-fn offered_finish(pieces: [Piece], source_id: Int, name: Text) -> Finish {
-  claim succeeds == is_used(pieces, source_id, name)
-  claim if succeeds { is_offered(pieces, source_id, name, result) }
-
-  for piece in pieces {
-    if piece.source_id != source_id { continue }
-    for surface in piece.part.design.surfaces {
-      if surface.finish_name == name { return surface.finish }
+// The finishes that the pieces have, by their proposal's id and their name. Converting a name is
+// too slow to repeat for each choice.
+pub type Offers { finishes: Map<(Int, Text), Finish>, pub readonly pieces: ProofOnly<List<Piece>> }
+  claim every key, finish in @finishes { is_offered(@pieces, key.0, key.1, finish) }
+  claim every piece in @pieces {
+    every surface in piece.part.design.surfaces {
+      @finishes.has((piece.source_id, canonical_name(surface.finish_name)))
     }
   }
 
-  fail Refusal { reason: :unused_finish, names: [name] }
+// A choice can't tell apart two finishes that one proposal has under one name, so they're refused.
+pub fn offers_of(pieces: [Piece]) -> Offers {
+  claim succeeds == has_sound_sources(pieces)
+  claim if succeeds {
+    identical(result.pieces, pieces)
+  } else {
+    fails Refusal { reason: :finish_clash, .. }
+  }
+
+  listed = pieces.flat_map(piece => piece.part.design.surfaces.map(surface => {
+    ((piece.source_id, canonical_name(surface.finish_name)), surface.finish)
+  }))
+
+  finishes = Map.of_pairs(listed)
+  for ((source_id, name), finish) in listed {
+    if finishes[(source_id, name)] != finish {
+      own = pieces.filter(piece => piece.source_id == source_id)
+      fail refusal_of(clashes(own.map(piece => piece.drafted_as(piece.part.design))))
+    }
+  }
+
+  Offers { finishes, pieces: proof_only(pieces) }
+}
+
+fn offered_finish(offers: Offers, source_id: Int, name: Text) -> Finish {
+  claim succeeds == is_used(offers.pieces, source_id, name)
+  claim if succeeds { is_offered(offers.pieces, source_id, name, result) }
+
+  offers.finishes.get((source_id, name)) else fail Refusal { reason: :unused_finish, names: [name] }
 }
 
 // Each choice is about a finish that the pieces have, and is the only one about it.
@@ -59,12 +87,12 @@ pub spec fn have_replacements(choices: [Choice], pieces: [Piece]) -> Bool {
   }
 }
 
-pub fn validate(choices: [Choice], pieces: [Piece]) {
-  claim succeeds == are_about_pieces(choices, pieces)
+pub fn validate(choices: [Choice], offers: Offers) {
+  claim succeeds == are_about_pieces(choices, offers.pieces)
 
   var seen = Set<(Int, Text)>()
   for choice in choices {
-    _ = offered_finish(pieces, choice.proposal_id, choice.name)
+    _ = offered_finish(offers, choice.proposal_id, choice.name)
     if not seen.add((choice.proposal_id, choice.name)) {
       fail Refusal { reason: :repeated_finish, names: [choice.name] }
     }
@@ -79,13 +107,14 @@ pub spec fn is_as_chosen(
   choices: [Choice],
   pieces: [Piece],
 ) -> Bool {
-  about_it =
-    choices.filter(choice => choice.proposal_id == source_id and choice.name == before.finish_name)
+  about_it = choices.filter(
+    choice => choice.proposal_id == source_id and choice.name == canonical_name(before.finish_name)
+  )
   choice = about_it.first() else return after == before
   match choice.action {
     :rename_to(name) => after == Surface { ..before, finish_name: name }
     :use_from(other_id) => after == Surface { ..before, finish: after.finish }
-      and is_offered(pieces, other_id, before.finish_name, after.finish)
+      and is_offered(pieces, other_id, choice.name, after.finish)
   }
 }
 
@@ -93,22 +122,22 @@ fn reconciled_surface(
   surface: Surface,
   source_id: Int,
   choices: [Choice],
-  pieces: [Piece],
+  offers: Offers,
 ) -> Surface {
-  claim if succeeds { is_as_chosen(surface, result, source_id, choices, pieces) }
-  claim if have_replacements(choices, pieces) { succeeds }
+  claim if succeeds {
+    is_as_chosen(surface, result, source_id, choices, offers.pieces)
+  }
+
+  claim if have_replacements(choices, offers.pieces) { succeeds }
   claim if choices.is_empty() { succeeds and result == surface }
 
-  choice = choices.first_where(
-    each => each.proposal_id == source_id and each.name == surface.finish_name
-  ) else return surface
+  name = canonical_name(surface.finish_name)
+  choice = choices.first_where(each => each.proposal_id == source_id and each.name == name)
+    else return surface
 
   match choice.action {
-    :rename_to(name) => Surface { ..surface, finish_name: name }
-    :use_from(other_id) => Surface {
-      ..surface,
-      finish: offered_finish(pieces, other_id, choice.name),
-    }
+    :rename_to(new_name) => Surface { ..surface, finish_name: new_name }
+    :use_from(other_id) => Surface { ..surface, finish: offered_finish(offers, other_id, name) }
   }
 }
 
@@ -128,21 +157,21 @@ pub spec fn is_reconciled(
     }
 }
 
-pub fn reconciled(piece: Piece, choices: [Choice], pieces: [Piece]) -> Design {
-  claim if succeeds { is_reconciled(result, piece, choices, pieces) }
-  claim if have_replacements(choices, pieces) { succeeds }
+pub fn reconciled(piece: Piece, choices: [Choice], offers: Offers) -> Design {
+  claim if succeeds { is_reconciled(result, piece, choices, offers.pieces) }
+  claim if have_replacements(choices, offers.pieces) { succeeds }
   claim if choices.is_empty() { succeeds and result == piece.part.design }
 
   design = piece.part.design
   surfaces =
-    design.surfaces.map(surface => reconciled_surface(surface, piece.source_id, choices, pieces))
+    design.surfaces.map(surface => reconciled_surface(surface, piece.source_id, choices, offers))
   Design { ..design, surfaces }
 }
 
 pub spec fn agree_on_names(one: Design, other: Design) -> Bool {
   every a in one.surfaces {
     every b in other.surfaces {
-      if a.finish_name == b.finish_name { a.finish == b.finish }
+      if canonical_name(a.finish_name) == canonical_name(b.finish_name) { a.finish == b.finish }
     }
   }
 }
@@ -162,7 +191,7 @@ pub spec fn settle_every_clash(choices: [Choice], pieces: [Piece]) -> Bool {
   }
 }
 
-// No proposal has two finishes under one name, which the database's keys see to.
+// No proposal's pieces have two finishes under one name. An older build could save such a pair.
 pub spec fn has_sound_sources(pieces: [Piece]) -> Bool {
   every one in pieces {
     every other in pieces {
@@ -177,20 +206,30 @@ pub fn clashes(drafts: [Draft]) -> List<FinishUse> {
     every other in drafts { agree_on_names(one.design, other.design) }
   }
 
-  drafts.flat_map(draft => {
-    draft.design.surfaces.filter(surface => is_disputed(surface, drafts)).map(surface => FinishUse {
+  uses = drafts.flat_map(draft => draft.design.surfaces.map(surface => Use {
+    name: canonical_name(surface.finish_name),
+    finish: surface.finish,
+    shown: FinishUse {
       name: surface.finish_name,
       proposal_id: draft.source_id,
       position: draft.position,
       surface: surface.name,
       color: surface.finish.color,
       texture: surface.finish.texture,
-    })
-  })
+    },
+  }))
+
+  uses.filter(use => is_disputed(use, uses)).map(use => use.shown)
 }
 
-fn is_disputed(surface: Surface, drafts: [Draft]) -> Bool {
-  drafts.any(draft => draft.design.surfaces.any(other => {
-    other.finish_name == surface.finish_name and other.finish != surface.finish
-  }))
+data Use { name: Text, finish: Finish, shown: FinishUse }
+
+fn is_disputed(use: Use, uses: [Use]) -> Bool {
+  uses.any(other => other.name == use.name and other.finish != use.finish)
+}
+
+pub fn refusal_of(take uses: List<FinishUse>) -> Refusal {
+  var names = uses.map(use => use.name).sorted()
+  names.dedup()
+  Refusal { reason: :finish_clash, names, clashes: uses }
 }

@@ -9,8 +9,9 @@ fn rivals() -> List<Piece> {
 }
 
 fn drafted(pieces: [Piece], choices: [Choice] = []) -> List<Draft> {
-  validate(choices, pieces)
-  pieces.map(each => each.drafted_as(reconciled(each, choices, pieces)))
+  offers = offers_of(pieces)
+  validate(choices, offers)
+  pieces.map(each => each.drafted_as(reconciled(each, choices, offers)))
 }
 
 fn for_roof(action: Action) -> Choice { Choice { proposal_id: 2, name: "midnight", action } }

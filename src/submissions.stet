@@ -3,7 +3,6 @@ import json { Json }
 import ./finishes { Finish }
 import ./layouts { Layout }
 import ./names { Name, Position }
-import ./palettes
 import ./parts { Car, Design, Draft, Piece, Surface }
 import ./refusals { Refusal }
 
@@ -104,10 +103,16 @@ pub fn Submission.drafts(self, layout: Layout, base: Car, designer: Int) -> List
     }
   }
 
-  // No name stands for two finishes.
+  // No name stands for two finishes. These names are all canonical, so they have one spelling each.
   claim if succeeds {
     every one in result {
-      every other in result { palettes.agree_on_names(one.design, other.design) }
+      every other in result {
+        every a in one.design.surfaces {
+          every b in other.design.surfaces {
+            if a.finish_name == b.finish_name { a.finish == b.finish }
+          }
+        }
+      }
     }
   }
 
