@@ -1,0 +1,65 @@
+// Text that people type can't be blank, in any request.
+import keys
+import sql
+import server/scenarios
+import server/test_db
+import ./database
+import ./main
+import ./studio { buggy, buggy_in, front_and_roof, open_studio, with_server }
+
+with scenarios, Keys, keys.KeyChecks = studio.test_keys()
+
+fn is_refused_for(reply: scenarios.Reply, field: Str) -> Bool {
+  reply.status() == 400 and reply.text_at("field") == field
+}
+
+test "a blank model, comment, title or finish's name is refused" {
+  with_server(() => {
+    team = open_studio(buggy)
+    body = buggy_in("Navy", "#000080")
+    for (text, blank, field) in [
+      ("nose", " ", "parts[0].model"),
+      ("Proposal", "\u{200b}", "title"),
+      ("Navy", "\u{ad}", "finishes[0].name"),
+    ] {
+      expect is_refused_for(
+        team.ann.post("/projects/1/proposals", body.replace(text, blank)),
+        field,
+      )
+    }
+
+    expect team.ann.post("/projects/1/proposals", body).int_at("id") == 1
+    comment = `{"about": ["roof"], "text": "\t\n"}`
+    expect is_refused_for(team.eve.post("/proposals/1/comments", comment), "text")
+  })
+}
+
+// An older build saved this, with blank text wherever it could.
+const with_blank_text: Sql = """
+  insert into project (name, required, optional, joins) values (chr(173), '\{front,roof}', '\{}', '[]');
+  insert into account (name, role) values (chr(173), 'designer');
+  insert into proposal (project_id, title, author_id) values (1, chr(173), 2);
+  insert into revision (position, name, model, earlier, designers)
+  select unnest(required), chr(173), ' ', '\{}', '\{2}' from project;
+  insert into part select 1, position, id from revision;
+  insert into finish values (1, chr(173), '#000080', chr(173));
+  insert into surface select 1, position, chr(173), chr(173), chr(173) from part;
+  insert into comment (project_id, proposal_id, author_id, about, text)
+  values (1, 1, 2, '[\{"position": "roof", "revision": 2}]', ' ')
+  """
+
+test "blank text that's already saved is still shown, and its parts can be picked" {
+  test_db.run(main.main, database.Migrations.steps[..8], inserts: [with_blank_text], () => {
+    dee = studio.hire("dee", "director")
+    for path in ["/accounts", "/projects", "/projects/1/proposals"] {
+      expect dee.get(path).status() == 200
+    }
+
+    made = studio.combine(dee, front_and_roof(1, 1))
+    expect made.status() == 201
+    for shown in [dee.get("/proposals/1"), made] {
+      expect shown.text_at("parts.0.model") == " " and shown.int_at("parts.0.revision") == 1
+      expect shown.text_at("open_comments.0.text") == " "
+    }
+  })
+}
