@@ -1,4 +1,5 @@
 // Text that people type can't be blank, in any request.
+import json
 import keys
 import sql
 import server/scenarios
@@ -32,6 +33,65 @@ test "a blank model, comment, title or finish's name is refused" {
     comment = `{"about": ["roof"], "text": "\t\n"}`
     expect is_refused_for(team.eve.post("/proposals/1/comments", comment), "text")
   })
+}
+
+// For each string in the tree, returns its path, and the tree with `blank` in its place.
+fn blanked(tree: json.Tree, blank: Str, path: Str = "") -> List<(Text, json.Tree)> {
+  var found = List<(Text, json.Tree)>()
+  match tree {
+    :text(_) => found.push((path.trim_prefix("."), :text(blank)))
+    :list(items) => for at, item in items {
+      for (field, changed) in blanked(item, blank, "{path}[{at}]") {
+        var others = copy items
+        others[at] = changed
+        found.push((field, :list(others)))
+      }
+    }
+    :object(fields) => for at, name in fields.names {
+      for (field, changed) in blanked(fields.values[at], blank, "{path}.{name}") {
+        var others = copy tree
+        _ = others.put(name, changed)
+        found.push((field, others))
+      }
+    }
+    else => {}
+  }
+
+  found
+}
+
+test "no string in any request can be blank" {
+  blank = each("", " ", "\t\n", "\u{a0}\u{3000}", "\u{200b}", " \u{ad} \u{feff}\u{e0041}")
+  with_server(() => {
+    team = open_studio(buggy)
+    combination = `{"title": "Both", "picks": [{"position": "front", "proposal_id": 1}, {"position": "roof", "proposal_id": 1}], "finish_choices": [{"proposal_id": 1, "name": "Navy", "action": {"rename_to": "Ink"}}]}`
+    requests: List<(scenarios.TestClient, Text, Text)> = [
+      (studio.admin(), "/accounts", `{"name": "Cy", "role": "designer"}`),
+      (team.dee, "/projects", studio.coupe),
+      (team.ann, "/projects/1/proposals", buggy_in("Navy", "#000080")),
+      (team.dee, "/projects/1/combinations", combination),
+      (team.eve, "/proposals/1/approvals", `{"about": ["roof"], "depends_on": ["front"]}`),
+      (team.eve, "/proposals/1/comments", `{"about": ["roof"], "text": "Too low."}`),
+    ]
+
+    var accepted = List<Text>()
+    for (client, path, body) in requests {
+      expect client.post(path, body).status() == 201
+      for (field, changed) in blanked(json.decode<json.Tree>(body), blank) {
+        if not is_refused_for(client.post(path, changed.json()), field) { accepted.push(field) }
+      }
+    }
+
+    expect accepted == []
+  })
+}
+
+test "a name of one character is refused just if that's a space or is invisible" {
+  set_time_limit(2m)
+  for code in 0..=0x10ffff {
+    char = Char.of(u32(code)) else continue
+    expect is_name(" {char}\u{200b}") != (char.is_space() or unicode.is_default_ignorable(char))
+  }
 }
 
 // An older build saved this, with blank text wherever it could.
