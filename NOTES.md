@@ -37,5 +37,6 @@
 - An account has one role, for good. To shut someone out, replace their token. Their approvals stand until they're withdrawn, and any tokens that they handed out as an admin work until those are replaced.
 - The first admin's only token is `ADMIN_TOKEN`, so asking the service to replace it gets 409.
 - A project has up to 50 positions and 200 joins, and a part has 1 to 20 surfaces. A name has up to 100 characters, a model 500 and a comment 2,000.
+- A name, title, material, texture, `model` or comment that has only spaces and invisible characters gets 400, which names the field. One that's already saved is still shown, and its part can be picked, but a designer's new version has to fill it in. A choice's name may be invisible only if that proposal has such a finish.
 - A project holds up to 1,000 proposals, 10,000 approvals (counting withdrawn ones), 5,000 comments and 20,000 resolutions. Past that, a write gets 409.
 - An account's share of a project is 500 proposals (counting combinations), 5,000 approvals (counting withdrawn ones), 2,500 comments and 10,000 resolutions (those that it made, of anyone's comments). Past that, its write gets 409 `share_reached`, even if the project is full too. An account that's over its share keeps what it saved, and can still withdraw its approvals.

@@ -69,7 +69,7 @@ Each needs a bearer token. A write that's repeated with the same `Idempotency-Ke
 
 A proposal is shown with its `parts`, `finishes`, `credits`, `missing_positions`, `approvals`, `unchecked_parts`, `unchecked_joins` and `open_comments`. `dropped_approvals` and `dropped_comments` have what its parts lost on the way from their sources, with the positions that `changed`.
 
-A request that's malformed gets 400. One that breaks the studio's rules gets 422, or 409 for a clash of finishes, with a `code` and `details` (src/refusals.stet lists the codes).
+A request that's malformed, or has blank text, gets 400. One that breaks the studio's rules gets 422, or 409 for a clash of finishes, with a `code` and `details` (src/refusals.stet lists the codes).
 
 Finishes' names are one name if they differ only in case, in invisible characters, or in the kind or number of spaces around their words. Hyphens, and different letters that resemble each other, still make different names. So "Deep Blue" doesn't clash with "Deep-Blue", with "DeepBlue" or with a spelling that has a Cyrillic "е".
 
@@ -102,6 +102,6 @@ Whichever program writes to it, the database refuses:
 - A stored token for the first admin.
 
 ### Only tested
-The rest is only tested: reading requests, including the spelling of finishes' names; checking a new project's layout; each account's share of the quotas (9), which the server counts in the write's own transaction; saving and loading; putting replies together, including whether a designer's proposal is complete; tokens; and which role may use each route.
+The rest is only tested: reading requests, including the spelling of finishes' names and what counts as blank; checking a new project's layout; each account's share of the quotas (9), which the server counts in the write's own transaction; saving and loading; putting replies together, including whether a designer's proposal is complete; tokens; and which role may use each route.
 
 The tests run the real server against a plain model of the spec. Its generated reviews have optional parts, incomplete proposals, parts with one or two finishes, names in several spellings, and up to four finish choices that may meet each other. Each Unicode character is tried in a finish's name. Other tests have callers at the same time, crashes and lost replies during a combination, and a search for any request that gets a 500. test/largest.py runs the largest car. slow/full_project.py runs a project at its quotas, and takes about three minutes. To run it, copy it into test/.

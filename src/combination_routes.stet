@@ -1,4 +1,5 @@
 // A director combines parts of a project's proposals into a new one.
+import error
 import json { Json }
 import server/db { Tx }
 import server/http { Created }
@@ -47,6 +48,7 @@ fn add_combination(director: Director, edit tx: Tx, project_id: Int, new: NewCom
     sources[pick.proposal_id] = proposals.load_source(edit tx, project_id, pick.proposal_id)
   }
 
+  refuse_blank_names(choices, sources)
   drafts = combinations.combine(
     combinations.gather(layout, sources, picks),
     choices,
@@ -55,6 +57,19 @@ fn add_combination(director: Director, edit tx: Tx, project_id: Int, new: NewCom
   }
 
   proposals.save(edit tx, director.author(), project_id, new.title, drafts, choices)
+}
+
+// A choice's name may only be blank if an older build saved such a name in that proposal.
+fn refuse_blank_names(choices: [Choice], sources: Map<Int, Car>) {
+  for at, choice in choices {
+    if not names.is_blank(choice.name) { continue }
+    if sources.get(choice.proposal_id) is some(car) and has_blank_name(car) { continue }
+    fail error.with_field(error.bad_request("must not be blank"), "finish_choices[{at}].name")
+  }
+}
+
+fn has_blank_name(car: Car) -> Bool {
+  car.any((_, part) => part.design.surfaces.any(surface => names.is_blank(surface.finish_name)))
 }
 
 fn show_added(_: Director, edit tx: Tx, id: Int) -> Created<Report>? {

@@ -18,7 +18,10 @@ pub fn add_routes(edit router: http.Router<Text>) {
   router.change("POST /proposals/:id/comments/:comment_id/resolve", resolve_comment)
 }
 
-type Remark = Text where 1 <= it.char_count() <= 2000
+type Remark = Text
+  where it.char_count() <= 2000 and not names.is_blank(it),
+    "must have 1 to 2,000 characters, and not be blank"
+
 data NewComment is Json { about: Subject, text: Remark }
 
 fn add_comment(

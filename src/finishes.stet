@@ -36,7 +36,7 @@ pub type NewName = Text
     "must have 1 to 100 characters, also in lower case, and not be blank"
 
 // A name that picks out a saved finish. Older builds only limited a name as it was typed, and each
-// of its 100 characters can become up to four.
+// of its 100 characters can become up to four. They also took a name that's all invisible.
 pub type SavedName = Text
   where it.char_count() <= 400 and not unicode.trim(it).is_empty(),
     "must have 1 to 400 characters, and not be blank"

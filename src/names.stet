@@ -3,8 +3,11 @@ import unicode
 
 pub type Name = Text where is_name(it), "must have 1 to 100 characters, and not be blank"
 
-pub fn is_name(text: Str) -> Bool {
-  text.char_count() <= 100 and not unicode.trim(text).is_empty()
+pub fn is_name(text: Str) -> Bool { text.char_count() <= 100 and not is_blank(text) }
+
+// It has only spaces and invisible characters, if any.
+pub fn is_blank(text: Str) -> Bool {
+  text.chars.all(char => char.is_space() or unicode.is_default_ignorable(char))
 }
 
 // A place on the car, such as "front" or "rear-seats". It has only one spelling.

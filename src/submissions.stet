@@ -14,7 +14,9 @@ fn is_color(text: Str) -> Bool {
     and text.bytes[1..].all(byte => byte.to_digit(16) is not none)
 }
 
-type Model = Text where 1 <= it.char_count() <= 500
+type Model = Text
+  where it.char_count() <= 500 and not names.is_blank(it),
+    "must have 1 to 500 characters, and not be blank"
 
 data NewFinish is Json { name: finishes.NewName, color: Color, texture: Name }
 type NewFinishes = List<NewFinish> where it.size <= 1000
