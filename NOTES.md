@@ -1,12 +1,5 @@
 # Notes
 
-## Open questions about the spec
-- **When is a part the same part?** Here, only when it was picked in a combination, or is in the same position of the proposal that a version is `based_on`. So a designer who sends a copy without `based_on`, or takes a part out and puts it back in a later version, gets its only credit and sheds its open comments, though it needs approving again. One who replaces a part outright shares the credit with its last designer. Rules 5 and 6 hold only in that sense. The alternative is for each submitted part to say where it came from, or to match parts by `model`.
-- **What are a single part's "surroundings"?** Here, its own materials and finishes, and any other parts that the engineer lists in `depends_on`. A new neighbor alone doesn't end a part's approval, since the join's approval is what covers that, and an approval can't depend on a position staying empty. The alternative is to end it whenever a neighbor changes, arrives or leaves.
-- **Does a new finish make a new revision?** Here it does, so the part and its joins have to be approved again. A new name for the same finish doesn't.
-- **Does an open comment outlive a change to its part?** Here it does, marked as outdated, since a change needn't have answered it.
-- **May rivals see each other's proposals?** Here everyone with an account reads everything. One server is one studio.
-
 ## Rules that must always hold
 1. A combined car has exactly one part in each required position, and it's the part that I picked.
 2. A join is shown as approved only if an engineer approved these very two revisions together. Every other join is listed as unchecked.
@@ -21,12 +14,17 @@
 
 ## Other rules that a user would notice
 - A project or a proposal never changes and is never deleted. To revise a proposal, send all of it again with `based_on`. Any designer may build on any proposal of the project.
+- One server is one studio, and everyone with an account reads everything, including their rivals' proposals.
+- A part is the same part only when it was picked in a combination, or is in the same position of the proposal that a version is `based_on`. Rules 5 and 6 hold in that sense. So a designer who sends a copy without `based_on`, or takes a part out and puts it back in a later version, gets its only credit and sheds its open comments, though it needs approving again.
 - In a new version, whatever is in a position is the next revision of the base's part there, however different it is, so it has that part's designers and open comments. Going back to an earlier design is a new revision too.
 - A part's `model` is a reference to geometry that's kept elsewhere, and the service can't see if that changes. So it should name a fixed version.
 - A designer's proposal may be incomplete, and still lend its parts. A combination has to be complete, and has an optional part only if that's picked.
+- A new finish makes a new revision, so the part and its joins have to be approved again. A new name for the same finish doesn't.
+- A single part's surroundings are its own materials and finishes, and any other parts that the engineer lists in `depends_on`. A new neighbor alone doesn't end its approval, since the join's approval covers that, and an approval can't depend on a position staying empty.
 - A join with an empty side isn't listed. Approving a join doesn't approve its parts, and approving both parts doesn't approve the join.
 - One engineer's approval is enough, and each engineer can have one approval of the same thing with the same `depends_on`.
 - Approvals and comments belong to revisions. One that's added later shows in every proposal that it applies to, or that dropped it, including older ones.
+- An open comment outlives a change to its part, and is marked as outdated.
 - A comment on a join is dropped if only one side comes along.
 - A finish is a color and a texture, and textures are compared exactly. Finishes' names are kept in lower case, without invisible characters (Unicode's default ignorable ones), and with one plain space between words and none at their ends. So "Deep Blue" and "deep  blue " are one name. The limit of 100 characters applies to that form too, in which "ß" is "ss". A longer name that's already saved can be sent in a director's choice, but a designer's new version has to shorten it, which keeps the revision.
 - A name that an older build saved keeps its spelling, also in a combination that picks it, and a clash lists it that way. But it's compared as any other is, and a choice can name it as it's shown.

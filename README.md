@@ -1,5 +1,5 @@
 # Combining car design proposals
-A design studio's HTTP service, on Postgres. Designers submit rival proposals for a car, engineers approve their parts and the joins between them, and a director combines the parts that they like into a new proposal. The reply says which approvals and open comments still apply, who is credited, and which joins have yet to be checked. NOTES.md has the rules, and the questions that the brief left open.
+A design studio's HTTP service, on Postgres. Designers submit rival proposals for a car, engineers approve their parts and the joins between them, and a director combines the parts that they like into a new proposal. The reply says which approvals and open comments still apply, who is credited, and which joins have yet to be checked. NOTES.md has the rules.
 
 ## Running it
 Postgres 14 or later has to be installed. This builds the server, and runs it on a development database:
@@ -90,7 +90,7 @@ These are proved of the functions that decide, for any proposals and reviews tha
 - A part keeps its designers, and gains only a designer who changes it. A new part has only its own. The designers to credit are exactly those of the proposal's parts, each with their positions (6). Looking them up for the reply is only tested.
 - The check for withdrawing an approval or resolving a comment passes exactly its author and the directors.
 
-The proofs stop at those functions. They don't cover what a route passes to one or does with its answer, or any SQL, and they don't rule out a panic. They also take it as given which spellings are one finish's name. They follow a part only through `based_on` and picks, so a copy that's sent afresh has none of its comments or credit (the first question in NOTES.md).
+The proofs stop at those functions. They don't cover what a route passes to one or does with its answer, or any SQL, and they don't rule out a panic. They also take it as given which spellings are one finish's name. They follow a part only through `based_on` and picks, so a copy that's sent afresh has none of its comments or credit.
 
 ### Checked by the database at each commit
 Whichever program writes to it, the database refuses:
