@@ -27,7 +27,7 @@
 - An open comment outlives a change to its part, and is marked as outdated.
 - A comment on a join is dropped if only one side comes along.
 - A finish is a color and a texture, and textures are compared exactly. Finishes' names are kept in lower case, without invisible characters (Unicode's default ignorable ones), and with one plain space between words and none at their ends. So "Deep Blue" and "deep  blue " are one name. The limit of 100 characters applies to that form too, in which "ß" is "ss". A longer name that's already saved can be sent in a director's choice, but a designer's new version has to shorten it, which keeps the revision.
-- A name that an older build saved keeps its spelling, also in a combination that picks it, and a clash lists it that way. But it's compared as any other is, and a choice can name it as it's shown.
+- A name that an older build saved keeps its spelling, also in a combination that picks it, and a clash lists it that way. But it's compared as any other is, and a choice can name it as it's shown. If a proposal has one finish under two such spellings, a choice covers both, and a designer's new version lists the name once.
 - If the parts that are picked from one saved proposal have two different finishes under what's now one name, the combination gets 409 `finish_clash`, whatever the choices. A designer's new version can rename one, which keeps the revisions.
 - The same finish may have two names. A finish that no part uses isn't kept, so it can't clash.
 - A choice about a finish covers every part that's picked from that proposal. `use_from` has to name a proposal whose picked parts have that name.
