@@ -1,7 +1,7 @@
 # Notes
 
 ## Rules that must always hold
-1. A combined car has exactly one part in each required position, and it's the part that I picked.
+1. A combined car has exactly one part in each required position, and it's the part that I picked, by hand or by starting from a base.
 2. A join is shown as approved only if an engineer approved these very two revisions together. Every other join is listed as unchecked.
 3. My approval never stands for something that I didn't see, and once it's withdrawn it stands nowhere.
 4. Two different finishes never get into a new proposal under names that differ only in case, spacing between or around words, or invisible characters. No finish is renamed or replaced unless the director said so.
@@ -11,6 +11,9 @@
 8. A revision has the same materials and finishes in every proposal that has it, whatever they're called there.
 9. No account can add more than half of any of a project's quotas.
 10. Every saved proposal still opens, with the revisions, approvals and comments that it had.
+11. A preview tells me just what saving the same request at that moment would, and changes nothing.
+12. Starting from a base gives the same parts, finishes, credits, approvals and comments as picking each of those parts by hand.
+13. A part's finish is replaced only where I asked, and by the very finish that I named.
 
 ## Other rules that a user would notice
 - A project or a proposal never changes and is never deleted. To revise a proposal, send all of it again with `based_on`. Any designer may build on any proposal of the project.
@@ -19,6 +22,9 @@
 - In a new version, whatever is in a position is the next revision of the base's part there, however different it is, so it has that part's designers and open comments. Going back to an earlier design is a new revision too.
 - A part's `model` is a reference to geometry that's kept elsewhere, and the service can't see if that changes. So it should name a fixed version.
 - A designer's proposal may be incomplete, and still lend its parts. A combination has to be complete, and has an optional part only if that's picked.
+- A combination may be `based_on` any proposal of the project. Each part of that base counts as picked from it, unless its position is in `picks` or `leave_out`. So its `source_id` is the base, even if that's a combination, and a choice about its finish has to name the base.
+- `picks` and `leave_out` may each be omitted, with or without a base. Between them they name a position at most once, and only the project's. Leaving out an optional position that's empty does nothing, and leaving out a required one gets 422 `missing_part`. The base has to be in the project even if it supplies no part.
+- A combination that has a base is shown with `based_on` and `changed_positions`, which lists, sorted, each position whose revision isn't the base's, or that only one of the two fills. So a renamed finish changes no position. A designer's version is shown with neither.
 - A new finish makes a new revision, so the part and its joins have to be approved again. A new name for the same finish doesn't.
 - A single part's surroundings are its own materials and finishes, and any other parts that the engineer lists in `depends_on`. A new neighbor alone doesn't end its approval, since the join's approval covers that, and an approval can't depend on a position staying empty.
 - A join with an empty side isn't listed. Approving a join doesn't approve its parts, and approving both parts doesn't approve the join.
@@ -28,9 +34,12 @@
 - A comment on a join is dropped if only one side comes along.
 - A finish is a color and a texture, and textures are compared exactly. Finishes' names are kept in lower case, without invisible characters (Unicode's default ignorable ones), and with one plain space between words and none at their ends. So "Deep Blue" and "deep  blue " are one name. The limit of 100 characters applies to that form too, in which "ß" is "ss". A longer name that's already saved can be sent in a director's choice, but a designer's new version has to shorten it, which keeps the revision.
 - A name that an older build saved keeps its spelling, also in a combination that picks it, and a clash lists it that way. But it's compared as any other is, and a choice can name it as it's shown. If a proposal has one finish under two such spellings, a choice covers both, and a designer's new version lists the name once.
-- If the parts that are picked from one saved proposal have two different finishes under what's now one name, the combination gets 409 `finish_clash`, whatever the choices. A designer's new version can rename one, which keeps the revisions.
+- If the parts that are picked from one saved proposal have two different finishes under what's now one name, the combination gets 409 `finish_clash`, which no choice can settle. A designer's new version can rename one, which keeps the revisions.
 - The same finish may have two names. A finish that no part uses isn't kept, so it can't clash.
-- A choice about a finish covers every part that's picked from that proposal. `use_from` has to name a proposal whose picked parts have that name.
+- A choice has to be about a finish of a picked part, and covers every part that's picked from that proposal.
+- `use_from` may name any proposal of the project, and gets 422 `unknown_proposal` for any other. It means the finish that the parts picked from that proposal have under that name, or else the one that its other parts were saved with. If there's none, that's 422 `unused_finish`. If an old proposal has two different ones there, that's 409 `finish_clash`, which lists where it uses them. A clash under another of its names doesn't stop it lending.
+- Lending a finish earns no credit, and brings no approvals or comments.
+- Anyone with an account may preview a combination. The reply has no `id`, `author_id` or `created_at`, no `title` unless one was sent (null counts as not sent), and no `revision` for a part that would get a new one. A preview is refused for its content just as saving is, but counts toward no quota or share, and works when those are used up.
 - A director who recolors a part isn't credited as its designer. They're the combination's author.
 - An account has one role, for good. To shut someone out, replace their token. Their approvals stand until they're withdrawn, and any tokens that they handed out as an admin work until those are replaced.
 - The first admin's only token is `ADMIN_TOKEN`, so asking the service to replace it gets 409.
