@@ -5,7 +5,7 @@ import server/db { Tx }
 import server/http { Created }
 import server/verbs { Verbs }
 import ./access { Director }
-import ./combinations { Pick }
+import ./combinations { Base, Pick }
 import ./finishes
 import ./names { Name, Position }
 import ./palettes { Choice }
@@ -26,7 +26,13 @@ type NewAction = rename_to(finishes.NewName) | use_from(Int)
 data NewChoice is Json { proposal_id: Int, name: finishes.SavedName, action: NewAction }
 type NewChoices = List<NewChoice> where it.size <= 1000
 
-data NewCombination is Json { title: Name, picks: NewPicks, finish_choices: NewChoices = [] }
+data NewCombination is Json {
+  title: Name,
+  based_on: Int?,
+  picks: NewPicks = [],
+  leave_out: List<Position> = [],
+  finish_choices: NewChoices = [],
+}
 
 fn NewChoice.choice(self) -> Choice {
   action: palettes.Action = match @action {
@@ -40,21 +46,27 @@ fn NewChoice.choice(self) -> Choice {
 fn add_combination(director: Director, edit tx: Tx, project_id: Int, new: NewCombination) -> Saved {
   layout = proposals.load_layout(edit tx, project_id)
   picks = new.picks.map(pick => Pick { position: pick.position, proposal_id: pick.proposal_id })
+  leave_out = new.leave_out.map(position => Text(position))
   choices = new.finish_choices.map(each => each.choice())
+  base = new.based_on.map(id => Base { id, car: proposals.load_source(edit tx, project_id, id) })
 
   var sources = Map<Int, Car>()
+  if base is some(start) { sources[start.id] = start.car }
   for pick in picks {
     if sources.has(pick.proposal_id) { continue }
     sources[pick.proposal_id] = proposals.load_source(edit tx, project_id, pick.proposal_id)
   }
 
   refuse_blank_names(choices, sources)
-  drafts = combinations.combine(
-    combinations.gather(layout, sources, picks),
-    choices,
+  pieces = combinations.gather(
+    layout,
+    sources,
+    combinations.all_picks(layout, base, picks, leave_out),
   ) catch refusal {
     fail refusal.error()
   }
+
+  drafts = combinations.combine(pieces, choices) catch refusal { fail refusal.error() }
 
   proposals.save(edit tx, director.author(), project_id, new.title, drafts, choices)
 }

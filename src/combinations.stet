@@ -8,6 +8,43 @@ import ./refusals { Refusal }
 // Asks for the part that the proposal `proposal_id` has in this position.
 pub data Pick is Json { position: Text, proposal_id: Int }
 
+// The proposal that a combination starts from.
+pub data Base { id: Int, car: Car }
+
+// Returns the picks, and then one for each of the base's parts that isn't replaced or left out.
+// From here on, nothing can tell those from the ones that were picked by hand.
+pub fn all_picks(layout: Layout, base: Base?, picks: [Pick], leave_out: [Text]) -> List<Pick> {
+  spec named = picks.map(pick => pick.position) + leave_out
+  claim succeeds == layout.lists_once(named)
+  claim if succeeds {
+    every pick: Pick {
+      result.has(pick)
+        == (picks.has(pick)
+          or (base is some(start)
+            and pick.proposal_id == start.id
+            and start.car.has(pick.position)
+            and layout.has(pick.position)
+            and not named.has(pick.position)))
+    }
+  }
+
+  claim if succeeds and base is none { result == picks }
+
+  // The harm: a part that the director left out is in the car after all.
+  claim if succeeds {
+    every pick in result { not leave_out.has(pick.position) }
+  }
+
+  positions = picks.map(pick => pick.position) + leave_out
+  layout.validate_positions(positions)
+  start = base else return picks
+  kept = (layout.required + layout.optional).filter(
+    position => start.car.has(position) and not positions.has(position)
+  )
+
+  picks + kept.map(position => Pick { position, proposal_id: start.id })
+}
+
 // `sources` has the cars of the proposals that the picks name, by their ids.
 pub fn gather(layout: Layout, sources: Map<Int, Car>, picks: [Pick]) -> List<Piece> {
   // Each piece is the one that was picked, and each required position has exactly one.

@@ -53,6 +53,9 @@ fn set_up_team(name: Str) -> Customer {
     expect director.post("/projects/{project}/combinations", body.finish()).status() == 201
   }
 
+  varied = json.object().text("title", name).put("based_on", id).put("leave_out", ["roof", "seats"])
+  expect director.post("/projects/{project}/combinations", varied.finish()).status() == 201
+
   Customer {
     people: [director, engineer, designer],
     never_changes: [

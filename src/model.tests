@@ -5,7 +5,7 @@ import json { Json }
 import keys
 import server/scenarios { Reply }
 import ./combinations { Pick }
-import ./studio { Team, ids, open_studio, refusal, with_server }
+import ./studio { Team, ids, open_studio, refusal, texts, with_server }
 
 with scenarios, Keys, keys.KeyChecks = studio.test_keys()
 
@@ -403,10 +403,6 @@ fn Model.apply(edit self, action: Action) {
     }
     :combine(drawn, left_out, settles) => @combine(@pick(drawn, left_out), settles)
   }
-}
-
-fn texts(reply: Reply, list: Str, field: Str) -> List<Text> {
-  List.filled_by(reply.int_at("{list}.size"), at => reply.text_at("{list}.{at}{field}"))
 }
 
 fn ModelCar.compare_parts(self, shown: Reply) {

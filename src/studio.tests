@@ -124,6 +124,10 @@ pub fn ids(reply: Reply, list: Str) -> List<Int> {
   List.filled_by(reply.int_at("{list}.size"), at => reply.int_at("{list}.{at}.id"))
 }
 
+pub fn texts(reply: Reply, list: Str, field: Str) -> List<Text> {
+  List.filled_by(reply.int_at("{list}.size"), at => reply.text_at("{list}.{at}{field}"))
+}
+
 pub fn comment_on(client: TestClient, id: Int, about: [Text]) -> Reply {
   body = json.object().put("about", about).text("text", "Too low.").finish()
   client.post("/proposals/{id}/comments", body)

@@ -1,0 +1,100 @@
+// A director varies a car. These are scenes on the real server, which all start from three rivals.
+import keys
+import server/scenarios { Reply }
+import ./studio { Team, approve, finish, ids, part, proposal, refusal, texts, with_server }
+
+with scenarios, Keys, keys.KeyChecks = studio.test_keys()
+
+fn car_in(color: Str, positions: [Str]) -> Text {
+  parts = positions.map(position => {
+    part(position, "{position} in {color}", if position == "seats" { "Trim" } else { "Body" })
+  })
+
+  proposal([finish("Body", color), finish("Trim", "#222222")], parts)
+}
+
+// Ann's A is proposal 1, Bo's B is 2 and Cy's C is 3, and 4 is in another project. Eve has approved
+// A's parts (1 to 4) and joins (5 to 7), then B's parts (8 to 10) and joins (11 and 12). She has a
+// comment on A's roof.
+fn with_rivals(scene: fn(Team)) {
+  with_server(() => {
+    team = studio.open_studio()
+    all: [Str] = ["front", "roof", "seats", "spoiler"]
+    _ = team.ann.post("/projects/1/proposals", car_in("#000080", all))
+    _ = team.bo.post("/projects/1/proposals", car_in("#800000", all[..3]))
+    _ = studio.hire("cy", "designer").post("/projects/1/proposals", car_in("#008000", ["roof"]))
+    _ = team.dee.post("/projects", studio.coupe)
+    _ = team.ann.post("/projects/2/proposals", car_in("#ffffff", all))
+    for (id, positions) in [(1, all), (2, all[..3])] {
+      for position in positions { _ = approve(team.eve, id, [position]) }
+      for other in positions {
+        if other != "roof" { _ = approve(team.eve, id, ["roof", other]) }
+      }
+    }
+
+    _ = studio.comment_on(team.eve, 1, ["roof"])
+    scene(team)
+  })
+}
+
+// Saves a combination that has a title and these fields.
+fn save(team: Team, fields: Str) -> Reply {
+  team.dee.post("/projects/1/combinations", "\{\"title\": \"Mix\", {fields}}")
+}
+
+fn of_parts(shown: Reply, field: Str) -> List<Int> {
+  List.filled_by(shown.int_at("parts.size"), at => shown.int_at("parts.{at}.{field}"))
+}
+
+// ## Starting from a car
+
+const with_bos_seats: Str =
+  `"based_on": 1, "picks": [{"position": "seats", "proposal_id": 2}], "leave_out": ["spoiler"]`
+
+test "a base alone gives all of its parts, with their approvals and comments" {
+  with_rivals(team => {
+    made = save(team, `"based_on": 1`)
+    expect made.status() == 201
+    expect of_parts(made, "revision") == [1, 2, 3, 4]
+      and of_parts(made, "source_id") == [1, 1, 1, 1]
+    expect ids(made, "approvals") == [1, 2, 3, 4, 5, 6, 7]
+    expect ids(made, "open_comments") == [1]
+    expect made.json_at("open_comments.0.is_outdated") == "false"
+  })
+}
+
+test "a director takes Ann's car, with Bo's seats and no spoiler" {
+  with_rivals(team => {
+    made = save(team, with_bos_seats)
+    expect made.status() == 201 and texts(made, "credits", ".name") == ["ann", "bo"]
+    expect made.json_at("credits.0.positions") == `["front","roof"]`
+    expect made.json_at("credits.1.positions") == `["seats"]`
+    expect ids(made, "approvals") == [1, 2, 5, 10] and made.json_at("unchecked_parts") == "[]"
+    expect made.json_at("unchecked_joins") == `[{"first":"roof","second":"seats"}]`
+    expect ids(made, "dropped_approvals") == [6, 7, 12]
+  })
+}
+
+const all_of_b: Str = `"picks": [{"position": "front", "proposal_id": 2}, {"position": "roof", "proposal_id": 2}, {"position": "seats", "proposal_id": 2}]`
+
+test "a base, its picks and what's left out have to make one whole car" {
+  with_rivals(team => {
+    spoiler: Str = `"picks": [{"position": "spoiler", "proposal_id": 1}]`
+    cases: List<(Text, Text)> = [
+      (`"based_on": 1, "leave_out": ["roof"]`, `422 missing_part ["roof"]`),
+      (`"based_on": 1, "leave_out": ["wing"]`, `422 unknown_position ["wing"]`),
+      (`"based_on": 1, "leave_out": ["spoiler"], ` + spoiler, `422 repeated_position ["spoiler"]`),
+      (`"based_on": 1, "leave_out": ["spoiler", "spoiler"]`, `422 repeated_position ["spoiler"]`),
+      (`"based_on": 1, ` + spoiler.replace("1", "2"), `422 empty_position ["spoiler"]`),
+      (`"based_on": 3`, `422 missing_part ["front","seats"]`),
+      (`"based_on": 4, ` + all_of_b, `422 unknown_proposal ["4"]`),
+      (`"based_on": 99`, `422 unknown_proposal ["99"]`),
+      (`"leave_out": ["spoiler"]`, `422 missing_part ["front","roof","seats"]`),
+      (`"leave_out": ["roof"], ` + all_of_b, `422 repeated_position ["roof"]`),
+    ]
+
+    for (fields, expected) in cases { expect refusal(save(team, fields)) == expected }
+    made = save(team, `"based_on": 2, "leave_out": ["spoiler"]`)
+    expect made.status() == 201 and of_parts(made, "revision") == [5, 6, 7]
+  })
+}
