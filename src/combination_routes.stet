@@ -10,7 +10,7 @@ import ./finishes
 import ./names { Name, Position }
 import ./palettes { Choice }
 import ./parts { Car }
-import ./proposals { Saved }
+import ./proposals { Recipe, Saved }
 import ./reports { Report }
 
 pub fn add_routes(edit router: http.Router<Text>) {
@@ -68,7 +68,8 @@ fn add_combination(director: Director, edit tx: Tx, project_id: Int, new: NewCom
 
   drafts = combinations.combine(pieces, choices) catch refusal { fail refusal.error() }
 
-  proposals.save(edit tx, director.author(), project_id, new.title, drafts, choices)
+  recipe = Recipe { based_on: new.based_on, choices }
+  proposals.save(edit tx, director.author(), project_id, new.title, drafts, recipe)
 }
 
 // A choice's name may only be blank if an older build saved such a name in that proposal.

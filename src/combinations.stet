@@ -160,3 +160,15 @@ pub fn combine(pieces: [Piece], choices: [Choice]) -> List<Draft> {
 
   drafts
 }
+
+// Returns the positions where the two cars don't have the same revision, sorted.
+pub fn changed_positions(base: Car, car: Car) -> List<Text> {
+  claim every position: Text {
+    result.has(position) == (base.get(position)?.revision != car.get(position)?.revision)
+  }
+
+  claim every at in 1..result.size { result[at - 1] < result[at] }
+
+  filled = Set.of(base.keys() + car.keys()).keys()
+  filled.filter(position => base.get(position)?.revision != car.get(position)?.revision).sorted()
+}

@@ -250,5 +250,8 @@ pub Migrations is db.Schema {
 
     // `approval_is_only_withdrawn` keeps an approval's other columns.
     db_rules.on_update("approval_keeps_its_date", "approval", "new.created_at = old.created_at"),
+
+    // This is null unless the proposal is a combination that started from another.
+    db.step("add_based_on", "alter table proposal add column based_on bigint references proposal"),
   ]
 }

@@ -1,6 +1,10 @@
 // A director varies a car. These are scenes on the real server, which all start from three rivals.
 import keys
+import sql
 import server/scenarios { Reply }
+import server/test_db
+import ./database
+import ./main
 import ./studio { Team, approve, finish, ids, part, proposal, refusal, texts, with_server }
 
 with scenarios, Keys, keys.KeyChecks = studio.test_keys()
@@ -60,6 +64,7 @@ test "a base alone gives all of its parts, with their approvals and comments" {
     expect ids(made, "approvals") == [1, 2, 3, 4, 5, 6, 7]
     expect ids(made, "open_comments") == [1]
     expect made.json_at("open_comments.0.is_outdated") == "false"
+    expect made.int_at("based_on") == 1 and made.json_at("changed_positions") == "[]"
   })
 }
 
@@ -72,6 +77,11 @@ test "a director takes Ann's car, with Bo's seats and no spoiler" {
     expect ids(made, "approvals") == [1, 2, 5, 10] and made.json_at("unchecked_parts") == "[]"
     expect made.json_at("unchecked_joins") == `[{"first":"roof","second":"seats"}]`
     expect ids(made, "dropped_approvals") == [6, 7, 12]
+    expect made.json_at("changed_positions") == `["seats","spoiler"]`
+
+    scenarios.kill()
+    scenarios.start([])
+    expect team.eve.get("/proposals/5").body == made.body
   })
 }
 
@@ -96,5 +106,56 @@ test "a base, its picks and what's left out have to make one whole car" {
     for (fields, expected) in cases { expect refusal(save(team, fields)) == expected }
     made = save(team, `"based_on": 2, "leave_out": ["spoiler"]`)
     expect made.status() == 201 and of_parts(made, "revision") == [5, 6, 7]
+    expect made.json_at("changed_positions") == "[]"
+  })
+}
+
+test "a position has changed if just one car fills it, and not if only its finish's name differs" {
+  with_rivals(team => {
+    ink: Str =
+      `"finish_choices": [{"proposal_id": 2, "name": "Body", "action": {"rename_to": "Ink"}}]`
+    made = save(team, `"based_on": 2, "picks": [{"position": "spoiler", "proposal_id": 1}], ` + ink)
+    expect made.json_at("changed_positions") == `["spoiler"]`
+
+    // This base supplies no part.
+    made_of_b = save(team, `"based_on": 3, ` + all_of_b)
+    expect made_of_b.int_at("based_on") == 3
+    expect made_of_b.json_at("changed_positions") == `["front","roof","seats"]`
+  })
+}
+
+test "only a combination that has a base is shown with it, and only in full" {
+  with_rivals(team => {
+    _ = save(team, `"based_on": 1`)
+    for shown in [
+      save(team, all_of_b),
+      team.bo.post("/projects/1/proposals", studio.arrow(based_on: 1)),
+      team.bo.get("/projects/1/proposals"),
+    ] {
+      expect shown.status() < 300
+      expect not shown.body.contains("based_on") and not shown.body.contains("changed_positions")
+    }
+  })
+}
+
+const with_old_combination: Sql = """
+  insert into project (name, required, optional, joins) values ('Nose', '\{front}', '\{}', '[]');
+  insert into proposal (project_id, title, author_id, finish_choices) values
+    (1, 'Arrow', 1, null),
+    (1, 'Mix', 1, '[\{"proposal_id": 1, "name": "navy", "action": \{"rename_to": "ink"}}]');
+  insert into revision (position, name, model, earlier, designers)
+  values ('front', 'Nose', 'nose', '\{}', '\{1}');
+  insert into part values (1, 'front', 1, null), (2, 'front', 1, 1);
+  insert into finish values (1, 'navy', '#000080', 'gloss'), (2, 'ink', '#000080', 'gloss');
+  insert into surface select proposal_id, 'front', 'skin', 'steel', name from finish
+  """
+
+test "a combination that an older build saved has no base, and can be one" {
+  test_db.run(main.main, database.Migrations.steps[..8], inserts: [with_old_combination], () => {
+    team = studio.open_studio()
+    shown = team.dee.get("/proposals/2")
+    expect shown.text_at("finish_choices.0.name") == "navy" and not shown.body.contains("based_on")
+    made = save(team, `"based_on": 2`)
+    expect of_parts(made, "source_id") == [2] and made.text_at("finishes.0.name") == "ink"
   })
 }

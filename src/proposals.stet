@@ -46,17 +46,21 @@ pub fn load_source(edit tx: Tx, project_id: Int, id: Int) -> Car {
   load_car(edit tx, id)
 }
 
-// Loads the cars that this one's parts came from, by their proposals' ids.
-pub fn load_sources_of(edit tx: Tx, car: Car) -> Map<Int, Car> {
-  ids = Set.of(car.filter_map((_, part) => part.source_id))
+// Loads the cars that this one's parts came from, and its base, by their proposals' ids.
+pub fn load_sources_of(edit tx: Tx, car: Car, based_on: Int?) -> Map<Int, Car> {
+  var ids = Set.of(car.filter_map((_, part) => part.source_id))
+  if based_on is some(id) { ids.add(id) }
   Map.of(ids.keys(), id => (id, load_car(edit tx, id)))
 }
 
-data ChoicesRow is Row { id: Int, finish_choices: json.AsText<List<Choice>>? }
+// A record of what a director decided. Only a combination has one.
+pub data Recipe { based_on: Int?, choices: List<Choice> }
 
-// Returns none unless the proposal is a combination.
-pub fn load_choices(edit tx: Tx, id: Int) -> List<Choice>? {
-  error.found(tx.find<ChoicesRow>(access.proposals(), id)).finish_choices?.value
+data RecipeRow is Row { id: Int, based_on: Int?, finish_choices: json.AsText<List<Choice>>? }
+
+pub fn load_recipe(edit tx: Tx, id: Int) -> Recipe? {
+  found = error.found(tx.find<RecipeRow>(access.proposals(), id))
+  Recipe { based_on: found.based_on, choices: try found.finish_choices?.value }
 }
 
 data PartRow is Row {
@@ -104,19 +108,19 @@ fn load_car(edit tx: Tx, id: Int) -> Car {
 // A new proposal's id, in the form that `change_then` takes.
 pub type Saved = http.Noted<db.NoNote, Int>
 
-// Only a combination has `choices`, which are kept as a record of what its director decided.
 pub fn save(
   edit tx: Tx,
   author: Author,
   project_id: Int,
   title: Str,
   drafts: [Draft],
-  choices: List<Choice>? = none,
+  recipe: Recipe? = none,
 ) -> Saved {
-  finish_choices = choices.map(each => json.AsText(each))
+  finish_choices = recipe.map(each => json.AsText(each.choices))
   id = row.required(tx.execute_one<Int>("""
-    insert into {access.proposals_for(author)} (project_id, title, author_id, finish_choices)
-    values ({project_id}, {title}, {author.id}, {finish_choices}) returning id
+    insert into {access.proposals_for(author)}
+      (project_id, title, author_id, based_on, finish_choices)
+    values ({project_id}, {title}, {author.id}, {recipe?.based_on}, {finish_choices}) returning id
     """))
 
   shares.check(edit tx, :proposals, project_id, author.id)

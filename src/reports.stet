@@ -6,6 +6,7 @@ import server/http
 import server/row_ids
 import ./access { Colleague }
 import ./approvals { Approval }
+import ./combinations
 import ./comments { Comment }
 import ./credits
 import ./finishes { Finish }
@@ -55,6 +56,8 @@ pub CommentView is row_ids.Searchable {
 
 pub data Report is Json {
   heading: format.Flat<Heading>,
+  based_on: Int?,
+  changed_positions: List<Text>?,
   is_complete: Bool,
   missing_positions: List<Text>,
   parts: List<PartView>,
@@ -76,14 +79,19 @@ pub fn load(edit tx: Tx, id: Int) -> Report {
   missing_positions = layout.missing_from(filled)
   given = reviews.load_approvals(edit tx, proposal.heading.project_id)
   made = reviews.load_comments(edit tx, proposal.heading.project_id)
-  sources = proposals.load_sources_of(edit tx, car)
+  recipe = proposals.load_recipe(edit tx, id)
+  sources = proposals.load_sources_of(edit tx, car, recipe?.based_on)
   Report {
     heading: format.Flat(proposal.heading),
+    based_on: recipe?.based_on,
+    changed_positions: recipe?.based_on.map(
+      base_id => combinations.changed_positions(sources[base_id], car)
+    ),
     is_complete: missing_positions.is_empty(),
     missing_positions,
     parts: filled.map(position => part_view(position, car[position])),
     finishes: finishes_in(car),
-    finish_choices: proposals.load_choices(edit tx, id),
+    finish_choices: recipe?.choices,
     credits: load_credits(edit tx, car),
     approvals: approvals.standing(given, car),
     unchecked_parts: approvals.unchecked_parts(given, car).sorted(),
