@@ -8,9 +8,10 @@ import ./access { Director }
 import ./combinations { Base, Pick }
 import ./finishes
 import ./names { Name, Position }
-import ./palettes { Choice }
+import ./palettes { Choice, LenderClash }
 import ./parts { Car }
 import ./proposals { Recipe, Saved }
+import ./refusals { Refusal }
 import ./reports { Report }
 
 pub fn add_routes(edit router: http.Router<Text>) {
@@ -66,7 +67,16 @@ fn add_combination(director: Director, edit tx: Tx, project_id: Int, new: NewCom
     fail refusal.error()
   }
 
-  drafts = combinations.combine(pieces, choices) catch refusal { fail refusal.error() }
+  lent = proposals.load_lent_finishes(edit tx, project_id, choices)
+  drafts = combinations.combine(pieces, choices, lent) catch failure {
+    refusal = match failure {
+      Refusal(plain) => plain
+      LenderClash(clash) =>
+        clash.refusal(proposals.load_source(edit tx, project_id, clash.proposal_id))
+    }
+
+    fail refusal.error()
+  }
 
   recipe = Recipe { based_on: new.based_on, choices }
   proposals.save(edit tx, director.author(), project_id, new.title, drafts, recipe)

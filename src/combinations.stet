@@ -1,7 +1,8 @@
 // Assembles a new car from the parts that a director picked.
 import json { Json }
+import ./finishes
 import ./layouts { Layout }
-import ./palettes { Choice }
+import ./palettes { Choice, SavedFinish }
 import ./parts { Car, Draft, Piece }
 import ./refusals { Refusal }
 
@@ -85,13 +86,14 @@ spec fn fills(layout: Layout, picks: [Pick]) -> Bool {
     }
 }
 
-// Returns a draft for each piece, with the director's choices about finishes carried out.
-pub fn combine(pieces: [Piece], choices: [Choice]) -> List<Draft> {
+// Returns a draft for each piece, with the director's choices about finishes carried out. `saved`
+// has what their lenders were saved with, under the names that are asked for.
+pub fn combine(pieces: [Piece], choices: [Choice], saved: [SavedFinish]) -> List<Draft> {
   claim if succeeds {
     result.size == pieces.size and every at, piece in pieces {
       result[at].position == piece.position
         and result[at].source_id == piece.source_id
-        and palettes.is_reconciled(result[at].design, piece, choices, pieces)
+        and palettes.is_reconciled(result[at].design, piece, choices, pieces, saved)
     }
   }
 
@@ -114,6 +116,19 @@ pub fn combine(pieces: [Piece], choices: [Choice]) -> List<Draft> {
     }
   }
 
+  // The harm: a surface gets another finish, though the director didn't ask to replace that one.
+  claim if succeeds {
+    every at, piece in pieces {
+      every n, before in piece.part.design.surfaces {
+        result[at].design.surfaces[n].finish == before.finish or any choice in choices {
+          choice.proposal_id == piece.source_id
+            and choice.name == finishes.canonical_name(before.finish_name)
+            and choice.action is :use_from(_)
+        }
+      }
+    }
+  }
+
   // The credit stays with the designers, even for a part that the director recolored.
   claim if succeeds {
     every at, piece in pieces {
@@ -126,8 +141,8 @@ pub fn combine(pieces: [Piece], choices: [Choice]) -> List<Draft> {
   claim succeeds
     == (palettes.has_sound_sources(pieces)
       and palettes.are_about_pieces(choices, pieces)
-      and palettes.have_replacements(choices, pieces)
-      and palettes.settle_every_clash(choices, pieces))
+      and palettes.have_replacements(choices, pieces, saved)
+      and palettes.settle_every_clash(choices, pieces, saved))
 
   claim if not palettes.has_sound_sources(pieces) { fails Refusal { reason: :finish_clash, .. } }
 
@@ -144,17 +159,17 @@ pub fn combine(pieces: [Piece], choices: [Choice]) -> List<Draft> {
   for at, piece in pieces {
     invariant drafts.size == at
     invariant every n in 0..at {
-      palettes.is_reconciled(drafts[n].design, pieces[n], choices, pieces)
+      palettes.is_reconciled(drafts[n].design, pieces[n], choices, pieces, saved)
     }
 
-    design = palettes.reconciled(piece, choices, offers)
-    prove palettes.is_reconciled(design, piece, choices, offers.pieces)
-    prove palettes.is_reconciled(design, piece, choices, pieces)
+    design = palettes.reconciled(piece, choices, offers, saved)
+    prove palettes.is_reconciled(design, piece, choices, offers.pieces, saved)
+    prove palettes.is_reconciled(design, piece, choices, pieces, saved)
     drafts.push(piece.drafted_as(design))
   }
 
   // This step keeps the proof quick.
-  prove palettes.have_replacements(choices, pieces)
+  prove palettes.have_replacements(choices, pieces, saved)
   clashes = palettes.clashes(drafts)
   if not clashes.is_empty() { fail palettes.refusal_of(clashes) }
 

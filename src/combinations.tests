@@ -7,7 +7,7 @@ fn gathered(picks: [(Text, Int)]) -> List<Piece> {
 
 test "each piece comes from the proposal that was picked, even an incomplete one" {
   pieces = gathered([("roof", 2), ("front", 1), ("seats", 1)])
-  expect combine(pieces, []).map(draft => draft.revision) == [5, 1, 3]
+  expect combine(pieces, [], []).map(draft => draft.revision) == [5, 1, 3]
 }
 
 test "picks that don't make exactly one car are refused" {
@@ -38,8 +38,9 @@ test "choices are carried out together, so two names can trade places" {
 
   to_ink = Choice { proposal_id: 2, name: "midnight", action: :rename_to("ink") }
   to_midnight = Choice { proposal_id: 2, name: "ink", action: :rename_to("midnight") }
-  expect combine(pieces, [to_ink]) fails Refusal { reason: :finish_clash, names: ["ink"], .. }
-  expect combine(pieces, [to_ink, to_midnight]).map(draft => draft.design.surfaces[0].finish_name)
+  expect combine(pieces, [to_ink], []) fails Refusal { reason: :finish_clash, names: ["ink"], .. }
+  expect combine(pieces, [to_ink, to_midnight], [])
+      .map(draft => draft.design.surfaces[0].finish_name)
     == ["midnight", "ink", "midnight"]
 }
 
@@ -49,7 +50,7 @@ test "a clash is refused until the director has settled it" {
     Piece { position: "roof", source_id: 2, part: painted(2, "midnight", black) },
   ]
 
-  expect combine(pieces, []) fails Refusal { reason: :finish_clash, names: ["midnight"], .. }
-  drafts = combine(pieces, [Choice { proposal_id: 2, name: "midnight", action: :use_from(1) }])
+  expect combine(pieces, [], []) fails Refusal { reason: :finish_clash, names: ["midnight"], .. }
+  drafts = combine(pieces, [Choice { proposal_id: 2, name: "midnight", action: :use_from(1) }], [])
   expect drafts[1].revision is none and drafts[1].earlier == [2] and drafts[1].designers == [2]
 }

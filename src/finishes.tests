@@ -199,3 +199,25 @@ test "a choice can name a saved finish whose name is all invisible" {
       == [("sand", navy), ("ink", black)]
   })
 }
+
+test "a proposal with a clash of its own lends that name only from the part that's picked" {
+  with_saved_names("deep blue", "deep  blue", team => {
+    _ = team.ann.post("/projects/1/proposals", buggy_in("Deep Blue", "#ffffff"))
+    borrow = [use_from(2, "Deep Blue", 1)]
+    refused = combine(team.dee, front_and_roof(2, 2), borrow)
+    expect refusal(refused) == `409 finish_clash ["deep  blue","deep blue"]`
+    expect refused.json_at("details") == combine(team.dee, front_and_roof(1, 1)).json_at("details")
+    expect paints(combine(team.dee, front_and_roof(1, 2), borrow))
+      == [("deep blue", navy), ("deep blue", navy)]
+    expect paints(combine(team.dee, front_and_roof(2, 1), borrow))
+      == [("deep blue", black), ("deep  blue", black)]
+  })
+}
+
+test "a finish is lent under any spelling that it was saved with" {
+  with_saved_names("sand", "deep  bl\u{ad}ue", team => {
+    _ = team.ann.post("/projects/1/proposals", buggy_in("Deep Blue", navy))
+    expect paints(combine(team.dee, front_and_roof(2, 2), [use_from(2, "Deep Blue", 1)]))
+      == [("deep blue", black), ("deep blue", black)]
+  })
+}

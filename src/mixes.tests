@@ -1,10 +1,12 @@
 // A director varies a car. These are scenes on the real server, which all start from three rivals.
+import json
 import keys
 import sql
 import server/scenarios { Reply }
 import server/test_db
 import ./database
 import ./main
+import ./palettes { Choice }
 import ./studio { Team, approve, finish, ids, part, proposal, refusal, texts, with_server }
 
 with scenarios, Keys, keys.KeyChecks = studio.test_keys()
@@ -157,5 +159,56 @@ test "a combination that an older build saved has no base, and can be one" {
     expect shown.text_at("finish_choices.0.name") == "navy" and not shown.body.contains("based_on")
     made = save(team, `"based_on": 2`)
     expect of_parts(made, "source_id") == [2] and made.text_at("finishes.0.name") == "ink"
+  })
+}
+
+// ## Borrowing a color
+
+// The field that gives that proposal's finish the color that it has in the lender.
+fn borrowing(proposal_id: Int, name: Str, lender_id: Int) -> Text {
+  choice = Choice { proposal_id, name, action: :use_from(lender_id) }
+  "\"finish_choices\": [{json.encode(choice)}]"
+}
+
+test "a director paints Ann's car in Cy's green, and then starts from the green car" {
+  with_rivals(team => {
+    _ = approve(team.fay, 3, ["roof"])
+    _ = studio.comment_on(team.fay, 3, ["roof"])
+    green = save(team, `"based_on": 1, ` + borrowing(1, "Body", 3))
+    expect green.status() == 201 and of_parts(green, "revision") == [13, 14, 3, 15]
+    expect texts(green, "finishes", ".color") == ["#008000", "#222222"]
+    expect ids(green, "approvals") == [3] and ids(green, "dropped_approvals") == [1, 2, 4, 5, 6, 7]
+    expect ids(green, "open_comments") == [1] and ids(green, "dropped_comments") == []
+    expect green.json_at("open_comments.0.is_outdated") == "true"
+    expect texts(green, "credits", ".name") == ["ann"]
+
+    approval_id = approve(team.eve, 5, ["roof"]).int_at("id")
+    next = save(team, `"based_on": 5, "picks": [{"position": "seats", "proposal_id": 2}]`)
+    expect of_parts(next, "revision") == [13, 14, 7, 15]
+    expect of_parts(next, "source_id") == [5, 5, 2, 5]
+    expect ids(next, "approvals") == [10, approval_id]
+    expect next.json_at("changed_positions") == `["seats"]`
+  })
+}
+
+test "a lender has to be in the project and have the finish, and the choice has to be about a picked part" {
+  with_rivals(team => {
+    for (choice, expected) in [
+      (borrowing(1, "Trim", 3), `422 unused_finish ["trim"]`),
+      (borrowing(3, "Body", 1), `422 unused_finish ["body"]`),
+      (borrowing(4, "Body", 1), `422 unused_finish ["body"]`),
+      (borrowing(1, "Body", 4), `422 unknown_proposal ["4"]`),
+      (borrowing(1, "Body", 99), `422 unknown_proposal ["99"]`),
+    ] {
+      expect refusal(save(team, `"based_on": 1, ` + choice)) == expected
+    }
+  })
+}
+
+test "a proposal that supplies the seats can lend the color of its other parts" {
+  with_rivals(team => {
+    made = save(team, "{with_bos_seats}, {borrowing(1, "Body", 2)}")
+    expect texts(made, "finishes", ".color") == ["#800000", "#222222"]
+    expect made.json_at("credits.1.positions") == `["seats"]`
   })
 }

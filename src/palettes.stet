@@ -2,16 +2,23 @@
 // default: a name that has two finishes stays a clash until the director renames or replaces one.
 import json { Json }
 import ./finishes { Finish, FinishUse, canonical_name }
-import ./parts { Design, Draft, Piece, Surface }
+import ./parts { Car, Design, Draft, Piece, Surface }
 import ./refusals { Refusal }
 
-// `use_from` takes the finish that has the same name in another proposal's pieces.
+// `use_from` takes the finish that has the same name in another proposal, which is its lender.
 pub type Action = rename_to(Text) | use_from(Int)
 
 // What the director wants done with the finish that the proposal `proposal_id` calls `name`.
 // In this module a `name` is canonical, and a surface's `finish_name` may not be.
 pub data Choice { proposal_id: Int, name: Text, action: Action }
 pub Choice is Json { is_saved = true }
+
+// A finish that a lender was saved with, on any of its parts.
+pub data SavedFinish { proposal_id: Int, name: Text, finish: Finish }
+
+// A lender has different finishes under the name that was asked for. An older build could save
+// that.
+pub data LenderClash { proposal_id: Int, name: Text }
 
 // Some piece from that proposal has this finish under this name.
 pub spec fn is_offered(pieces: [Piece], source_id: Int, name: Text, finish: Finish) -> Bool {
@@ -64,11 +71,46 @@ pub fn offers_of(pieces: [Piece]) -> Offers {
   Offers { finishes, pieces: proof_only(pieces) }
 }
 
-fn offered_finish(offers: Offers, source_id: Int, name: Text) -> Finish {
-  claim succeeds == is_used(offers.pieces, source_id, name)
-  claim if succeeds { is_offered(offers.pieces, source_id, name, result) }
+fn offered_finish(offers: Offers, source_id: Int, name: Text) -> Finish? {
+  claim (result is not none) == is_used(offers.pieces, source_id, name)
+  claim if result is some(finish) { is_offered(offers.pieces, source_id, name, finish) }
 
-  offers.finishes.get((source_id, name)) else fail Refusal { reason: :unused_finish, names: [name] }
+  offers.finishes.get((source_id, name))
+}
+
+// This is the finish that `use_from` means: the one that the lender's pieces have under the name,
+// or if they have none, the only one that it was saved with.
+pub spec fn is_meant(
+  pieces: [Piece],
+  saved: [SavedFinish],
+  lender_id: Int,
+  name: Text,
+  finish: Finish,
+) -> Bool {
+  if is_used(pieces, lender_id, name) { return is_offered(pieces, lender_id, name, finish) }
+  (any each in saved { each.proposal_id == lender_id and each.name == name })
+    and every each in saved {
+      if each.proposal_id == lender_id and each.name == name { each.finish == finish }
+    }
+}
+
+spec fn can_lend(pieces: [Piece], saved: [SavedFinish], lender_id: Int, name: Text) -> Bool {
+  is_used(pieces, lender_id, name)
+    or any each in saved { is_meant(pieces, saved, lender_id, name, each.finish) }
+}
+
+fn lent_finish(offers: Offers, saved: [SavedFinish], lender_id: Int, name: Text) -> Finish {
+  claim succeeds == can_lend(offers.pieces, saved, lender_id, name)
+  claim if succeeds { is_meant(offers.pieces, saved, lender_id, name, result) }
+
+  if offered_finish(offers, lender_id, name) is some(picked) { return picked }
+  named = saved.filter(each => each.proposal_id == lender_id and each.name == name)
+  first = named.first() else fail Refusal { reason: :unused_finish, names: [name] }
+  if named.any(other => other.finish != first.finish) {
+    fail LenderClash { proposal_id: lender_id, name }
+  }
+
+  first.finish
 }
 
 // Each choice is about a finish that the pieces have, and is the only one about it.
@@ -80,10 +122,10 @@ pub spec fn are_about_pieces(choices: [Choice], pieces: [Piece]) -> Bool {
   }
 }
 
-// Each replacement is a finish that the pieces have too.
-pub spec fn have_replacements(choices: [Choice], pieces: [Piece]) -> Bool {
+// Each replacement means exactly one finish.
+pub spec fn have_replacements(choices: [Choice], pieces: [Piece], saved: [SavedFinish]) -> Bool {
   every choice in choices {
-    if choice.action is :use_from(other_id) { is_used(pieces, other_id, choice.name) }
+    if choice.action is :use_from(other_id) { can_lend(pieces, saved, other_id, choice.name) }
   }
 }
 
@@ -92,7 +134,10 @@ pub fn validate(choices: [Choice], offers: Offers) {
 
   var seen = Set<(Int, Text)>()
   for choice in choices {
-    _ = offered_finish(offers, choice.proposal_id, choice.name)
+    if offered_finish(offers, choice.proposal_id, choice.name) is none {
+      fail Refusal { reason: :unused_finish, names: [choice.name] }
+    }
+
     if not seen.add((choice.proposal_id, choice.name)) {
       fail Refusal { reason: :repeated_finish, names: [choice.name] }
     }
@@ -106,6 +151,7 @@ pub spec fn is_as_chosen(
   source_id: Int,
   choices: [Choice],
   pieces: [Piece],
+  saved: [SavedFinish],
 ) -> Bool {
   about_it = choices.filter(
     choice => choice.proposal_id == source_id and choice.name == canonical_name(before.finish_name)
@@ -114,7 +160,7 @@ pub spec fn is_as_chosen(
   match choice.action {
     :rename_to(name) => after == Surface { ..before, finish_name: name }
     :use_from(other_id) => after == Surface { ..before, finish: after.finish }
-      and is_offered(pieces, other_id, choice.name, after.finish)
+      and is_meant(pieces, saved, other_id, choice.name, after.finish)
   }
 }
 
@@ -123,12 +169,13 @@ fn reconciled_surface(
   source_id: Int,
   choices: [Choice],
   offers: Offers,
+  saved: [SavedFinish],
 ) -> Surface {
   claim if succeeds {
-    is_as_chosen(surface, result, source_id, choices, offers.pieces)
+    is_as_chosen(surface, result, source_id, choices, offers.pieces, saved)
   }
 
-  claim if have_replacements(choices, offers.pieces) { succeeds }
+  claim if have_replacements(choices, offers.pieces, saved) { succeeds }
   claim if choices.is_empty() { succeeds and result == surface }
 
   name = canonical_name(surface.finish_name)
@@ -137,7 +184,7 @@ fn reconciled_surface(
 
   match choice.action {
     :rename_to(new_name) => Surface { ..surface, finish_name: new_name }
-    :use_from(other_id) => Surface { ..surface, finish: offered_finish(offers, other_id, name) }
+    :use_from(other_id) => Surface { ..surface, finish: lent_finish(offers, saved, other_id, name) }
   }
 }
 
@@ -147,24 +194,33 @@ pub spec fn is_reconciled(
   piece: Piece,
   choices: [Choice],
   pieces: [Piece],
+  saved: [SavedFinish],
 ) -> Bool {
   before = piece.part.design
   design.name == before.name
     and design.model == before.model
     and design.surfaces.size == before.surfaces.size
     and every at in 0..before.surfaces.size {
-      is_as_chosen(before.surfaces[at], design.surfaces[at], piece.source_id, choices, pieces)
+      is_as_chosen(
+        before.surfaces[at],
+        design.surfaces[at],
+        piece.source_id,
+        choices,
+        pieces,
+        saved,
+      )
     }
 }
 
-pub fn reconciled(piece: Piece, choices: [Choice], offers: Offers) -> Design {
-  claim if succeeds { is_reconciled(result, piece, choices, offers.pieces) }
-  claim if have_replacements(choices, offers.pieces) { succeeds }
+pub fn reconciled(piece: Piece, choices: [Choice], offers: Offers, saved: [SavedFinish]) -> Design {
+  claim if succeeds { is_reconciled(result, piece, choices, offers.pieces, saved) }
+  claim if have_replacements(choices, offers.pieces, saved) { succeeds }
   claim if choices.is_empty() { succeeds and result == piece.part.design }
 
   design = piece.part.design
-  surfaces =
-    design.surfaces.map(surface => reconciled_surface(surface, piece.source_id, choices, offers))
+  surfaces = design.surfaces.map(
+    surface => reconciled_surface(surface, piece.source_id, choices, offers, saved)
+  )
   Design { ..design, surfaces }
 }
 
@@ -177,12 +233,13 @@ pub spec fn agree_on_names(one: Design, other: Design) -> Bool {
 }
 
 // Once the choices are carried out, no name has two finishes.
-pub spec fn settle_every_clash(choices: [Choice], pieces: [Piece]) -> Bool {
+pub spec fn settle_every_clash(choices: [Choice], pieces: [Piece], saved: [SavedFinish]) -> Bool {
   every one in pieces {
     every other in pieces {
       every a: Design {
         every b: Design {
-          if is_reconciled(a, one, choices, pieces) and is_reconciled(b, other, choices, pieces) {
+          if is_reconciled(a, one, choices, pieces, saved)
+              and is_reconciled(b, other, choices, pieces, saved) {
             agree_on_names(a, b)
           }
         }
@@ -232,4 +289,14 @@ pub fn refusal_of(take uses: List<FinishUse>) -> Refusal {
   var names = uses.map(use => use.name).sorted()
   names.dedup()
   Refusal { reason: :finish_clash, names, clashes: uses }
+}
+
+// Lists where the lender, whose car this is, uses that name.
+pub fn LenderClash.refusal(self, car: Car) -> Refusal {
+  drafts = car.keys().sorted().map(position => {
+    part = car[position]
+    Piece { position, source_id: @proposal_id, part }.drafted_as(part.design)
+  })
+
+  refusal_of(clashes(drafts).filter(use => canonical_name(use.name) == @name))
 }

@@ -8,10 +8,10 @@ fn rivals() -> List<Piece> {
   [piece("front", 1, "midnight", navy), piece("roof", 2, "midnight", black)]
 }
 
-fn drafted(pieces: [Piece], choices: [Choice] = []) -> List<Draft> {
+fn drafted(pieces: [Piece], choices: [Choice] = [], saved: [SavedFinish] = []) -> List<Draft> {
   offers = offers_of(pieces)
   validate(choices, offers)
-  pieces.map(each => each.drafted_as(reconciled(each, choices, offers)))
+  pieces.map(each => each.drafted_as(reconciled(each, choices, offers, saved)))
 }
 
 fn for_roof(action: Action) -> Choice { Choice { proposal_id: 2, name: "midnight", action } }
@@ -61,4 +61,40 @@ test "a choice has to be the only one about a finish that the pieces have" {
   ] {
     expect drafted(rivals(), [choice]) fails Refusal { reason: :unused_finish, .. }
   }
+}
+
+test "a lender's picked parts come first, and then the one finish that it was saved with" {
+  matte = Finish { ..navy, texture: "matte" }
+  lent = SavedFinish { proposal_id: 3, name: "midnight", finish: matte }
+  others = [
+    SavedFinish { ..lent, proposal_id: 1 },
+    SavedFinish { ..lent, name: "ink", finish: navy },
+  ]
+  for (lender_id, finish) in [(1, navy), (3, matte)] {
+    drafts = drafted(rivals(), [for_roof(:use_from(lender_id))], others + [lent, lent])
+    expect drafts.map(draft => draft.design.surfaces[0].finish) == [navy, finish]
+  }
+
+  borrow = [for_roof(:use_from(3))]
+  expect drafted(rivals(), borrow, others) fails Refusal { reason: :unused_finish, .. }
+  expect drafted(rivals(), borrow, [lent, SavedFinish { ..lent, finish: navy }]) fails LenderClash {
+    proposal_id: 3,
+    name: "midnight",
+  }
+}
+
+test "a lender's clash only concerns the name that's borrowed" {
+  lent = SavedFinish { proposal_id: 3, name: "midnight", finish: navy }
+  inks = [navy, black].map(finish => SavedFinish { ..lent, name: "ink", finish })
+  expect clashes(drafted(rivals(), [for_roof(:use_from(3))], inks + [lent])).is_empty()
+
+  car = Map.of_pairs([
+    (Text("seats"), painted(1, "ink", navy)),
+    (Text("roof"), painted(2, "deep  blue", black)),
+    (Text("spoiler"), painted(3, "ink\u{ad}", black)),
+    (Text("front"), painted(4, "deep blue", navy)),
+  ])
+
+  refusal = LenderClash { proposal_id: 3, name: "deep blue" }.refusal(car)
+  expect refusal.clashes.map(use => use.position) == ["front", "roof"]
 }
