@@ -1,22 +1,25 @@
-// A director combines parts of a project's proposals into a new one.
+// A director combines parts of a project's proposals into a new one, and anyone may preview that.
 import error
+import format
 import json { Json }
 import server/db { Tx }
-import server/http { Created }
+import server/http { Created, SignedIn }
 import server/verbs { Verbs }
 import ./access { Director }
 import ./combinations { Base, Pick }
 import ./finishes
+import ./layouts { Layout }
 import ./names { Name, Position }
 import ./palettes { Choice, LenderClash }
-import ./parts { Car }
+import ./parts { Car, Draft }
 import ./proposals { Recipe, Saved }
 import ./refusals { Refusal }
-import ./reports { Report }
+import ./reports { Contents, Report }
 
 pub fn add_routes(edit router: http.Router<Text>) {
   router.with(reports.limits(), group => {
     group.change_then("POST /projects/:project_id/combinations", add_combination, show_added)
+    group.query("POST /projects/:project_id/combinations/preview", preview)
   })
 }
 
@@ -27,13 +30,16 @@ type NewAction = rename_to(finishes.NewName) | use_from(Int)
 data NewChoice is Json { proposal_id: Int, name: finishes.SavedName, action: NewAction }
 type NewChoices = List<NewChoice> where it.size <= 1000
 
-data NewCombination is Json {
-  title: Name,
+// Only a preview's title is optional.
+data NewCombination<Title> {
+  title: Title,
   based_on: Int?,
   picks: NewPicks = [],
   leave_out: List<Position> = [],
   finish_choices: NewChoices = [],
 }
+
+NewCombination<Title: Json> is Json
 
 fn NewChoice.choice(self) -> Choice {
   action: palettes.Action = match @action {
@@ -44,7 +50,32 @@ fn NewChoice.choice(self) -> Choice {
   Choice { proposal_id: @proposal_id, name: finishes.canonical_name(@name), action }
 }
 
-fn add_combination(director: Director, edit tx: Tx, project_id: Int, new: NewCombination) -> Saved {
+fn add_combination(
+  director: Director,
+  edit tx: Tx,
+  project_id: Int,
+  new: NewCombination<Name>,
+) -> Saved {
+  plan = make_plan(edit tx, project_id, new)
+  refuse_nul(new.title, plan.recipe)
+  proposals.save(edit tx, director.author(), project_id, new.title, plan.drafts, plan.recipe)
+}
+
+data Preview is Json { project_id: Int, title: Text?, contents: format.Flat<Contents> }
+
+fn preview(_: SignedIn<Text>, edit tx: Tx, project_id: Int, new: NewCombination<Name?>) -> Preview {
+  Plan { layout, sources, recipe, drafts } = make_plan(edit tx, project_id, new)
+  refuse_nul(new.title, recipe)
+  car = parts.previewed(drafts)
+  contents = reports.load_contents(edit tx, project_id, layout, car, sources, recipe)
+  Preview { project_id, title: new.title, contents: format.Flat(contents) }
+}
+
+// What a request would make. `sources` has its base, and the cars that its parts come from.
+data Plan { layout: Layout, sources: Map<Int, Car>, recipe: Recipe, drafts: List<Draft> }
+
+// Saving and previewing share this, so that they decide and refuse alike.
+fn make_plan<Title>(edit tx: Tx, project_id: Int, new: NewCombination<Title>) -> Plan {
   layout = proposals.load_layout(edit tx, project_id)
   picks = new.picks.map(pick => Pick { position: pick.position, proposal_id: pick.proposal_id })
   leave_out = new.leave_out.map(position => Text(position))
@@ -78,8 +109,15 @@ fn add_combination(director: Director, edit tx: Tx, project_id: Int, new: NewCom
     fail refusal.error()
   }
 
-  recipe = Recipe { based_on: new.based_on, choices }
-  proposals.save(edit tx, director.author(), project_id, new.title, drafts, recipe)
+  Plan { layout, sources, recipe: Recipe { based_on: new.based_on, choices }, drafts }
+}
+
+// Postgres can't store a NUL. This is the reply that saving one gets, which a preview has to match.
+fn refuse_nul(title: Str?, recipe: Recipe) {
+  has_nul = (title is some(text) and text.has('\0'))
+    or recipe.choices.any(choice => choice.action is :rename_to(name) and name.has('\0'))
+
+  if has_nul { fail error.bad_request("a value is invalid") }
 }
 
 // A choice's name may only be blank if an older build saved such a name in that proposal.

@@ -453,3 +453,21 @@ test "two accounts can fill a project, and each caller is told which limit they 
       .contains("project has reached its limit of {write.quota.with_commas()}")
   })
 }
+
+test "a preview uses up no share, and works when that's gone or the project is full" {
+  set_time_limit(2m)
+  with_server(() => {
+    team = open_studio()
+    _ = team.ann.post("/projects/1/proposals", arrow())
+    Write.combine.fill_for(2, 499)
+    (path, mix) = ("/projects/1/combinations", `{"title": "Mix", "based_on": 1}`)
+    for _ in 0..10 { expect team.dee.post("{path}/preview", mix).status() == 200 }
+    expect team.dee.post(path, mix).status() == 201
+    expect is_over_share(team.dee.post(path, mix), "500")
+    expect team.dee.post("{path}/preview", mix).status() == 200
+
+    Write.submit.fill_for(4, 499)
+    expect team.ann.post("/projects/1/proposals", arrow()).status() == 409
+    expect team.ann.post("{path}/preview", mix).status() == 200
+  })
+}

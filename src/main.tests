@@ -50,11 +50,11 @@ fn set_up_team(name: Str) -> Customer {
   for action in [palettes.Action.rename_to("sand"), :use_from(id)] {
     choices = [Choice { proposal_id: id, name: "midnight", action }]
     body = json.object().text("title", name).put("picks", picks).put("finish_choices", choices)
-    expect director.post("/projects/{project}/combinations", body.finish()).status() == 201
+    expect studio.preview_and_save(director, body.finish(), project).status() == 201
   }
 
   varied = json.object().text("title", name).put("based_on", id).put("leave_out", ["roof", "seats"])
-  expect director.post("/projects/{project}/combinations", varied.finish()).status() == 201
+  expect studio.preview_and_save(director, varied.finish(), project).status() == 201
 
   Customer {
     people: [director, engineer, designer],

@@ -2,7 +2,8 @@
 import json
 import keys
 import sql
-import server/scenarios { Reply }
+import tasks
+import server/scenarios { Reply, TestClient }
 import server/test_db
 import ./database
 import ./main
@@ -43,9 +44,9 @@ fn with_rivals(scene: fn(Team)) {
   })
 }
 
-// Saves a combination that has a title and these fields.
+// Saves a combination that has a title and these fields, and checks its preview against the reply.
 fn save(team: Team, fields: Str) -> Reply {
-  team.dee.post("/projects/1/combinations", "\{\"title\": \"Mix\", {fields}}")
+  studio.preview_and_save(team.dee, "\{\"title\": \"Mix\", {fields}}")
 }
 
 fn of_parts(shown: Reply, field: Str) -> List<Int> {
@@ -210,5 +211,122 @@ test "a proposal that supplies the seats can lend the color of its other parts" 
     made = save(team, "{with_bos_seats}, {borrowing(1, "Body", 2)}")
     expect texts(made, "finishes", ".color") == ["#800000", "#222222"]
     expect made.json_at("credits.1.positions") == `["seats"]`
+  })
+}
+
+// ## Seeing it first
+
+fn preview(client: TestClient, fields: Str, project: Int = 1) -> Reply {
+  client.post("/projects/{project}/combinations/preview", "\{{fields}}")
+}
+
+const with_bos_roof: Str = `"based_on": 1, "picks": [{"position": "roof", "proposal_id": 2}]`
+
+test "a preview shows what a recolored roof would cost, before it's saved" {
+  with_rivals(team => {
+    expect refusal(save(team, with_bos_roof)) == `409 finish_clash ["body"]`
+
+    settled = "{with_bos_roof}, {borrowing(2, "Body", 1)}"
+    shown = preview(team.dee, settled)
+    expect shown.status() == 200
+    expect shown.json_at("parts.1").starts_with(`{"position":"roof","source_id":2,`)
+    expect ids(shown, "approvals") == [1, 3, 4] and ids(shown, "open_comments") == []
+    expect shown.json_at("unchecked_parts") == `["roof"]`
+    expect shown.int_at("unchecked_joins.size") == 3
+    expect shown.json_at("changed_positions") == `["roof"]`
+    expect ids(team.dee.get("/projects/1/proposals"), "items") == [1, 2, 3]
+
+    made = save(team, settled)
+    expect made.int_at("id") == 5 and of_parts(made, "revision") == [1, 13, 3, 4]
+  })
+}
+
+test "an approval that depends on a recolored part doesn't stand in the preview" {
+  with_rivals(team => {
+    _ = approve(team.fay, 1, ["seats"], depends_on: ["roof"])
+    shown = preview(team.fay, `"based_on": 1, ` + borrowing(1, "Body", 3))
+    expect ids(shown, "approvals") == [3] and ids(shown, "dropped_approvals").has(13)
+    expect shown.json_at("open_comments.0.is_outdated") == "true"
+  })
+}
+
+test "anyone with an account can preview, with no title, and sees the reviews as they are by then" {
+  with_rivals(team => {
+    bo = team.bo.with_header("idempotency-key", "k")
+    shown = preview(bo, with_bos_seats)
+    expect shown.status() == 200 and ids(shown, "approvals") == [1, 2, 5, 10]
+    expect shown.body.starts_with(`{"project_id":1,"based_on":1,`)
+    expect preview(bo, `"title": null, ` + with_bos_seats).body == shown.body
+    for other in [team.eve, studio.admin()] {
+      expect preview(other, with_bos_seats).body == shown.body
+    }
+
+    titled = "\{\"title\": \"Mix\", {with_bos_seats}}"
+    expect team.bo.post("/projects/1/combinations", titled).status() == 403
+    expect team.dee.post("/projects/1/combinations", "\{{with_bos_seats}}").text_at("field")
+      == "title"
+
+    _ = team.eve.delete("/approvals/1")
+    later = preview(bo, with_bos_seats)
+    expect ids(later, "approvals") == [2, 5, 10] and later.json_at("unchecked_parts") == `["front"]`
+    expect preview(scenarios.anonymous(), with_bos_seats).status() == 401
+    expect preview(team.bo, with_bos_seats, project: 9).status() == 404
+  })
+}
+
+test "a preview refuses what's malformed just as saving does, including text that Postgres can't store" {
+  with_rivals(team => {
+    rename: Str =
+      `"finish_choices": [{"proposal_id": 1, "name": "Body", "action": {"rename_to": "Ink"}}]`
+    for fields in [
+      `"based_on": "A"`,
+      `"based_on": 1, "leave_out": ["Roof"]`,
+      `"based_on": 1, "leave_off": []`,
+      `"based_on": 1, ` + rename.replace("Body", "\u{ad}"),
+      `"based_on": 1, ` + rename.replace("Ink", `I\u0000nk`),
+    ] {
+      expect save(team, fields).status() == 400
+    }
+
+    for title in [Text(" "), "x".repeat(101), "M\0x"] {
+      body = json.object().text("title", title).put("based_on", 1).finish()
+      expect studio.preview_and_save(team.dee, body).status() == 400
+    }
+  })
+}
+
+// Every row of every table, and where each sequence of ids has got to.
+const everything: Sql = """
+  select query_to_xml(format('table %I', tablename), true, false, '')::text
+  from pg_tables where schemaname = 'public'
+  union all select sequencename || ' ' || last_value from pg_sequences
+  order by 1
+  """
+
+test "a preview changes nothing in the database" {
+  with_rivals(team => {
+    before = test_db.rows(everything)
+    dee = team.dee.with_header("idempotency-key", "k")
+    expect preview(dee, `"title": "Mix", "based_on": 1, ` + borrowing(1, "Body", 3)).status() == 200
+    expect test_db.rows(everything) == before
+    _ = save(team, `"based_on": 1`)
+    expect test_db.rows(everything) != before
+  })
+}
+
+test "previews that meet a withdrawal and a save each show one moment" {
+  with_rivals(team => {
+    before = preview(team.bo, with_bos_seats).body
+    replies = tasks.map_index(6, at => match at {
+      1 => team.eve.delete("/approvals/1")
+      3 => team.dee.post("/projects/1/combinations", `{"title": "Mix", "based_on": 1}`)
+      else => preview(team.bo, with_bos_seats)
+    })
+
+    after = preview(team.bo, with_bos_seats).body
+    expect before != after and replies[3].int_at("id") == 5
+    for at in [0, 2, 4, 5] {
+      expect replies[at].body == before or replies[at].body == after
+    }
   })
 }

@@ -63,20 +63,21 @@ fn blanked(tree: json.Tree, blank: Str, path: Str = "") -> List<(Text, json.Tree
 test "no string in any request can be blank" {
   blank = each("", " ", "\t\n", "\u{a0}\u{3000}", "\u{200b}", " \u{ad} \u{feff}\u{e0041}")
   with_server(() => {
-    team = open_studio(buggy)
-    combination = `{"title": "Both", "picks": [{"position": "front", "proposal_id": 1}, {"position": "roof", "proposal_id": 1}], "finish_choices": [{"proposal_id": 1, "name": "Navy", "action": {"rename_to": "Ink"}}]}`
+    team = open_studio(buggy.replace(`"joins"`, `"optional": ["spoiler"], "joins"`))
+    combination = `{"title": "Both", "picks": [{"position": "front", "proposal_id": 1}, {"position": "roof", "proposal_id": 1}], "leave_out": ["spoiler"], "finish_choices": [{"proposal_id": 1, "name": "Navy", "action": {"rename_to": "Ink"}}]}`
     requests: List<(scenarios.TestClient, Text, Text)> = [
       (studio.admin(), "/accounts", `{"name": "Cy", "role": "designer"}`),
       (team.dee, "/projects", studio.coupe),
       (team.ann, "/projects/1/proposals", buggy_in("Navy", "#000080")),
       (team.dee, "/projects/1/combinations", combination),
+      (team.eve, "/projects/1/combinations/preview", combination),
       (team.eve, "/proposals/1/approvals", `{"about": ["roof"], "depends_on": ["front"]}`),
       (team.eve, "/proposals/1/comments", `{"about": ["roof"], "text": "Too low."}`),
     ]
 
     var accepted = List<Text>()
     for (client, path, body) in requests {
-      expect client.post(path, body).status() == 201
+      expect client.post(path, body).status() == if path.ends_with("preview") { 200 } else { 201 }
       for (field, changed) in blanked(json.decode<json.Tree>(body), blank) {
         if not is_refused_for(client.post(path, changed.json()), field) { accepted.push(field) }
       }

@@ -33,6 +33,33 @@ pub data Draft {
   design: Design,
 }
 
+// What a preview has in place of a revision that saving would make. The database numbers those from
+// 1, so no approval or comment is pinned to this, just as none is to a revision that's brand new.
+pub const unsaved = 0
+
+// The car that saving these drafts would give, but for the numbers of its new revisions.
+pub fn previewed(drafts: [Draft]) -> Car {
+  claim every position: Text {
+    result.has(position) == any draft in drafts { draft.position == position }
+  }
+
+  claim every position, part in result {
+    any draft in drafts {
+      draft.position == position
+        and part.revision == (draft.revision else unsaved)
+        and part.earlier == draft.earlier
+        and part.designers == draft.designers
+        and part.source_id == draft.source_id
+        and part.design == draft.design
+    }
+  }
+
+  Map.of(drafts, draft => {
+    Draft { position, revision, earlier, designers, source_id, design } = draft
+    (position, Part { revision: revision else unsaved, earlier, designers, source_id, design })
+  })
+}
+
 // A part that's being taken from the proposal `source_id`.
 pub data Piece { position: Text, source_id: Int, part: Part }
 

@@ -10,12 +10,12 @@ import ./combinations
 import ./comments { Comment }
 import ./credits
 import ./finishes { Finish }
-import ./layouts { Join }
+import ./layouts { Join, Layout }
 import ./losses { Loss }
 import ./palettes { Choice }
 import ./parts { Car, Part }
 import ./pins { Pin }
-import ./proposals { Heading }
+import ./proposals { Heading, Proposal, Recipe }
 import ./reviews
 
 // The limits for a route that replies with a Report. The defaults are too low for a project that's
@@ -27,7 +27,7 @@ data SurfaceView is Json { name: Text, material: Text, finish: Text }
 
 data PartView is Json {
   position: Text,
-  revision: Int,
+  revision: Int?,
   source_id: Int?,
   name: Text,
   model: Text,
@@ -54,8 +54,8 @@ pub CommentView is row_ids.Searchable {
   skip text
 }
 
-pub data Report is Json {
-  heading: format.Flat<Heading>,
+// All that's shown of a car, which doesn't need it to be saved.
+pub data Contents is Json {
   based_on: Int?,
   changed_positions: List<Text>?,
   is_complete: Bool,
@@ -72,21 +72,33 @@ pub data Report is Json {
   dropped_comments: List<Loss>,
 }
 
+pub data Report is Json { heading: format.Flat<Heading>, contents: format.Flat<Contents> }
+
 pub fn load(edit tx: Tx, id: Int) -> Report {
-  proposal = proposals.load(edit tx, id)
-  (layout, car) = (proposal.layout, proposal.car)
-  filled = (layout.required + layout.optional).filter(position => car.has(position))
-  missing_positions = layout.missing_from(filled)
-  given = reviews.load_approvals(edit tx, proposal.heading.project_id)
-  made = reviews.load_comments(edit tx, proposal.heading.project_id)
+  Proposal { heading, layout, car } = proposals.load(edit tx, id)
   recipe = proposals.load_recipe(edit tx, id)
   sources = proposals.load_sources_of(edit tx, car, recipe?.based_on)
-  Report {
-    heading: format.Flat(proposal.heading),
-    based_on: recipe?.based_on,
-    changed_positions: recipe?.based_on.map(
-      base_id => combinations.changed_positions(sources[base_id], car)
-    ),
+  contents = load_contents(edit tx, heading.project_id, layout, car, sources, recipe)
+  Report { heading: format.Flat(heading), contents: format.Flat(contents) }
+}
+
+// `sources` has the cars that this one's parts came from, and its base, by their proposals' ids.
+pub fn load_contents(
+  edit tx: Tx,
+  project_id: Int,
+  layout: Layout,
+  car: Car,
+  sources: Map<Int, Car>,
+  recipe: Recipe?,
+) -> Contents {
+  filled = (layout.required + layout.optional).filter(position => car.has(position))
+  missing_positions = layout.missing_from(filled)
+  given = reviews.load_approvals(edit tx, project_id)
+  made = reviews.load_comments(edit tx, project_id)
+  based_on = recipe?.based_on
+  Contents {
+    based_on,
+    changed_positions: based_on.map(id => combinations.changed_positions(sources[id], car)),
     is_complete: missing_positions.is_empty(),
     missing_positions,
     parts: filled.map(position => part_view(position, car[position])),
@@ -105,7 +117,7 @@ pub fn load(edit tx: Tx, id: Int) -> Report {
 fn part_view(position: Text, part: Part) -> PartView {
   PartView {
     position,
-    revision: part.revision,
+    revision: if part.revision == parts.unsaved { none } else { part.revision },
     source_id: part.source_id,
     name: part.design.name,
     model: part.design.model,

@@ -144,3 +144,30 @@ pub fn combine(client: TestClient, picks: [Pick], choices: [Text] = [], project:
     .put("finish_choices", array(choices))
   client.post("/projects/{project}/combinations", body.finish())
 }
+
+// Saves a combination. Its preview has to have given the same refusal, or else the same reply
+// without the id, the author, the date and the revisions that are new.
+pub fn preview_and_save(director: TestClient, body: Str, project: Int = 1) -> Reply {
+  last_revision =
+    test_db.rows("select max(id) from revision")[0][0]?.to_int() else panic("there are parts")
+  preview = director.post("/projects/{project}/combinations/preview", body)
+  saved = director.post("/projects/{project}/combinations", body)
+  if saved.status() != 201 {
+    expect preview.status() == saved.status() and preview.body == saved.body
+    return saved
+  }
+
+  var expected = saved.body.replace("\{\"id\":{saved.int_at("id")},\"project_id\"", `{"project_id"`)
+  expected = expected.replace(
+    "\"author_id\":{saved.int_at("author_id")},\"created_at\":{saved.json_at("created_at")},",
+    "",
+  )
+
+  for at in 0..saved.int_at("parts.size") {
+    revision = saved.int_at("parts.{at}.revision")
+    if revision > last_revision { expected = expected.replace("\"revision\":{revision},", "") }
+  }
+
+  expect preview.status() == 200 and preview.body == expected
+  saved
+}
