@@ -27,8 +27,9 @@ table Paint | color: Str | texture: Str {
 }
 
 // A director's choice about the paint on this area of a picked part. `recolor` takes the paint
-// with that name from wherever the part in the second spot came from.
-type Settle = rename(Spot, Area, PaintName) | recolor(Spot, Area, Spot)
+// with that name from wherever the part in the second spot came from, and `borrow` from any
+// proposal.
+type Settle = rename(Spot, Area, PaintName) | recolor(Spot, Area, Spot) | borrow(Spot, Area, u8)
 type Settles = List<Settle> where it.size <= 4
 
 // What a designer does to a copy of a car. Reshaping an empty spot puts a part there.
@@ -43,7 +44,8 @@ type Edit =
 type Edits = List<Edit> where it.size <= 4
 
 // A u8 chooses among the proposals, approvals or comments that there are by then. `copy_of` doesn't
-// say what it's based on, so its parts are all new.
+// say what it's based on, so its parts are all new. `vary` starts from a base, and swaps some of
+// its parts for other proposals'.
 type Action =
   | revise(u8, Edits, is_ann: Bool)
   | copy_of(u8, Edits, is_ann: Bool)
@@ -52,6 +54,9 @@ type Action =
   | comment(u8, Subject)
   | resolve(u8, u8)
   | combine([u8; 4], left_out: Spot?, Settles)
+  | vary(u8, Swaps, left_out: Spot?, Settles)
+
+type Swaps = List<(Spot, u8)> where it.size <= 4
 
 type Actions = List<Action> where it.size <= 20
 
@@ -68,7 +73,8 @@ data Design { shape: Text, covers: List<Cover> }
 // `story` has each proposal that created or changed the part.
 data ModelPart { design: Design, story: List<Int>, designers: Set<Int>, source_id: Int? }
 
-data ModelCar { id: Int, author_id: Int, parts: Map<Spot, ModelPart> }
+// Only a combination has a `base_id`.
+data ModelCar { id: Int, author_id: Int, parts: Map<Spot, ModelPart>, base_id: Int? = none }
 
 data ModelApproval {
   id: Int,
@@ -251,9 +257,19 @@ fn ModelChoice.typed(self) -> Text {
   json.encode(ModelChoice { ..self, name: respelled(@name, "\t"), action })
 }
 
-fn send(team: Team, picks: Picks, choices: [ModelChoice]) -> Reply {
+// With a base, the director doesn't name the parts that she wants from it, and leaves out the spots
+// that she wants empty. That should come to the same as her picks. She previews each request.
+fn send(team: Team, picks: Picks, choices: [ModelChoice], base_id: Int? = none) -> Reply {
   sent = picks.map((spot, source) => Pick { position: spot.name, proposal_id: source.id })
-  studio.combine(team.dee, sent, choices.map(choice => choice.typed()), project)
+  unwanted = Spot.all.filter(spot => base_id is not none and not picks.has(spot))
+  body = json.object()
+    .text("title", "Mix")
+    .put("based_on", base_id)
+    .put("picks", sent.filter(pick => base_id != pick.proposal_id))
+    .put("leave_out", names_of(unwanted))
+    .put("finish_choices", studio.array(choices.map(choice => choice.typed())))
+
+  studio.preview_and_save(team.dee, body.finish(), project)
 }
 
 // If the picks that were drawn don't make a car, they're refused, and the director mends them.
@@ -276,12 +292,22 @@ fn Model.pick(self, drawn: [u8], left_out: Spot?) -> Picks {
   picks
 }
 
+// The base's parts come last, which is how a clash lists them.
+fn Model.pick_from(self, base: u8, swaps: [(Spot, u8)], left_out: Spot?) -> Picks {
+  var drawn = [base; 4]
+  for (spot, other) in swaps { drawn[Int(spot)] = other }
+  wanted = @pick(drawn, left_out)
+  spots = Spot.all.filter(spot => wanted.has(spot))
+  Map.of(spots.sorted_by(spot => wanted[spot].id == @car(base).id), spot => (spot, wanted[spot]))
+}
+
 // A spot that wasn't picked stands for the front, and a trim that isn't there for the skin.
-fn Settle.choice(self, picks: Picks) -> ModelChoice {
+fn Settle.choice(self, model: Model, picks: Picks) -> ModelChoice {
   (spot, area, action) = match self {
     :rename(spot, area, name) => (spot, area, Becomes.rename_to(name.words))
     :recolor(spot, area, like) =>
       (spot, area, Becomes.use_from((picks.get(like) else picks[:front]).id))
+    :borrow(spot, area, lender) => (spot, area, Becomes.use_from(model.car(lender).id))
   }
 
   picked = if picks.has(spot) { spot } else { Spot.front }
@@ -302,21 +328,28 @@ fn offered(picks: Picks) -> Map<(Int, Text), Paint> {
   paints
 }
 
+// The paint that any part of that proposal has under this name.
+fn Model.saved_paint(self, id: Int, name: Str) -> Paint? {
+  lender = try @cars.first_where(car => car.id == id)
+  paint_called(name, edited(lender, []))
+}
+
 // Returns false if they're refused, as they should be.
-fn Model.try_choices(edit self, picks: Picks, choices: [ModelChoice]) -> Bool {
-  reply = send(@team, picks, choices)
+fn Model.try_choices(edit self, picks: Picks, choices: [ModelChoice], base_id: Int?) -> Bool {
+  reply = send(@team, picks, choices, base_id)
   paints = offered(picks)
   actions = Map.of(choices, choice => ((choice.proposal_id, choice.name), choice.action))
   if actions.size < choices.size { return refused(reply, 422, "repeated_finish") }
 
-  var car = ModelCar { id: 0, author_id: 2, parts: Map() }, covers = List<Cover>()
+  var car = ModelCar { id: 0, author_id: 2, parts: Map(), base_id }, covers = List<Cover>()
   for spot, source in picks {
     var design = copy source.parts[spot].design
     for edit cover in design.covers {
       match actions.get((source.id, cover.paint_name)) else continue {
         :rename_to(name) => cover.paint_name = name
-        :use_from(id) => cover.paint =
-          paints.get((id, cover.paint_name)) else return refused(reply, 422, "unused_finish")
+        :use_from(id) => cover.paint = paints.get((id, cover.paint_name))
+          else @saved_paint(id, cover.paint_name)
+          else return refused(reply, 422, "unused_finish")
       }
     }
 
@@ -342,8 +375,8 @@ fn refused(reply: Reply, status: Int, code: Str) -> Bool {
 
 // If the choices that were drawn are refused, the director settles every name that has two paints.
 // They all get the paint of the first proposal that has the name, or else names of their own.
-fn Model.combine(edit self, picks: Picks, drawn: [Settle]) {
-  if @try_choices(picks, drawn.map(settle => settle.choice(picks))) { return }
+fn Model.combine(edit self, picks: Picks, drawn: [Settle], base_id: Int? = none) {
+  if @try_choices(picks, drawn.map(settle => settle.choice(self, picks)), base_id) { return }
   var choices = List<ModelChoice>(), firsts = Map<Text, (Int, Paint)>()
   for (proposal_id, name), paint in offered(picks) {
     (first_id, first_paint) = firsts.get_or_insert(name, (proposal_id, paint))
@@ -353,7 +386,7 @@ fn Model.combine(edit self, picks: Picks, drawn: [Settle]) {
     choices.push(ModelChoice { proposal_id, name, action })
   }
 
-  expect @try_choices(picks, choices)
+  expect @try_choices(picks, choices, base_id)
 }
 
 // ## Running and comparing
@@ -402,6 +435,8 @@ fn Model.apply(edit self, action: Action) {
       if applies { @comments[at].resolved_on.push(car) }
     }
     :combine(drawn, left_out, settles) => @combine(@pick(drawn, left_out), settles)
+    :vary(base, swaps, left_out, settles) =>
+      @combine(@pick_from(base, swaps, left_out), settles, @car(base).id)
   }
 }
 
@@ -441,6 +476,13 @@ fn ModelCar.compare_parts(self, shown: Reply) {
     expect texts(shown, "credits.{at}.positions", "")
       == names_of(@filled().filter(spot => @parts[spot].designers.has(id)))
   }
+}
+
+fn Model.compare_base(self, car: ModelCar, shown: Reply) {
+  expect json.parse(shown.body).at("based_on").opt_int() == car.base_id
+  base = @cars.first_where(other => car.base_id == other.id) else return
+  changed = Spot.all.filter(spot => car.parts.get(spot)?.story != base.parts.get(spot)?.story)
+  expect texts(shown, "changed_positions", "") == names_of(changed).sorted()
 }
 
 fn Model.compare_approvals(self, car: ModelCar, shown: Reply) {
@@ -529,6 +571,7 @@ fn check(actions: [Action]) {
     for car in model.cars {
       shown = model.team.dee.get("/proposals/{car.id}")
       car.compare_parts(shown)
+      model.compare_base(car, shown)
       model.compare_approvals(car, shown)
       model.compare_comments(car, shown)
     }
@@ -578,6 +621,19 @@ test "they agree on choices that meet each other" {
   ]
 
   check(choices.map(settles => Action.combine([0, 1, 1, 1], none, settles)))
+}
+
+test "they agree on varying a car, and then its variations, in borrowed paint" {
+  check([
+    :revise(0, [:repaint(:midnight, :matte), :remove(:seats)], true),
+    :vary(1, [], none, [:borrow(:roof, :skin, 2)]),
+    :approve(3, :roof_spoiler, :front),
+    :vary(3, [(:seats, 0)], none, []),
+    :vary(3, [(:roof, 0)], :spoiler, [:borrow(:front, :skin, 0)]),
+    :vary(2, [], :spoiler, [:borrow(:seats, :skin, 2)]),  // That lender has no hide.
+    :vary(0, [(:front, 1), (:roof, 1), (:seats, 1)], none, []),
+    :combine([0, 0, 1, 0], :spoiler, [:recolor(:front, :skin, :seats)]),
+  ])
 }
 
 test "they agree on which of a designer's changes to surfaces and paints make a revision" {

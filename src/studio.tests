@@ -85,7 +85,7 @@ pub fn proposal(finishes: [Text], parts: [Text], based_on: Int? = none) -> Text 
     .finish()
 }
 
-fn array(items: [Text]) -> json.Tree {
+pub fn array(items: [Text]) -> json.Tree {
   json.try_decode<json.Tree>("[{items.join(",")}]") else panic("each item is JSON")
 }
 
