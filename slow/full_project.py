@@ -1,5 +1,6 @@
 #!/usr/bin/env python3
 """Fills a project of the largest cars up to its quotas, and then combines its newest 50 proposals.
+It does that once as they are, and once in finishes that are borrowed from all the others.
 
 It takes some minutes. It needs psql, and what a script in test/ gets: PROGRAM, PORT, URL and
 DATABASE_URL.
@@ -10,7 +11,8 @@ import sys
 import time
 
 sys.path.insert(0, os.path.join(os.path.dirname(os.path.realpath(__file__)), "..", "test"))
-from largest import JOINS, POSITIONS, call, hire, largest_proposal, longest, open_project, with_server
+from largest import JOINS, POSITIONS, call, finish_name, hire, largest_proposal, longest
+from largest import open_project, with_server
 
 # Copies one engineer's reviews until the quotas are full, which is much quicker than sending them.
 MULTIPLY = """
@@ -54,6 +56,23 @@ def main(director, designer, engineer):
     made = call(director, f"{project}/combinations", {"title": "Last", "picks": picks})
     print(f"combined 50 of them in {time.time() - began:.1f} s")
     assert len(made["open_comments"]) == 5000 and len(made["unchecked_joins"]) == 200
+
+    uses = [(pick["proposal_id"], finish_name(None, n)) for pick in picks for n in range(20)]
+    choices = [
+        {"proposal_id": id, "name": name, "action": {"use_from": versions[at % len(versions)]}}
+        for at, (id, name) in enumerate(uses)
+    ]
+    request = {"title": "Borrowed", "based_on": versions[-1], "picks": picks[1:], "finish_choices": choices}
+    began = time.time()
+    saved = call(director, f"{project}/combinations", request)
+    print(f"combined them with 998 lenders in {time.time() - began:.1f} s")
+
+    began = time.time()
+    call(director, f"{project}/combinations", request, status=409)
+    preview = call(director, f"{project}/combinations/preview", request, status=200)
+    print(f"was refused in the full project, and previewed instead, in {time.time() - began:.1f} s")
+    assert preview == {name: saved[name] for name in saved.keys() - {"id", "author_id", "created_at"}}
+    assert preview["changed_positions"] == POSITIONS[1:] and len(preview["open_comments"]) == 5000
 
 
 with_server(main)

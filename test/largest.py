@@ -72,6 +72,20 @@ def open_project(director):
     return call(director, "/projects", {"name": longest(""), "required": POSITIONS, "joins": joins})["id"]
 
 
+def preview_and_save(director, project, request):
+    """For a request whose parts all become new revisions."""
+    began = time.time()
+    preview = call(director, f"{project}/combinations/preview", request, status=200)
+    print(f"previewed {len(request['finish_choices'])} borrowed finishes in {time.time() - began:.2f} s")
+    saved = call(director, f"{project}/combinations", request)
+    for field in ("id", "author_id", "created_at"):
+        del saved[field]
+    for part in saved["parts"]:
+        del part["revision"]
+    assert preview == saved
+    return saved
+
+
 def combine_fifty_rivals(director, designer, engineer):
     project = f"/projects/{open_project(director)}"
     rivals = [call(designer, f"{project}/proposals", largest_proposal(n))["id"] for n in range(50)]
@@ -105,6 +119,14 @@ def combine_fifty_rivals(director, designer, engineer):
     for escaped in (False, True):
         version = call(designer, f"{project}/proposals", again, escaped=escaped)
         assert version["approvals"] == made["approvals"]
+
+    # Each of that car's 1,000 finishes is borrowed, from a proposal that supplies no part.
+    white = [{**finish, "color": "#ffffff"} for finish in made["finishes"]]
+    lender = call(designer, f"{project}/proposals", {**again, "finishes": white})["id"]
+    choices = [{"proposal_id": made["id"], "name": f["name"], "action": {"use_from": lender}} for f in white]
+    varied = preview_and_save(director, project, {"title": "White", "based_on": made["id"], "finish_choices": choices})
+    assert varied["finishes"] == white and varied["changed_positions"] == POSITIONS
+    assert varied["approvals"] == [] and len(varied["dropped_approvals"]) == 50
     return project, rivals[0]
 
 
@@ -116,13 +138,16 @@ def work_at_once(director, project, rival):
         engineer = engineers[n % len(engineers)]
         call(engineer, f"/proposals/{rival}/approvals", {"about": JOINS[n]})
         call(engineer, f"/proposals/{rival}/comments", {"about": JOINS[n], "text": "Mind the gap."})
+        if n % 5 == 1:
+            preview = call(engineer, f"{project}/combinations/preview", {"based_on": rival}, status=200)
+            assert dict(zip(("first", "second"), JOINS[n])) not in preview["unchecked_joins"]
         if n % 5 == 0:
             return call(director, f"{project}/combinations", {"title": "Copy", "picks": picks})["id"]
 
     began = time.time()
     with ThreadPoolExecutor(len(engineers)) as pool:
         made = [id for id in pool.map(work, range(len(JOINS))) if id]
-    print(f"440 writes, 16 at a time, took {time.time() - began:.2f} s")
+    print(f"440 writes and 40 previews, 16 at a time, took {time.time() - began:.2f} s")
     assert len(set(made)) == 40
     shown = call(director, f"/proposals/{made[0]}")
     assert shown["unchecked_joins"] == [] and len(shown["open_comments"]) == 201
