@@ -1,5 +1,5 @@
 # Combining car design proposals
-A design studio's HTTP service, on Postgres. Designers submit rival proposals for a car, engineers approve their parts and the joins between them, and a director combines the parts that they like into a new proposal. The reply says which approvals and open comments still apply, who is credited, and which joins have yet to be checked. NOTES.md has the rules.
+A design studio's HTTP service, on Postgres. Designers submit rival proposals for a car, engineers approve their parts and the joins between them, and a director combines the parts that they like into a new proposal. The reply says which approvals and open comments still apply, who is credited, and which joins have yet to be checked. Anyone can preview that without saving it. NOTES.md has the rules.
 
 ## Running it
 Postgres 14 or later has to be installed. This builds the server, and runs it on a development database:
@@ -39,16 +39,19 @@ post "$eve" /proposals/2/approvals '{"about": ["roof"]}'
 post "$eve" /proposals/2/approvals '{"about": ["front", "roof"]}'
 post "$eve" /proposals/2/comments '{"about": ["roof"], "text": "Check the headroom."}'
 
-# This gets 409, since the two Midnights differ.
-picks='"picks": [{"position": "front", "proposal_id": 1}, {"position": "roof", "proposal_id": 2}]'
-post "$dee" /projects/1/combinations '{"title": "Best of both", '"$picks"'}'
+# Arrow, with Bolt's roof. This gets 409, since the two Midnights differ.
+mix='"based_on": 1, "picks": [{"position": "roof", "proposal_id": 2}]'
+post "$dee" /projects/1/combinations/preview '{'"$mix"'}'
 
-# This keeps the roof's approval and its comment, and lists the join as unchecked.
-post "$dee" /projects/1/combinations '{"title": "Best of both", '"$picks"',
-  "finish_choices": [{"proposal_id": 2, "name": "Midnight", "action": {"rename_to": "Ink"}}]}'
+# This would keep the roof's approval and its comment, and leave the join unchecked. Nothing is saved.
+mix=$mix', "finish_choices": [{"proposal_id": 2, "name": "Midnight", "action": {"rename_to": "Ink"}}]'
+post "$dee" /projects/1/combinations/preview '{'"$mix"'}'
+
+# This saves it.
+post "$dee" /projects/1/combinations '{"title": "Best of both", '"$mix"'}'
 ```
 
-With `"action": {"use_from": 1}` the roof would get Arrow's Midnight. It would then be a new revision, and need approving again.
+With `"action": {"use_from": 1}` the roof would get Arrow's Midnight. It would then be a new revision, and need approving again. Any proposal of the project can lend a finish in that way, even if it supplies no part.
 
 ## Routes
 Each needs a bearer token. A write that's repeated with the same `Idempotency-Key` header is done once, apart from getting a token. Lists take `limit` and `after`.
@@ -58,7 +61,8 @@ Each needs a bearer token. A write that's repeated with the same `Idempotency-Ke
 | `POST /accounts`, `POST /accounts/:id/token` | admin | Adds a `designer`, `engineer`, `director` or `admin`, and replaces their token. For the first admin, change `ADMIN_TOKEN` instead |
 | `POST /projects` | director | Sets a car's positions and joins |
 | `POST /projects/:id/proposals` | designer | Adds a proposal. With `"based_on": ID` it's a new version of that one, whose unchanged parts keep their revisions |
-| `POST /projects/:id/combinations` | director | Adds a proposal that's made of others' parts |
+| `POST /projects/:id/combinations` | director | Adds a proposal that's made of others' parts. With `"based_on": ID` it has that one's parts, except at the positions in `picks` and `leave_out` |
+| `POST /projects/:id/combinations/preview` | anyone | Shows what saving the same request would, and saves nothing. `title` is optional |
 | `POST /proposals/:id/approvals` | engineer | Approves a part or a join. `depends_on` may list other positions that it relies on |
 | `DELETE /approvals/:id` | its engineer, or a director | Withdraws it from every proposal |
 | `POST /proposals/:id/comments` | anyone | Comments on a part or a join |
@@ -67,7 +71,9 @@ Each needs a bearer token. A write that's repeated with the same `Idempotency-Ke
 
 `GET /healthz` needs no token. It says that the server is up, even if the database isn't.
 
-A proposal is shown with its `parts`, `finishes`, `credits`, `missing_positions`, `approvals`, `unchecked_parts`, `unchecked_joins` and `open_comments`. `dropped_approvals` and `dropped_comments` have what its parts lost on the way from their sources, with the positions that `changed`.
+A proposal is shown with its `parts`, `finishes`, `credits`, `missing_positions`, `approvals`, `unchecked_parts`, `unchecked_joins` and `open_comments`. `dropped_approvals` and `dropped_comments` have what its parts lost on the way from their sources, with the positions that `changed`. A combination that has a base also has `based_on` and `changed_positions`.
+
+A preview has no `id`, `author_id` or `created_at`, and a part that would become a new revision has no `revision`. It counts toward no quota.
 
 A request that's malformed, or has blank text, gets 400. One that breaks the studio's rules gets 422, or 409 for a clash of finishes, with a `code` and `details` (src/refusals.stet lists the codes).
 
@@ -79,9 +85,11 @@ A project has quotas for proposals, approvals, comments and resolutions, and one
 ### Proved
 These are proved of the functions that decide, for any proposals and reviews that they're given. The numbers are those of the rules in NOTES.md.
 - Picks are accepted exactly when they fill every required position, name no position twice, and name only positions and parts that exist. Each part of the result is the one that was picked (1).
+- A base adds a pick for exactly those of its parts whose positions are neither picked nor left out, and nothing that's left out is picked (12). That step is refused exactly when the two lists repeat a position or name one that the project lacks. `changed_positions` has exactly the positions where the car and its base differ in revision, in order.
 - A designer's submission is accepted exactly when its positions exist, it repeats no position, finish or surface of a part, and it lists each finish that it uses. Each part is then just as it was sent.
-- No name stands for two finishes in a submission, whose names are kept in one spelling, or in a combination, however its names were spelled when they were saved. In a combination, a finish is only renamed or replaced as the director chose, and nothing else about a part changes (4).
-- A director's choices are accepted exactly when they name only finishes that the picked parts have, no two are about the same one, and no clash is left. If the parts from one proposal clash with each other, that's refused as a clash whatever the choices.
+- No name stands for two finishes in a submission, whose names are kept in one spelling, or in a combination, however its names were spelled when they were saved. In a combination, a finish is only renamed or replaced as the director chose, and nothing else about a part changes (4, 13).
+- A replacement is the finish that the lender's picked parts have under that name, or else the only one that was found under that name in the lender (13). Finding those is only tested.
+- A director's choices are accepted exactly when they're about finishes that the picked parts have, no two are about the same one, each replacement means exactly one finish, and no clash is left. If the parts from one proposal clash with each other, that's refused as a clash whatever the choices.
 - In a new version or a combination, a part keeps its revision exactly when nothing about it has changed but the names of its finishes. If it has changed, it follows its last revision. A part with none before it is a new revision (2, 3, 5).
 - An approval names the proposal's revision at every position in `about` and `depends_on`, and no others. A comment does the same for `about`. Either can be about any one part that the proposal has, or two that are neighbors, and nothing else (3, 5).
 - An approval stands exactly when it isn't withdrawn and the proposal has every revision that it names. A part, or a join that has both of its parts, is listed as unchecked exactly when no standing approval is about that very revision, or those two (2, 3).
@@ -102,6 +110,6 @@ Whichever program writes to it, the database refuses:
 - A stored token for the first admin.
 
 ### Only tested
-The rest is only tested: reading requests, including the spelling of finishes' names and what counts as blank; checking a new project's layout; each account's share of the quotas (9), which the server counts in the write's own transaction; saving and loading; putting replies together, including whether a designer's proposal is complete; tokens; and which role may use each route.
+The rest is only tested: reading requests, including the spelling of finishes' names and what counts as blank; checking a new project's layout; each account's share of the quotas (9), which the server counts in the write's own transaction; saving and loading; putting replies together, including whether a designer's proposal is complete; that a preview shows what saving would, and changes nothing (11); tokens; and which role may use each route.
 
-The tests run the real server against a plain model of the spec. Its generated reviews have optional parts, incomplete proposals, parts with one or two finishes, names in several spellings, and up to four finish choices that may meet each other. Each Unicode character is tried in a finish's name. Other tests have callers at the same time, crashes and lost replies during a combination, and a search for any request that gets a 500. test/largest.py runs the largest car. slow/full_project.py runs a project at its quotas, and takes about three minutes. To run it, copy it into test/.
+The tests run the real server against a plain model of the spec. Its generated reviews have optional parts, incomplete proposals, parts with one or two finishes, names in several spellings, bases, and up to four finish choices that may meet each other or borrow from any proposal. Each of its combinations is previewed first, and the two replies are compared byte for byte, apart from what a preview leaves out. Each Unicode character is tried in a finish's name. Other tests have callers at the same time, crashes and lost replies during a combination, and a search for any request that gets a 500. test/largest.py runs the largest car. slow/full_project.py runs a project at its quotas, and takes about three minutes. To run it, copy it into test/.
