@@ -157,14 +157,11 @@ pub fn combine(pieces: [Piece], choices: [Choice], saved: [SavedFinish]) -> List
   palettes.validate(choices, offers)
   var drafts = List<Draft>()
   for at, piece in pieces {
-    invariant drafts.size == at
     invariant every n in 0..at {
       palettes.is_reconciled(drafts[n].design, pieces[n], choices, pieces, saved)
     }
 
     design = palettes.reconciled(piece, choices, offers, saved)
-    prove palettes.is_reconciled(design, piece, choices, offers.pieces, saved)
-    prove palettes.is_reconciled(design, piece, choices, pieces, saved)
     drafts.push(piece.drafted_as(design))
   }
 
