@@ -1,5 +1,8 @@
 # Notes
 
+## Open question
+- Is it the same repaint if the part was another color before it? "That same part" is taken in the sense below, which covers all of its revisions. So a green roof that's painted red and then green again has its green revision and approvals back, and so does a designer's red version of it that's painted green. But it keeps the comments and credit of the roof that was picked (5, 6), so two cars with one revision can differ in those. If only a repaint of the very same revision was meant, those two should be new revisions.
+
 ## Rules that must always hold
 1. A combined car has exactly one part in each required position, and it's the part that I picked, by hand or by starting from a base.
 2. A join is shown as approved only if an engineer approved these very two revisions together. Every other join is listed as unchecked.
@@ -14,23 +17,28 @@
 11. A preview tells me just what saving the same request at that moment would, and changes nothing.
 12. Starting from a base gives the same parts, finishes, credits, approvals and comments as picking each of those parts by hand.
 13. A part's finish is replaced only where I asked, and by the very finish that I named.
+14. Making the same repaint again never asks an engineer to approve it again.
 
 ## Other rules that a user would notice
 - A project or a proposal never changes and is never deleted. To revise a proposal, send all of it again with `based_on`. Any designer may build on any proposal of the project.
 - One server is one studio, and everyone with an account reads everything, including their rivals' proposals.
-- A part is the same part only when it was picked in a combination, or is in the same position of the proposal that a version is `based_on`. Rules 5 and 6 hold in that sense. So a designer who sends a copy without `based_on`, or takes a part out and puts it back in a later version, gets its only credit and sheds its open comments, though it needs approving again.
+- A part is the same part only when it was picked in a combination, or is in the same position of the proposal that a version is `based_on`. Rules 5, 6 and 14 hold in that sense. So a designer who sends a copy without `based_on`, or takes a part out and puts it back in a later version, gets its only credit and sheds its open comments, though it needs approving again.
 - In a new version, whatever is in a position is the next revision of the base's part there, however different it is, so it has that part's designers and open comments. Going back to an earlier design is a new revision too.
 - A part's `model` is a reference to geometry that's kept elsewhere, and the service can't see if that changes. So it should name a fixed version.
 - A designer's proposal may be incomplete, and still lend its parts. A combination has to be complete, and has an optional part only if that's picked.
 - A combination may be `based_on` any proposal of the project. Each part of that base counts as picked from it, unless its position is in `picks` or `leave_out`. So its `source_id` is the base, even if that's a combination, and a choice about its finish has to name the base.
 - `picks` and `leave_out` may each be omitted, with or without a base. Between them they name a position at most once, and only the project's. Leaving out an optional position that's empty does nothing, and leaving out a required one gets 422 `missing_part`. The base has to be in the project even if it supplies no part.
 - A combination that has a base is shown with `based_on` and `changed_positions`, which lists, sorted, each position whose revision isn't the base's, or that only one of the two fills. So a renamed finish changes no position. A designer's version is shown with neither.
-- A new finish makes a new revision, so the part and its joins have to be approved again. A new name for the same finish doesn't.
+- A new finish makes a new revision, so the part and its joins have to be approved again, unless it's a repeated repaint. A new name for the same finish doesn't.
+- A repaint is repeated when a combination recolors a part, and an earlier combination recolored the same part to the same result: the same name, `model`, surfaces and materials, with the same color and texture on each surface. The part then takes the revision that it got there, whoever picked it from wherever, and whatever the finishes are called. If an older build gave that repaint several revisions, it takes the oldest combination's, even if only another was approved.
+- Only a combination's repaint is repeated, and only by a combination. So the first time that a director paints a part in a color that a designer once gave it, even its original one, that's a new revision.
+- A repeated repaint has the `source_id`, designers and open comments of the part that was picked, as any repaint does. It also has the comments and resolutions that were made on its revision, but none of the earlier car's others.
 - A single part's surroundings are its own materials and finishes, and any other parts that the engineer lists in `depends_on`. A new neighbor alone doesn't end its approval, since the join's approval covers that, and an approval can't depend on a position staying empty.
 - A join with an empty side isn't listed. Approving a join doesn't approve its parts, and approving both parts doesn't approve the join.
 - One engineer's approval is enough, and each engineer can have one approval of the same thing with the same `depends_on`.
 - Approvals and comments belong to revisions. One that's added later shows in every proposal that it applies to, or that dropped it, including older ones.
 - An open comment outlives a change to its part, and is marked as outdated.
+- If a repaint takes a part back to the revision that a comment was made on, a resolution for a revision in between no longer counts there. Likewise, a resolution for a revision that the part only had before the comment's doesn't count.
 - A comment on a join is dropped if only one side comes along.
 - A finish is a color and a texture, and textures are compared exactly. Finishes' names are kept in lower case, without invisible characters (Unicode's default ignorable ones), and with one plain space between words and none at their ends. So "Deep Blue" and "deep  blue " are one name. The limit of 100 characters applies to that form too, in which "ß" is "ss". A longer name that's already saved can be sent in a director's choice, but a designer's new version has to shorten it, which keeps the revision.
 - A name that an older build saved keeps its spelling, also in a combination that picks it, and a clash lists it that way. But it's compared as any other is, and a choice can name it as it's shown. If a proposal has one finish under two such spellings, a choice covers both, and a designer's new version lists the name once.
