@@ -253,5 +253,45 @@ pub Migrations is db.Schema {
 
     // This is null unless the proposal is a combination that started from another.
     db.step("add_based_on", "alter table proposal add column based_on bigint references proposal"),
+
+    // A combination may now also share a revision by repeating a repaint. It's then compared with
+    // the combination that first had that revision, and has to have picked the same part, which is
+    // one whose revisions lead back to the same first one.
+    db_rules.on_insert(
+      "shared_revision_is_picked_or_repainted",
+      "part",
+      """
+        not exists (
+          select 1 from part other
+          where other.revision_id = new.revision_id and other.proposal_id <> new.proposal_id)
+        or new.source_id < new.proposal_id and exists (
+          select 1 from part source
+          join revision picked on picked.id = source.revision_id
+          join revision taken on taken.id = new.revision_id
+          join proposal made on made.id = new.proposal_id
+          join proposal twin on twin.id = case
+            when picked.id = taken.id then new.source_id
+            else (select min(proposal_id) from part where revision_id = new.revision_id)
+            end
+          where source.proposal_id = new.source_id and source.position = new.position
+            and twin.id < made.id
+            and (picked.id = taken.id
+              or made.finish_choices is not null and twin.finish_choices is not null
+                and taken.earlier[1] = coalesce(picked.earlier[1], picked.id))
+            and array(
+              select array[surface.name, surface.material, finish.color, finish.texture]
+              from surface join finish
+                on finish.proposal_id = surface.proposal_id and finish.name = surface.finish_name
+              where surface.proposal_id = made.id and surface.position = new.position
+              order by surface.name)
+            = array(
+              select array[surface.name, surface.material, finish.color, finish.texture]
+              from surface join finish
+                on finish.proposal_id = surface.proposal_id and finish.name = surface.finish_name
+              where surface.proposal_id = twin.id and surface.position = new.position
+              order by surface.name))
+        """,
+    ),
+    db_rules.drop("shared_revision_is_the_same"),
   ]
 }

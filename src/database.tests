@@ -83,10 +83,17 @@ test "no row of a project or a proposal can be deleted" {
   })
 }
 
-// Saves a proposal with the Arrow's roof, whose one surface is "skin, steel, #000080, gloss". Each
-// finish gets a new name.
+// Saves a proposal with the Arrow's roof, whose one surface is "skin, steel, #000080, gloss".
 fn share_roof(surfaces: [Str], source_id: Int? = 1) -> Text {
-  var statements: List<Sql> = [add_bare, "insert into part values (9, 'roof', 2, {source_id})"]
+  save_roof(add_bare, 2, source_id, surfaces)
+}
+
+// `heading` adds proposal 9. Each finish gets a new name.
+fn save_roof(heading: Sql, revision: Int, source_id: Int?, surfaces: [Str]) -> Text {
+  var statements: List<Sql> = [
+    heading,
+    "insert into part values (9, 'roof', {revision}, {source_id})",
+  ]
   for surface in surfaces {
     [name, material, color, texture] = surface.split_text(", ").list() else panic("it has four")
     statements.push("insert into finish values (9, {name}, {color}, {texture})")
@@ -100,7 +107,8 @@ test "proposals that share a revision agree on all but the names of its finishes
   with_server(() => {
     team = open_studio()
     for _ in 0..2 { _ = team.ann.post("/projects/1/proposals", arrow()) }
-    (skin, refused) = ("skin, steel, #000080, gloss", broke("shared_revision_is_the_same"))
+    (skin, refused) =
+      ("skin, steel, #000080, gloss", broke("shared_revision_is_picked_or_repainted"))
     for (from, to) in [("skin", "hide"), ("steel", "wood"), ("80", "81"), ("gloss", "matte")] {
       expect share_roof([skin.replace(from, to)]) == refused
     }
@@ -112,6 +120,48 @@ test "proposals that share a revision agree on all but the names of its finishes
     sources: List<Int?> = [none, 2, 9]
     for source_id in sources { expect share_roof([skin], source_id) == refused }
     expect share_roof([skin]) == "saved"
+  })
+}
+
+const add_mix: Sql = """
+  insert into proposal (id, project_id, title, author_id, finish_choices)
+  values (9, 1, 'Mix', 2, '[]')
+  """
+
+test "a repaint's revision is only shared by a combination that has that part, looking the same" {
+  with_server(() => {
+    team = open_studio(`{"name": "Canopy", "required": ["roof"], "joins": []}`)
+    roof = [studio.part("roof", "targa", "Body")]
+    in_green = [studio.finish("Body", "#008000")]
+
+    // Each proposal has a new revision, with its own number. 2 is another roof, 3 is a designer's
+    // version of the first in green, and 4 is a director's repaint of the first.
+    for body in [
+      studio.proposal([studio.finish("Body", "#000080")], roof),
+      studio.proposal(in_green, roof),
+      studio.proposal(in_green, roof, based_on: 1),
+    ] {
+      _ = team.ann.post("/projects/1/proposals", body)
+    }
+
+    repaint: Str = `{"title": "Green", "based_on": 1, "finish_choices": [{"proposal_id": 1, "name": "Body", "action": {"use_from": 2}}]}`
+    expect team.dee.post("/projects/1/combinations", repaint).int_at("parts.0.revision") == 4
+
+    skin: Str = "skin, steel, #008000, gloss"
+    refused = broke("shared_revision_is_picked_or_repainted")
+    for (from, to) in [("skin", "hide"), ("steel", "wood"), ("80", "81"), ("gloss", "matte")] {
+      expect save_roof(add_mix, 4, 1, [skin.replace(from, to)]) == refused
+    }
+
+    expect save_roof(add_mix, 4, 1, []) == refused
+    expect save_roof(add_mix, 4, 1, [skin, skin.replace("skin", "rail")]) == refused
+    sources: List<Int?> = [none, 2, 9]
+    for source_id in sources { expect save_roof(add_mix, 4, source_id, [skin]) == refused }
+
+    // A designer can't take a director's revision in this way, or a director a designer's.
+    expect save_roof(add_bare, 4, 1, [skin]) == refused
+    expect save_roof(add_mix, 3, 1, [skin]) == refused
+    expect save_roof(add_mix, 4, 1, [skin]) == "saved"
   })
 }
 
