@@ -23,3 +23,23 @@ test "a resolution covers the revisions from then on, and not those before or be
   expect not fixed.is_open_in(car([1, 8], [2, 4, 5], [3]))
   expect fixed.is_open_in(car([1], [2], [3])) and fixed.is_open_in(car([1], [2, 6], [3]))
 }
+
+test "a resolution doesn't count once the part has gone back to what the comment is about" {
+  fixed = comment([front(1), roof(4)], [[front(1), roof(5)]])
+  expect not fixed.is_open_in(car([1], [2, 4, 5], [3]))
+  expect fixed.is_open_in(car([1], [2, 4, 5, 4], [3]))
+  expect fixed.is_open_in(car([1], [2, 4, 5, 4, 6], [3]))
+  expect not fixed.is_open_in(car([1], [2, 4, 5, 4, 5, 6], [3]))
+}
+
+test "a comment that's resolved by going back stays open in the car that it was made on" {
+  fixed = comment([roof(5)], [[roof(4)]])
+  expect not fixed.is_open_in(car([1], [2, 4, 5, 4], [3]))
+  expect fixed.is_open_in(car([1], [2, 4, 5], [3]))
+}
+
+test "a comment that's resolved with no change stays resolved, wherever the part goes" {
+  accepted = comment([roof(4)], [[roof(4)]])
+  lines: List<List<Int>> = [[2, 4], [2, 4, 5], [2, 4, 5, 4], [2, 4, 5, 4, 6]]
+  for revisions in lines { expect not accepted.is_open_in(car([1], revisions, [3])) }
+}
