@@ -293,5 +293,12 @@ pub Migrations is db.Schema {
         """,
     ),
     db_rules.drop("shared_revision_is_the_same"),
+
+    // A revision has the history and designers of the part that first had it. These are null unless
+    // this part's are different, since a repeated repaint can reach it from another revision.
+    db.step(
+      "add_own_history",
+      "alter table part add column own_earlier bigint[], add column own_designers bigint[]",
+    ),
   ]
 }

@@ -165,6 +165,31 @@ test "a repaint's revision is only shared by a combination that has that part, l
   })
 }
 
+test "a part's own history and designers are shown, and come along when it's picked" {
+  with_server(() => {
+    team = open_studio(`{"name": "Canopy", "required": ["roof"], "joins": []}`)
+    roof =
+      studio.proposal([studio.finish("Body", "#000080")], [studio.part("roof", "targa", "Body")])
+    for _ in 0..2 { _ = team.ann.post("/projects/1/proposals", roof) }
+    _ = comment_on(team.eve, 2, ["roof"])
+    expect outcome([
+      "insert into proposal (project_id, title, author_id) values (1, 'Own', 3)",
+      "insert into part values (3, 'roof', 1, 1, '\{2}', '\{3,4}')",
+      "insert into finish values (3, 'body', '#000080', 'gloss')",
+      "insert into surface values (3, 'roof', 'skin', 'steel', 'body')",
+    ]) == "saved"
+
+    picked = team.dee.post("/projects/1/combinations", `{"title": "Mix", "based_on": 3}`)
+    for shown in [team.dee.get("/proposals/3"), picked] {
+      expect shown.int_at("parts.0.revision") == 1 and studio.ids(shown, "open_comments") == [1]
+      expect studio.texts(shown, "credits", ".name") == ["ann", "bo"]
+    }
+
+    first = team.dee.get("/proposals/1")
+    expect first.int_at("open_comments.size") == 0 and first.int_at("credits.size") == 1
+  })
+}
+
 test "a combination can't be saved without its required parts" {
   with_server(() => {
     _ = open_studio()

@@ -107,7 +107,8 @@ data SurfaceRow is Row { position: Text, surface: Surface }
 fn load_car(edit tx: Tx, id: Int) -> Car {
   var car = Car()
   for found in tx.all<PartRow>("""
-    select part.position, revision_id, source_id, name, model, earlier, designers
+    select part.position, revision_id, source_id, name, model,
+      coalesce(own_earlier, earlier) as earlier, coalesce(own_designers, designers) as designers
     from {access.parts()} join {access.revisions()} on revision.id = revision_id
     where proposal_id = {id}
     """) {
@@ -156,8 +157,16 @@ pub fn save(
   for draft in drafts {
     revision = draft.revision else add_revision(edit tx, author, draft)
     tx.execute("""
-      insert into {access.parts_for(author)} (proposal_id, position, revision_id, source_id)
-      values ({id}, {draft.position}, {revision}, {draft.source_id})
+      insert into {access.parts_for(author)}
+        (proposal_id, position, revision_id, source_id, own_earlier, own_designers)
+      values (
+        {id}, {draft.position}, {revision}, {draft.source_id},
+        nullif(
+          {draft.earlier}::bigint[],
+          (select earlier from {access.revisions()} where id = {revision})),
+        nullif(
+          {draft.designers}::bigint[],
+          (select designers from {access.revisions()} where id = {revision})))
       """)
   }
 
