@@ -99,7 +99,7 @@ fn make_plan<Title>(edit tx: Tx, project_id: Int, new: NewCombination<Title>) ->
   }
 
   lent = proposals.load_lent_finishes(edit tx, project_id, choices)
-  drafts = combinations.combine(pieces, choices, lent) catch failure {
+  var drafts = combinations.combine(pieces, choices, lent) catch failure {
     refusal = match failure {
       Refusal(plain) => plain
       LenderClash(clash) =>
@@ -107,6 +107,14 @@ fn make_plan<Title>(edit tx: Tx, project_id: Int, new: NewCombination<Title>) ->
     }
 
     fail refusal.error()
+  }
+
+  // Only the revision is repeated, so a part keeps the comments and credit that it was picked with.
+  // Transactions are serializable, so two can't both be the first to make a repaint.
+  for edit draft in drafts {
+    if draft.revision is none {
+      draft.revision = proposals.find_repaint(edit tx, project_id, draft)
+    }
   }
 
   Plan { layout, sources, recipe: Recipe { based_on: new.based_on, choices }, drafts }

@@ -1,6 +1,6 @@
 // Runs generated reviews on the real server and on a plain model of the spec, and compares them.
 // The model has no revisions: a part is the story of how it came to be, and two parts are the very
-// same one if their stories are equal.
+// same one if their stories have the same ending.
 import json { Json }
 import keys
 import server/scenarios { Reply }
@@ -70,7 +70,8 @@ data Cover { material: Material, paint_name: Text, paint: Paint }
 // There's a cover for the skin, and perhaps a second for the trim.
 data Design { shape: Text, covers: List<Cover> }
 
-// `story` has each proposal that created or changed the part.
+// `story` has each proposal that created or changed the part. A repaint that's made again is told
+// as the combination that made it first.
 data ModelPart { design: Design, story: List<Int>, designers: Set<Int>, source_id: Int? }
 
 // Only a combination has a `base_id`.
@@ -95,6 +96,7 @@ type Model {
 
 fn ModelCar.filled(self) -> List<Spot> { Spot.all.filter(spot => @parts.has(spot)) }
 fn ModelCar.has_all(self, spots: [Spot]) -> Bool { spots.all(spot => @parts.has(spot)) }
+fn ModelCar.ending(self, spot: Spot) -> Int? { (try @parts.get(spot)).story.last() }
 fn names_of(spots: [Spot]) -> List<Text> { spots.map(spot => Text(spot.name)) }
 
 fn Subject.spots(self) -> List<Spot> {
@@ -108,22 +110,28 @@ fn Subject.spots(self) -> List<Spot> {
 
 // Returns those of these spots where this car doesn't have the very part that `other` has.
 fn ModelCar.differs_from(self, other: ModelCar, spots: [Spot]) -> List<Spot> {
-  spots.filter(spot => @parts.get(spot)?.story != other.parts[spot].story)
+  spots.filter(spot => @ending(spot) != other.ending(spot))
 }
 
 fn ModelApproval.holds(self, car: ModelCar) -> Bool {
   not @is_withdrawn and car.differs_from(@on, @seen).is_empty()
 }
 
+// What has become of this car's part since it was last the very one that `other` has, if it ever
+// was.
+fn ModelCar.story_since(self, other: ModelCar, spot: Spot) -> List<Int>? {
+  story = (try @parts.get(spot)).story
+  copy story[(try story.find_last(try other.ending(spot)))..]
+}
+
 fn ModelCar.grew_from(self, other: ModelCar, spots: [Spot]) -> Bool {
-  spots.all(spot => {
-    start = other.parts[spot].story
-    @parts.get(spot) is some(part) and part.story.first_items(start.size) == start
-  })
+  spots.all(spot => @story_since(other, spot) is not none)
 }
 
 fn ModelComment.is_open(self, car: ModelCar) -> Bool {
-  car.grew_from(@on, @about) and not @resolved_on.any(other => car.grew_from(other, @about))
+  car.grew_from(@on, @about) and not @resolved_on.any(fixed => @about.all(spot => {
+    car.story_since(@on, spot) is some(story) and story.any(step => fixed.ending(spot) == step)
+  }))
 }
 
 fn Model.car(self, choice: u8) -> ModelCar { @cars[Int(choice) % @cars.size] }
@@ -161,11 +169,23 @@ fn replace_paint(edit designs: Map<Spot, Design>, name: Str, new_name: Str, pain
 fn Model.carried(self, source: ModelCar, spot: Spot, design: Design, by: Int?) -> ModelPart {
   var part = ModelPart { ..source.parts[spot], design, source_id: source.id }
   if design.look() != source.parts[spot].design.look() {
-    part.story.push(@cars.size)
+    earlier = if by is none { @first_repaint(spot, part) } else { none }
+    part.story.push(earlier else @cars.size)
     if by is some(designer) { part.designers.add(designer) }
   }
 
   part
+}
+
+// The oldest of the director's cars in which that same part was recolored to look like this.
+fn Model.first_repaint(self, spot: Spot, part: ModelPart) -> Int? {
+  @cars.find_where(car => {
+    car.author_id == 2
+      and car.parts.get(spot) is some(then)
+      and then.story[0] == part.story[0]
+      and then.design.look() == part.design.look()
+      and @sources(car, [spot])[0].parts[spot].design.look() != then.design.look()
+  })
 }
 
 fn edited(car: ModelCar, edits: [Edit]) -> Map<Spot, Design> {
@@ -481,7 +501,7 @@ fn ModelCar.compare_parts(self, shown: Reply) {
 fn Model.compare_base(self, car: ModelCar, shown: Reply) {
   expect json.parse(shown.body).at("based_on").opt_int() == car.base_id
   base = @cars.first_where(other => car.base_id == other.id) else return
-  changed = Spot.all.filter(spot => car.parts.get(spot)?.story != base.parts.get(spot)?.story)
+  changed = Spot.all.filter(spot => car.ending(spot) != base.ending(spot))
   expect texts(shown, "changed_positions", "") == names_of(changed).sorted()
 }
 
@@ -633,6 +653,27 @@ test "they agree on varying a car, and then its variations, in borrowed paint" {
     :vary(2, [], :spoiler, [:borrow(:seats, :skin, 2)]),  // That lender has no hide.
     :vary(0, [(:front, 1), (:roof, 1), (:seats, 1)], none, []),
     :combine([0, 0, 1, 0], :spoiler, [:recolor(:front, :skin, :seats)]),
+  ])
+}
+
+test "they agree on repaints that are made again, from the same revision and from others" {
+  like = [0, 1, 2].map(lender => Settle.borrow(:roof, :skin, u8(lender)))
+  check([
+    :revise(0, [:repaint(:midnight, :matte)], false),
+    :comment(2, :part(:roof)),
+    :vary(0, [], :spoiler, [like[1]]),
+    :approve(3, :front_roof, :seats),
+    :comment(3, :front_roof),
+    :vary(0, [(:seats, 1)], :spoiler, [like[1]]),
+    :vary(2, [], :spoiler, [like[1]]),  // This has Bo's credit too, and the comment on his roof.
+    :vary(3, [], :spoiler, [like[2]]),  // This looks like Bo's version, but is new.
+    :resolve(6, 8),
+    :comment(6, :part(:roof)),
+    :vary(6, [], :spoiler, [like[1]]),  // It goes back.
+    :resolve(7, 9),
+    :vary(7, [], :spoiler, [like[0]]),
+    :copy_of(0, [], false),
+    :vary(9, [], :spoiler, [like[1]]),
   ])
 }
 

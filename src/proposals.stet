@@ -75,6 +75,45 @@ pub fn load_lent_finishes(edit tx: Tx, project_id: Int, choices: [Choice]) -> Li
   saved
 }
 
+// Returns the revision that the oldest combination got when it recolored this draft's part to the
+// same result, if one did. Two parts are the same if they lead back to the same first revision.
+// A project can have a million surfaces to compare, so each part's stop at the first that differs.
+pub fn find_repaint(edit tx: Tx, project_id: Int, draft: Draft) -> Int? {
+  require not draft.earlier.is_empty()
+
+  Design { name, model, surfaces } = draft.design
+  tx.one<Int>("""
+    select part.revision_id
+    from {access.proposals()}
+      join {access.parts()} on part.proposal_id = proposal.id
+      join {access.revisions()} on revision.id = part.revision_id
+    where project_id = {project_id} and finish_choices is not null
+      and part.position = {draft.position} and revision.earlier[1] = {draft.earlier[0]}
+      and revision.name = {name} and revision.model = {model}
+      and not exists (
+        select 1 from {access.parts()} source
+        where source.proposal_id = part.source_id and source.position = part.position
+          and source.revision_id = part.revision_id)
+      and coalesce(
+        (select false from {access.surfaces()}
+          where surface.proposal_id = part.proposal_id and surface.position = part.position
+            and (
+              select array[surface.name, surface.material, color, texture] from {access.finishes()}
+              where finish.proposal_id = surface.proposal_id and finish.name = surface.finish_name
+            ) not in (
+              select array[name, material, color, texture] from unnest(
+                {surfaces.map(each => each.name)}::text[],
+                {surfaces.map(each => each.material)}::text[],
+                {surfaces.map(each => each.finish.color)}::text[],
+                {surfaces.map(each => each.finish.texture)}::text[]
+              ) wanted (name, material, color, texture))
+          limit 1),
+        (select count(*) = {surfaces.size} from {access.surfaces()}
+          where surface.proposal_id = part.proposal_id and surface.position = part.position))
+    order by proposal.id limit 1
+    """)
+}
+
 // Loads the cars that this one's parts came from, and its base, by their proposals' ids.
 pub fn load_sources_of(edit tx: Tx, car: Car, based_on: Int?) -> Map<Int, Car> {
   var ids = Set.of(car.filter_map((_, part) => part.source_id))

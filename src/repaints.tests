@@ -1,0 +1,222 @@
+// A director makes a repaint again. These are scenes on the real server, which all start from a car
+// that was painted green and approved.
+import json
+import keys
+import sql
+import server/scenarios { Reply, TestClient }
+import server/test_db
+import ./database
+import ./main
+import ./palettes { Choice }
+import ./studio { Team, approve, finish, ids, part, proposal, texts, with_server }
+
+with scenarios, Keys, keys.KeyChecks = studio.test_keys()
+
+const all: [Str] = ["front", "roof", "seats", "spoiler"]
+const navy: Str = "#000080"
+const green: Str = "#008000"
+
+// The proposals that each scene starts with, and the revisions of the last.
+const a = 1
+const b = 2
+const c = 3
+const g = 4
+const revisions_of_g: List<Int> = [9, 10, 3, 11]
+
+fn car_in(color: Str, positions: [Str], based_on: Int? = none) -> Text {
+  parts = positions.map(position => {
+    part(position, "{position}-1", if position == "seats" { "Trim" } else { "Body" })
+  })
+
+  proposal([finish("Body", color), finish("Trim", "#222222")], parts, based_on)
+}
+
+fn submit(designer: TestClient, body: Str) -> Int {
+  designer.post("/projects/1/proposals", body).int_at("id")
+}
+
+// Starts from `base`, and gives the finish of the parts from `source` the lender's color.
+fn request(base: Int, source: Int, lender: Int, picks: Str = "") -> Text {
+  choice = json.encode(Choice { proposal_id: source, name: "Body", action: :use_from(lender) })
+  "\{\"title\": \"Mix\", \"based_on\": {base}, \"picks\": [{picks}], \"finish_choices\": [{choice}]}"
+}
+
+fn repaint(director: TestClient, base: Int, lender: Int) -> Reply {
+  studio.preview_and_save(director, request(base, base, lender))
+}
+
+fn of_parts(shown: Reply, field: Str) -> List<Int> {
+  List.filled_by(shown.int_at("parts.size"), at => shown.int_at("parts.{at}.{field}"))
+}
+
+// Ann's A is navy, Bo's B is red, Cy's C is a green roof, and G is A in that green. Eve has
+// approved G's parts (1 to 4) and joins (5 to 7).
+fn with_green_car(scene: fn(Team)) {
+  with_server(() => {
+    team = studio.open_studio()
+    _ = submit(team.ann, car_in(navy, all))
+    _ = submit(team.bo, car_in("#800000", all[..3]).replace("-1", "-b"))
+    _ = submit(studio.hire("cy", "designer"), car_in(green, ["roof"]).replace("-1", "-c"))
+    expect of_parts(repaint(team.dee, a, c), "revision") == revisions_of_g
+    for position in all { _ = approve(team.eve, g, [position]) }
+    for other in ["front", "seats", "spoiler"] { _ = approve(team.eve, g, ["roof", other]) }
+    scene(team)
+  })
+}
+
+// ## The same repaint
+
+test "another director makes the same repaint after a restart, and shares its approvals" {
+  with_green_car(team => {
+    scenarios.kill()
+    scenarios.start([])
+    made = repaint(studio.hire("di", "director"), a, c)
+    expect made.status() == 201 and made.int_at("id") == 5
+    expect of_parts(made, "revision") == revisions_of_g
+    expect of_parts(made, "source_id") == [a, a, a, a]
+    expect ids(made, "approvals") == [1, 2, 3, 4, 5, 6, 7]
+    expect made.json_at("unchecked_parts") == "[]" and made.json_at("unchecked_joins") == "[]"
+    expect texts(made, "credits", ".name") == ["ann"]
+    expect made.json_at("changed_positions") == `["front","roof","spoiler"]`
+
+    _ = team.eve.delete("/approvals/2")
+    for id in [g, 5] {
+      expect team.dee.get("/proposals/{id}").json_at("unchecked_parts") == `["roof"]`
+    }
+  })
+}
+
+test "with Bo's seats, only the seats and their join are left to check" {
+  with_green_car(team => {
+    seats: Str = `{"position": "seats", "proposal_id": 2}`
+    made = studio.preview_and_save(team.dee, request(a, a, c, seats))
+    expect of_parts(made, "revision") == [9, 10, 7, 11]
+      and ids(made, "approvals") == [1, 2, 4, 5, 7]
+    expect made.json_at("unchecked_parts") == `["seats"]`
+    expect made.json_at("unchecked_joins") == `[{"first":"roof","second":"seats"}]`
+  })
+}
+
+test "it doesn't matter what the finish is called, or who lends it" {
+  with_green_car(team => {
+    version = submit(team.ann, car_in(navy, all, based_on: a).replace("Body", "Paint"))
+    d = submit(team.bo, car_in(green, ["roof"]).replace("Body", "Paint"))
+    made = studio.preview_and_save(team.dee, request(version, version, d).replace("Body", "Paint"))
+    expect of_parts(made, "revision") == revisions_of_g and made.int_at("approvals.size") == 7
+    expect texts(made, "finishes", ".name") == ["paint", "trim"]
+  })
+}
+
+test "a part that's repainted to match its base hasn't changed from it" {
+  with_green_car(team => {
+    roof: Str = `{"position": "roof", "proposal_id": 1}`
+    made = studio.preview_and_save(team.dee, request(g, a, g, roof))
+    expect of_parts(made, "revision") == revisions_of_g
+    expect of_parts(made, "source_id") == [g, a, g, g]
+    expect made.int_at("approvals.size") == 7 and made.json_at("changed_positions") == "[]"
+  })
+}
+
+// ## Any other change
+
+test "another texture is another repaint, which can be made again too" {
+  with_green_car(team => {
+    e = submit(team.bo, car_in(green, ["roof"]).replace("gloss", "matte"))
+    for _ in 0..2 {
+      made = repaint(team.dee, a, e)
+      expect of_parts(made, "revision") == [13, 14, 3, 15] and ids(made, "approvals") == [3]
+    }
+  })
+}
+
+test "a roof with another model, name or surfaces is a new revision in the same green" {
+  skin = studio.surface("skin", "steel", "Body")
+  roof = studio.part_with("roof", "roof-1", [skin])
+  other = each(
+    roof.replace("roof-1", "roof-2"),
+    roof.replace("Part", "Targa"),
+    roof.replace("skin", "hide"),
+    roof.replace("steel", "wood"),
+    studio.part_with("roof", "roof-1", [skin, skin.replace("skin", "rail")]),
+  )
+
+  with_green_car(team => {
+    version = submit(team.ann, car_in(navy, all, based_on: a).replace(roof, other))
+    made = repaint(team.dee, version, c)
+    expect of_parts(made, "revision") == [9, 13, 3, 11] and ids(made, "approvals") == [1, 3, 4]
+    expect made.json_at("unchecked_parts") == `["roof"]`
+      and made.int_at("unchecked_joins.size") == 3
+  })
+}
+
+test "a designer's version in the same green has new revisions" {
+  with_green_car(team => {
+    version = team.ann.post("/projects/1/proposals", car_in(green, all, based_on: a))
+    expect of_parts(version, "revision") == [12, 13, 3, 14] and ids(version, "approvals") == [3]
+  })
+}
+
+// ## What an older build saved
+
+// Proposal 1 is A and 2 is C. A proposal's rows have to be added in one transaction, as `do` is.
+const with_rivals: Sql = """
+  do $$ begin
+    insert into project (name, required, optional, joins)
+    values ('Coupe', '\{front,roof,seats}', '\{spoiler}', '[]');
+    insert into proposal (project_id, title, author_id) values (1, 'A', 1), (1, 'C', 1);
+    insert into revision (position, name, model, earlier, designers)
+    select unnest('\{front,roof,seats,spoiler,roof}'::text[]), 'Part', 'model', '\{}', '\{1}';
+    insert into part select case id when 5 then 2 else 1 end, position, id from revision;
+    insert into finish values
+      (1, 'body', '#000080', 'gloss'), (1, 'trim', '#222222', 'gloss'),
+      (2, 'body', '#008000', 'gloss');
+    insert into surface
+    select proposal_id, position, 'skin', 'steel',
+      case position when 'seats' then 'trim' else 'body' end
+    from part;
+  end $$
+  """
+
+// The green request was saved as G, which is 3, and again as H, whose roof is approved. Saves can
+// overlap, so here the later one has the lower revisions.
+const with_twins: Sql = """
+  do $$ begin
+    insert into proposal (project_id, title, author_id, based_on, finish_choices)
+    select 1, unnest('\{G,H}'::text[]), 1, 1,
+      '[\{"proposal_id": 1, "name": "body", "action": \{"use_from": 2}}]';
+    insert into revision (position, name, model, earlier, designers)
+    select position, name, model, array[id], designers from generate_series(1, 2) n, revision
+    where id in (1, 2, 4) order by n, id;
+    insert into part
+    select 3, position, id, 1 from revision where id in (9, 10, 3, 11)
+    union select 4, position, id, 1 from revision where id in (6, 7, 3, 8);
+    insert into finish
+    select id, name, replace(color, '#000080', '#008000'), texture
+    from generate_series(3, 4) id, finish where proposal_id = 1;
+    insert into surface
+    select id, position, name, material, finish_name
+    from generate_series(3, 4) id, surface where proposal_id = 1;
+    insert into approval (project_id, proposal_id, engineer_id, about, depends_on)
+    values (1, 4, 1, '[\{"position": "roof", "revision": 7}]', '[]');
+  end $$
+  """
+
+test "combinations that made one repaint with different revisions keep them, and the oldest's is taken" {
+  test_db.run(
+    main.main,
+    database.Migrations.steps[..39],
+    inserts: [with_rivals, with_twins],
+    () => {
+      dee = studio.hire("dee", "director")
+      shown = [3, 4].map(id => dee.get("/proposals/{id}"))
+      expect of_parts(shown[0], "revision") == revisions_of_g and ids(shown[0], "approvals") == []
+      expect of_parts(shown[1], "revision") == [6, 7, 3, 8] and ids(shown[1], "approvals") == [1]
+
+      expect of_parts(repaint(dee, 1, 2), "revision") == revisions_of_g
+      expect [3, 4].map(id => dee.get("/proposals/{id}").body) == shown.map(reply => reply.body)
+
+      // H is that green already, so nothing is recolored.
+      expect of_parts(repaint(dee, 4, 2), "revision") == [6, 7, 3, 8]
+    },
+  )
+}
