@@ -603,6 +603,40 @@ test "the server agrees with a plain model" (actions: Actions) {
   check(actions)
 }
 
+// Those reviews seldom repeat a repaint. These keep painting the same parts in three colors.
+type Lender = Int where 0 <= it <= 2
+
+type PaintingStep =
+  | by_director(u8, Lender)
+  | by_designer(u8, Paint, is_ann: Bool)
+  | approve(u8, Subject)
+  | comment(u8, Subject)
+  | resolve(u8, u8)
+
+type PaintingSteps = List<PaintingStep> where it.size <= 16
+
+fn PaintingStep.action(self) -> Action {
+  match self {
+    :by_director(car, lender) => :vary(car, [], :spoiler, [:borrow(:roof, :skin, u8(lender))])
+    :by_designer(car, paint, is_ann) => :revise(car, [:repaint(:midnight, paint)], is_ann)
+    :approve(car, subject) => :approve(car, subject, none)
+    :comment(car, subject) => :comment(car, subject)
+    :resolve(car, comment) => :resolve(car, comment)
+  }
+}
+
+test "they agree on reviews that are full of repaints" (steps: PaintingSteps) {
+  set_time_limit(5m)
+  start: List<PaintingStep> = [
+    :by_designer(0, :matte, false),
+    :by_director(0, 1),
+    :by_director(3, 2),
+    :by_director(4, 0),
+  ]
+
+  check((start + steps).map(step => step.action()))
+}
+
 test "they agree on a review that combines combinations" {
   check([
     :combine([0, 1, 1, 0], :spoiler, [:rename(:roof, :skin, :hide)]),

@@ -3,6 +3,7 @@
 import json
 import keys
 import sql
+import tasks
 import server/scenarios { Reply, TestClient }
 import server/test_db
 import ./database
@@ -117,7 +118,107 @@ test "a part that's repainted to match its base hasn't changed from it" {
   })
 }
 
+test "directors who make a new repaint at the same time all get the same revisions" {
+  with_green_car(team => {
+    directors = [team.dee, studio.hire("di", "director")]
+    made = tasks.map_index(6, at => {
+      directors[at % 2].post("/projects/1/combinations", request(a, a, b))
+    })
+
+    expect Set.of(made.map(reply => reply.int_at("id"))).size == 6
+    expect Set.of(made.map(reply => of_parts(reply, "revision"))).size == 1
+    expect test_db.rows("select count(*) from revision") == [["14"]]
+  })
+}
+
+// ## From another color
+
+test "a car that goes from green to red and back has its approvals again, and every open comment" {
+  with_green_car(team => {
+    on_green = studio.comment_on(team.fay, g, ["roof"]).int_at("id")
+    red = repaint(team.dee, g, b).int_at("id")
+    _ = studio.resolve(team.fay, red, on_green)
+    on_red = studio.comment_on(team.fay, red, ["roof"]).int_at("id")
+    before = [g, red].map(id => team.dee.get("/proposals/{id}").body)
+
+    back = repaint(team.dee, red, c)
+    expect of_parts(back, "revision") == revisions_of_g and back.int_at("approvals.size") == 7
+    expect ids(back, "open_comments") == [on_green, on_red]
+    expect [0, 1].map(at => back.json_at("open_comments.{at}.is_outdated")) == ["false", "true"]
+
+    // The red car still has what that comment is about.
+    expect studio.resolve(team.fay, back.int_at("id"), on_red).status() == 204
+    expect ids(team.dee.get("/proposals/{back.int_at("id")}"), "open_comments") == [on_green]
+    expect [g, red].map(id => team.dee.get("/proposals/{id}").body) == before
+  })
+}
+
+test "Bo's white version keeps his credit and its comments when it's painted G's green" {
+  with_green_car(team => {
+    white = submit(team.bo, car_in("#ffffff", all, based_on: a))
+    _ = studio.comment_on(team.fay, white, ["roof"])
+    before = team.dee.get("/proposals/{g}").body
+    made = repaint(team.dee, white, c)
+    expect of_parts(made, "revision") == revisions_of_g and made.int_at("approvals.size") == 7
+
+    // So does whatever is made from it, even for a comment that comes later.
+    id = made.int_at("id")
+    version = submit(team.ann, car_in("#000000", all, based_on: id))
+    _ = studio.comment_on(team.fay, white, ["front", "roof"])
+    for shown in [id, version].map(each => team.dee.get("/proposals/{each}")) {
+      expect texts(shown, "credits", ".name") == ["ann", "bo"]
+      expect ids(shown, "open_comments") == [1, 2] and ids(shown, "dropped_comments") == []
+    }
+
+    expect team.dee.get("/proposals/{g}").body == before
+  })
+}
+
+test "Ann's car gets neither Bo's credit nor his version's comments from a repaint of that version" {
+  with_green_car(team => {
+    white = submit(team.bo, car_in("#ffffff", all, based_on: a))
+    _ = studio.comment_on(team.fay, white, ["roof"])
+    first = repaint(team.dee, white, b)
+    made = repaint(team.dee, a, b)
+    expect of_parts(made, "revision") == of_parts(first, "revision")
+    expect texts(made, "credits", ".name") == ["ann"] and ids(made, "open_comments") == []
+  })
+}
+
 // ## Any other change
+
+test "a copy that's sent afresh is another part, so its repaint is new" {
+  with_green_car(team => {
+    made = repaint(team.dee, submit(team.bo, car_in(navy, all)), c)
+    expect of_parts(made, "revision") == [16, 17, 14, 18] and ids(made, "approvals") == []
+  })
+}
+
+test "a color that only a designer gave the part is a new repaint, even if a combination picked it" {
+  with_green_car(team => {
+    red = submit(team.ann, car_in("#800000", all, based_on: a))
+    _ = studio.preview_and_save(team.dee, "\{\"title\": \"Red\", \"based_on\": {red}}")
+    expect of_parts(repaint(team.dee, a, b), "revision") == [15, 16, 3, 17]
+    expect of_parts(repaint(team.dee, g, a), "revision") == [18, 19, 3, 20]
+  })
+}
+
+test "every surface has to match, and there can't be fewer" {
+  with_green_car(team => {
+    skin = studio.surface("skin", "steel", "Body")
+    rail = studio.surface("Rail", "steel", "Trim")
+    plain = car_in(navy, all, based_on: a)
+    with_rail = plain.replace(
+      part("roof", "roof-1", "Body"),
+      studio.part_with("roof", "roof-1", [skin, rail]),
+    )
+    roofs = [with_rail, with_rail.replace("#222222", "#333333"), plain, with_rail].map(body => {
+      repaint(team.dee, submit(team.ann, body), b).int_at("parts.1.revision")
+    })
+
+    expect Set.of(roofs).size == 3 and roofs[3] == roofs[0]
+  })
+}
 
 test "another texture is another repaint, which can be made again too" {
   with_green_car(team => {
