@@ -77,24 +77,16 @@ pub fn load_lent_finishes(edit tx: Tx, project_id: Int, choices: [Choice]) -> Li
 
 // Returns the revision that the oldest combination got when it recolored this draft's part to the
 // same result, if one did. Two parts are the same if they lead back to the same first revision.
-// A project can have a million surfaces to compare, so each part's stop at the first that differs.
 pub fn find_repaint(edit tx: Tx, project_id: Int, draft: Draft) -> Int? {
   require not draft.earlier.is_empty()
 
+  // A project can have a million surfaces to compare, as in slow/many_repaints.py. So each inner
+  // `limit` is there to have Postgres go by the tables' keys, and stop at the first difference.
   Design { name, model, surfaces } = draft.design
   tx.one<Int>("""
-    select part.revision_id
-    from {access.proposals()}
-      join {access.parts()} on part.proposal_id = proposal.id
-      join {access.revisions()} on revision.id = part.revision_id
-    where project_id = {project_id} and finish_choices is not null
-      and part.position = {draft.position} and revision.earlier[1] = {draft.earlier[0]}
-      and revision.name = {name} and revision.model = {model}
-      and not exists (
-        select 1 from {access.parts()} source
-        where source.proposal_id = part.source_id and source.position = part.position
-          and source.revision_id = part.revision_id)
-      and coalesce(
+    select repaint.revision_id
+    from {access.proposals()}, lateral (
+      select part.revision_id, coalesce(
         (select false from {access.surfaces()}
           where surface.proposal_id = part.proposal_id and surface.position = part.position
             and (
@@ -109,7 +101,17 @@ pub fn find_repaint(edit tx: Tx, project_id: Int, draft: Draft) -> Int? {
               ) wanted (name, material, color, texture))
           limit 1),
         (select count(*) = {surfaces.size} from {access.surfaces()}
-          where surface.proposal_id = part.proposal_id and surface.position = part.position))
+          where surface.proposal_id = part.proposal_id and surface.position = part.position)
+      ) as matches
+      from {access.parts()}
+        join {access.revisions()} on revision.id = part.revision_id
+        join {access.parts()} source
+          on source.proposal_id = part.source_id and source.position = part.position
+      where part.proposal_id = proposal.id and part.position = {draft.position}
+        and part.revision_id <> source.revision_id and revision.earlier[1] = {draft.earlier[0]}
+        and revision.name = {name} and revision.model = {model}
+      limit 1) repaint
+    where project_id = {project_id} and finish_choices is not null and repaint.matches
     order by proposal.id limit 1
     """)
 }

@@ -124,9 +124,16 @@ def combine_fifty_rivals(director, designer, engineer):
     white = [{**finish, "color": "#ffffff"} for finish in made["finishes"]]
     lender = call(designer, f"{project}/proposals", {**again, "finishes": white})["id"]
     choices = [{"proposal_id": made["id"], "name": f["name"], "action": {"use_from": lender}} for f in white]
-    varied = preview_and_save(director, project, {"title": "White", "based_on": made["id"], "finish_choices": choices})
+    request = {"title": "White", "based_on": made["id"], "finish_choices": choices}
+    varied = preview_and_save(director, project, request)
     assert varied["finishes"] == white and varied["changed_positions"] == POSITIONS
     assert varied["approvals"] == [] and len(varied["dropped_approvals"]) == 50
+
+    # The same repaint again has the same 50 revisions.
+    began = time.time()
+    repeated = call(director, f"{project}/combinations", request)
+    print(f"repeated that repaint in {time.time() - began:.2f} s")
+    assert repeated["parts"] == call(director, f"/proposals/{repeated['id'] - 1}")["parts"]
     return project, rivals[0]
 
 
@@ -153,6 +160,14 @@ def work_at_once(director, project, rival):
     assert shown["unchecked_joins"] == [] and len(shown["open_comments"]) == 201
 
 
+def repaint_at_once(director, project, rival):
+    choice = {"proposal_id": rival, "name": finish_name(None, 0), "action": {"use_from": rival + 1}}
+    request = {"title": "Repainted", "based_on": rival, "finish_choices": [choice]}
+    with ThreadPoolExecutor(8) as pool:
+        made = list(pool.map(lambda _: call(director, f"{project}/combinations", request), range(8)))
+    assert all(car["parts"] == made[0]["parts"] and car["changed_positions"] == POSITIONS for car in made)
+
+
 def with_server(scene):
     with open("server.log", "w") as log:
         settings = {**os.environ, "ADMIN_TOKEN": ADMIN}
@@ -169,7 +184,9 @@ def with_server(scene):
 
 
 def main(director, designer, engineer):
-    work_at_once(director, *combine_fifty_rivals(director, designer, engineer))
+    project, rival = combine_fifty_rivals(director, designer, engineer)
+    work_at_once(director, project, rival)
+    repaint_at_once(director, project, rival)
 
 
 if __name__ == "__main__":
