@@ -51,7 +51,7 @@ post "$dee" /projects/1/combinations/preview '{'"$mix"'}'
 post "$dee" /projects/1/combinations '{"title": "Best of both", '"$mix"'}'
 ```
 
-With `"action": {"use_from": 1}` the roof would get Arrow's Midnight. It would then be a new revision, and need approving again. Any proposal of the project can lend a finish in that way, even if it supplies no part.
+With `"action": {"use_from": 1}` the roof would get Arrow's Midnight. It would then be a new revision, and need approving again. Any proposal of the project can lend a finish in that way, even if it supplies no part. If an earlier combination recolored that roof to the same result, it takes that one's revision instead, and its approvals stand.
 
 ## Routes
 Each needs a bearer token. A write that's repeated with the same `Idempotency-Key` header is done once, apart from getting a token. Lists take `limit` and `after`.
@@ -73,7 +73,7 @@ Each needs a bearer token. A write that's repeated with the same `Idempotency-Ke
 
 A proposal is shown with its `parts`, `finishes`, `credits`, `missing_positions`, `approvals`, `unchecked_parts`, `unchecked_joins` and `open_comments`. `dropped_approvals` and `dropped_comments` have what its parts lost on the way from their sources, with the positions that `changed`. A combination that has a base also has `based_on` and `changed_positions`.
 
-A preview has no `id`, `author_id` or `created_at`, and a part that would become a new revision has no `revision`. It counts toward no quota.
+A preview has no `id`, `author_id` or `created_at`, and a part that would become a new revision has no `revision`, though one that repeats a repaint does. It counts toward no quota.
 
 A request that's malformed, or has blank text, gets 400. One that breaks the studio's rules gets 422, or 409 for a clash of finishes, with a `code` and `details` (src/refusals.stet lists the codes).
 
@@ -90,10 +90,10 @@ These are proved of the functions that decide, for any proposals and reviews tha
 - No name stands for two finishes in a submission, whose names are kept in one spelling, or in a combination, however its names were spelled when they were saved. In a combination, a finish is only renamed or replaced as the director chose, and nothing else about a part changes (4, 13).
 - A replacement is the finish that the lender's picked parts have under that name, or else the only one that was found under that name in the lender (13). Finding those is only tested.
 - A director's choices are accepted exactly when they're about finishes that the picked parts have, no two are about the same one, each replacement means exactly one finish, and no clash is left. If the parts from one proposal clash with each other, that's refused as a clash whatever the choices.
-- In a new version or a combination, a part keeps its revision exactly when nothing about it has changed but the names of its finishes. If it has changed, it follows its last revision. A part with none before it is a new revision (2, 3, 5).
+- In a new version or a combination, a part keeps its revision exactly when nothing about it has changed but the names of its finishes. If it has changed, it follows its last revision. A part with none before it is a new revision (2, 3, 5). Whether a recolored part then gets a new revision or an earlier repaint's is only tested.
 - An approval names the proposal's revision at every position in `about` and `depends_on`, and no others. A comment does the same for `about`. Either can be about any one part that the proposal has, or two that are neighbors, and nothing else (3, 5).
 - An approval stands exactly when it isn't withdrawn and the proposal has every revision that it names. A part, or a join that has both of its parts, is listed as unchecked exactly when no standing approval is about that very revision, or those two (2, 3).
-- A comment is open exactly when the proposal has its revisions or later ones, and hasn't reached those of a resolution (5).
+- A comment is open exactly when the proposal has its revisions or later ones, and hasn't reached those of a resolution since it last had the comment's own. So in a proposal that has the very revisions that a comment is about, no resolution for other revisions hides it (5).
 - An approval is listed as dropped exactly when it stands where one of the parts that it's about came from, and doesn't stand here. A comment is listed exactly when it's open there, and this proposal lacks one of its parts. `changed` has exactly the positions that are the cause.
 - A part keeps its designers, and gains only a designer who changes it. A new part has only its own. The designers to credit are exactly those of the proposal's parts, each with their positions (6). Looking them up for the reply is only tested.
 - The check for withdrawing an approval or resolving a comment passes exactly its author and the directors.
@@ -104,12 +104,12 @@ The proofs stop at those functions. They don't cover what a route passes to one 
 Whichever program writes to it, the database refuses:
 - Two parts in one position, two finishes under one name in the very same spelling, or an incomplete combination (1, 4).
 - Updating or deleting any row of a project or a proposal, or adding a part, a finish or a surface to a proposal that's already saved (7). That goes by the proposal's `created_at`, so an import that keeps old dates has to turn off the three `_comes_with_proposal` rules.
-- A proposal that shares a revision with another, unless it took that part from an older one and has the same surfaces, materials, colors and textures for it (8). Proposals from before this check was added weren't checked again.
+- A proposal that shares a revision with another, unless it has the same surfaces, materials, colors and textures for it as an older one (8). That has to be the one that it took the part from. Or, if it's a combination, it may be the combination that first had that revision, as long as both picked the same part. Proposals from before this check was added weren't checked again.
 - Deleting or changing an approval, a comment or a resolution, apart from withdrawing an approval once (3, 5).
 - Anything over one of a project's quotas.
 - A stored token for the first admin.
 
 ### Only tested
-The rest is only tested: reading requests, including the spelling of finishes' names and what counts as blank; checking a new project's layout; each account's share of the quotas (9), which the server counts in the write's own transaction; saving and loading; putting replies together, including whether a designer's proposal is complete; that a preview shows what saving would, and changes nothing (11); tokens; and which role may use each route.
+The rest is only tested: reading requests, including the spelling of finishes' names and what counts as blank; checking a new project's layout; each account's share of the quotas (9), which the server counts in the write's own transaction; saving and loading; finding an earlier repaint, and giving the part its revision and nothing else (14); putting replies together, including whether a designer's proposal is complete; that a preview shows what saving would, and changes nothing (11); tokens; and which role may use each route.
 
-The tests run the real server against a plain model of the spec. Its generated reviews have optional parts, incomplete proposals, parts with one or two finishes, names in several spellings, bases, and up to four finish choices that may meet each other or borrow from any proposal. Each of its combinations is previewed first, and the two replies are compared byte for byte, apart from what a preview leaves out. Each Unicode character is tried in a finish's name. Other tests have callers at the same time, crashes and lost replies during a combination, and a search for any request that gets a 500. test/largest.py runs the largest car. slow/full_project.py runs a project at its quotas, and takes about three minutes. To run it, copy it into test/.
+The tests run the real server against a plain model of the spec. Its generated reviews have optional parts, incomplete proposals, parts with one or two finishes, names in several spellings, bases, and up to four finish choices that may meet each other or borrow from any proposal. Others keep repainting the same parts, among approvals and comments. Each of its combinations is previewed first, and the two replies are compared byte for byte, apart from what a preview leaves out. Each Unicode character is tried in a finish's name. Other tests have callers at the same time, crashes and lost replies during a combination, and a search for any request that gets a 500. test/largest.py runs the largest car. slow/full_project.py runs a project at its quotas, and takes about three minutes. slow/many_repaints.py runs the longest search for an earlier repaint, and takes about one. To run either, copy it into test/.
