@@ -84,27 +84,39 @@ A project has quotas for proposals, approvals, comments and resolutions, and one
 ## What's proved, and what's tested
 ### Proved
 These are proved of the functions that decide, for any proposals and reviews that they're given. The numbers are those of the rules in NOTES.md.
-- Picks are accepted exactly when they fill every required position, name no position twice, and name only positions and parts that exist. Each part of the result is the one that was picked (1).
-- A base adds a pick for exactly those of its parts whose positions are neither picked nor left out, and nothing that's left out is picked (12). That step is refused exactly when the two lists repeat a position or name one that the project lacks. `changed_positions` has exactly the positions where the car and its base differ in revision, in order.
-- A designer's submission is accepted exactly when its positions exist, it repeats no position, finish or surface of a part, and it lists each finish that it uses. Each part is then just as it was sent.
-- No name stands for two finishes in a submission, whose names are kept in one spelling, or in a combination, however its names were spelled when they were saved. In a combination, a finish is only renamed or replaced as the director chose, and nothing else about a part changes (4, 13).
-- A replacement is the finish that the lender's picked parts have under that name, or else the only one that was found under that name in the lender (13). Finding those is only tested.
-- A director's choices are accepted exactly when they're about finishes that the picked parts have, no two are about the same one, each replacement means exactly one finish, and no clash is left. If the parts from one proposal clash with each other, that's refused as a clash whatever the choices.
-- In a new version or a combination, a part keeps its revision exactly when nothing about it has changed but the names of its finishes. If it has changed, it follows its last revision. A part with none before it is a new revision (2, 3, 5). Whether a recolored part then gets a new revision or an earlier repaint's is only tested.
-- An approval names the proposal's revision at every position in `about` and `depends_on`, and no others. A comment does the same for `about`. Either can be about any one part that the proposal has, or two that are neighbors, and nothing else (3, 5).
-- An approval stands exactly when it isn't withdrawn and the proposal has every revision that it names. A part, or a join that has both of its parts, is listed as unchecked exactly when no standing approval is about that very revision, or those two (2, 3).
-- A comment is open exactly when the proposal has its revisions or later ones, and hasn't reached those of a resolution since it last had the comment's own. So in a proposal that has the very revisions that a comment is about, no resolution for other revisions hides it (5).
-- An approval is listed as dropped exactly when it stands where one of the parts that it's about came from, and doesn't stand here. A comment is listed exactly when it's open there, and this proposal lacks one of its parts. `changed` has exactly the positions that are the cause.
-- A part keeps its designers, and gains only a designer who changes it. A new part has only its own. The designers to credit are exactly those of the proposal's parts, each with their positions (6). Looking them up for the reply is only tested.
+
+Parts:
+- A director's picks are accepted exactly when they fill every required position, name no position twice, and name only positions and parts that exist. Each part of the result is the one that was picked (1).
+- Starting from a base picks each of its parts, except where the director picked another or left it out (12). That's refused exactly when `picks` and `leave_out` between them repeat a position, or name one that the project lacks.
+- `changed_positions` lists, in order, exactly the positions where the car and its base differ in revision.
+- A designer's submission is accepted exactly when its positions exist, it lists each finish that it uses, and it repeats no position, finish or surface of a part. Each part is then as it was sent.
+- A part keeps its revision exactly when nothing about it has changed but the names of its finishes. If a designer changes it or adds it, it's a new revision. A changed part remembers the revisions that it had, so its comments can follow it (2, 3, 5).
+- A part keeps its designers, and gains only a designer who changes it. A new part has only its own. The designers to credit are exactly those of the proposal's parts, each with their positions (6).
+
+Finishes:
+- No name stands for two finishes in a new proposal, however the names were spelled when they were saved (4).
+- In a combination, a finish is only renamed or replaced as the director chose, and nothing else about a part changes (4, 13).
+- `use_from` gives the finish that has that name in the parts that were picked from the lender. If they have none, it gives the lender's only other finish of that name (13). Looking up the lender's finishes is only tested.
+- A director's choices are accepted exactly when each is about a different finish of the picked parts, each `use_from` means exactly one finish, and no clash is left. If the parts from one proposal clash with each other, no choice can settle it.
+
+Approvals and comments:
+- An approval or a comment can be about one of the proposal's parts, or two that are neighbors, and nothing else. It's tied to just those parts' revisions, and an approval also to those in `depends_on` (3, 5).
+- An approval stands exactly when it isn't withdrawn and the proposal has every revision that it's tied to. A part, or a join that has both of its parts, is listed as unchecked exactly when no standing approval is about that very revision, or those two (2, 3).
+- A comment is open in a proposal that has its revisions or later ones, until it's resolved. A resolution counts for the revisions that it was made on, and later ones. It stops counting if a repaint takes a part back to the revision that the comment is about, unless it was made on that revision (5).
+- An approval is listed as dropped exactly when it stands in a proposal that supplied a position that it's about, and doesn't stand here. A comment is listed exactly when it's open in such a proposal, and one of its parts didn't come along. `changed` has exactly the positions that are the cause. So a part that's left out, or swapped for a rival's, doesn't have its own approvals and comments listed.
 - The check for withdrawing an approval or resolving a comment passes exactly its author and the directors.
 
-The proofs stop at those functions. They don't cover what a route passes to one or does with its answer, or any SQL, and they don't rule out a panic. They also take it as given which spellings are one finish's name. They follow a part only through `based_on` and picks, so a copy that's sent afresh has none of its comments or credit.
+The proofs stop at those functions:
+- They don't cover what a route passes to one or does with its answer, or any SQL, and they don't rule out a panic.
+- They don't cover which revision a recolored part gets. A search in SQL decides that afterwards, and the saved part takes its name, `model` and approvals from the revision that's found. So it's only tested that a repeated repaint gets its approvals back (14), and that a recolored part never gets those of a different design (2, 3). The database checks some of that, as below.
+- They take it as given which spellings are one finish's name.
+- They follow a part only through `based_on` and picks. A copy that's sent afresh, or a part that's taken out and put back in a later version, has none of its comments or credit.
 
 ### Checked by the database at each commit
 Whichever program writes to it, the database refuses:
 - Two parts in one position, two finishes under one name in the very same spelling, or an incomplete combination (1, 4).
 - Updating or deleting any row of a project or a proposal, or adding a part, a finish or a surface to a proposal that's already saved (7). That goes by the proposal's `created_at`, so an import that keeps old dates has to turn off the three `_comes_with_proposal` rules.
-- A proposal that shares a revision with another, unless it has the same surfaces, materials, colors and textures for it as an older one (8). That has to be the one that it took the part from. Or, if it's a combination, it may be the combination that first had that revision, as long as both picked the same part. Proposals from before this check was added weren't checked again.
+- A proposal that shares a revision with another, unless it has the same surfaces, materials, colors and textures for it as an older one (8). That has to be the one that it took the part from. Or, if it's a combination, it may be the combination that first had that revision, as long as both picked the same part. The database doesn't check that this revision has the picked part's name and `model`. Proposals from before this check was added weren't checked again.
 - Deleting or changing an approval, a comment or a resolution, apart from withdrawing an approval once (3, 5).
 - Anything over one of a project's quotas.
 - A stored token for the first admin.
