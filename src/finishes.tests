@@ -53,6 +53,41 @@ test "a name that's pasted with other spaces or invisible characters clashes wit
   })
 }
 
+test "Turkish capitals, a Braille blank or a control character don't make another name" {
+  (hers, his, kept) = each(
+    ("KIRMIZI", "Kırmızı", "kirmizi"),
+    ("GRİ", "Gri", "gri"),
+    ("Deep Blue", "Deep\u{2800}Blue", "deep blue"),
+    ("Deep Blue", "Deep Blue\u{7f}", "deep blue"),
+    ("Deep Blue", "Deep Blue\u{1}", "deep blue"),
+  )
+
+  studio.with_server(() => {
+    team = studio.open_studio(buggy)
+    _ = team.ann.post("/projects/1/proposals", buggy_in(hers, "#ff0000"))
+    _ = team.bo.post("/projects/1/proposals", buggy_in(his, "#800000"))
+    picks = front_and_roof(1, 2)
+    refused = combine(team.dee, picks)
+    expect refused.status() == 409 and refusal(refused) == "409 finish_clash [\"{kept}\"]"
+
+    made = combine(team.dee, picks, [use_from(2, his, 1)])
+    expect made.status() == 201 and made.json_at("finishes") == "[{finish(kept, "#ff0000")}]"
+    mixed = proposal([finish(hers, navy)], [part("roof", "canopy", his)])
+    expect paints(team.ann.post("/projects/1/proposals", mixed)) == [(kept, navy)]
+  })
+}
+
+test "a Cyrillic letter still makes another name, and a NUL is still refused" {
+  studio.with_server(() => {
+    team = studio.open_studio(buggy)
+    _ = team.ann.post("/projects/1/proposals", buggy_in("Gri", navy))
+    _ = team.bo.post("/projects/1/proposals", buggy_in("Gr\u{456}", black))
+    expect combine(team.dee, front_and_roof(1, 2)).int_at("finishes.size") == 2
+    expect team.bo.post("/projects/1/proposals", buggy_in("Gri\0", black)).status() == 400
+    expect combine(team.dee, front_and_roof(1, 2), [rename(1, "Gri", "Ink\0")]).status() == 400
+  })
+}
+
 test "a submission can't list one name in two spellings, but a hyphen or no space makes another" {
   studio.with_server(() => {
     ann = studio.open_studio().ann
@@ -192,10 +227,20 @@ test "no choice settles a clash within one saved proposal, but a new version doe
   })
 }
 
+test "two Turkish spellings that were saved in one car are shown as they were, and clash" {
+  (front, roof) = each(("kirmizi", "kırmızı"), ("gri", "gri\u{307}"))
+  with_saved_names(front, roof, team => {
+    expect paints(team.bo.get("/proposals/1")) == [(front, navy), (roof, black)]
+    refused = studio.preview_and_save(team.dee, `{"title": "Mix", "based_on": 1}`)
+    expect refused.status() == 409 and refused.text_at("code") == "finish_clash"
+  })
+}
+
 test "a choice can name a saved finish whose name is all invisible" {
-  with_saved_names("sand", "\u{ad}", team => {
-    expect paints(combine(team.dee, front_and_roof(1, 1))) == [("sand", navy), ("\u{ad}", black)]
-    expect paints(combine(team.dee, front_and_roof(1, 1), [rename(1, "\u{ad}", "Ink")]))
+  blank = each("\u{ad}", "\u{1}", "\u{2800}")
+  with_saved_names("sand", blank, team => {
+    expect paints(combine(team.dee, front_and_roof(1, 1))) == [("sand", navy), (blank, black)]
+    expect paints(combine(team.dee, front_and_roof(1, 1), [rename(1, blank, "Ink")]))
       == [("sand", navy), ("ink", black)]
   })
 }

@@ -21,6 +21,8 @@ test "a blank model, comment, title or finish's name is refused" {
     for (text, blank, field) in [
       ("nose", " ", "parts[0].model"),
       ("Proposal", "\u{200b}", "title"),
+      ("Proposal", "\u{2800}", "title"),
+      ("Proposal", "\u{1}", "title"),
       ("Navy", "\u{ad}", "finishes[0].name"),
     ] {
       expect is_refused_for(
