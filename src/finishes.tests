@@ -114,20 +114,44 @@ test "between words, each space is a plain one, each invisible character is none
   for code in 0..=0x10ffff {
     char = Char.of(u32(code)) else continue
     kept = canonical_name("1{char}2")
-    expect (kept == "1 2") == char.is_space()
-    expect (kept == "12") == unicode.is_default_ignorable(char)
+    expect (kept == "1 2") == studio.leaves_a_gap(char)
+    expect (kept == "12") == studio.shows_nothing(char)
     expect canonical_name(kept) == kept
   }
 }
 
+// Turkish and Azerbaijani pair i with İ, and ı with I. Other languages pair i with I.
+fn in_each_case(name: Str) -> List<Text> {
+  apart = unicode.nfd(name)
+  in_turkish = [unicode.upper(apart.replace("i", "İ")), unicode.lower(apart.replace("I", "ı"))]
+  [unicode.upper(name), unicode.lower(name)] + in_turkish
+}
+
+test "a name is the same in any language's capitals or small letters, whatever follows an i" {
+  set_time_limit(2m)
+  for code in 0..=0x10ffff {
+    char = Char.of(u32(code)) else continue
+    if unicode.category(char) is :unassigned | :private_use { continue }
+    for name in ["{char}", "i{char}", "I{char}"] {
+      for other in in_each_case(name) { expect canonical_name(other) == canonical_name(name) }
+    }
+  }
+}
+
 // A letter may have its accent apart from it, with invisible characters in between.
-table Letter | kept: Str | typed: Str {
-  plain      | "x"       | "x"
-  capital    | "x"       | "X"
-  sharp      | "ss"      | "ß"
-  accented   | "é"       | "É"
-  apart      | "é"       | "e\u{34f}\u{200d}\u{301}"
-  hyphen     | "-"       | "-"
+table Letter | kept: Str  | typed: Str {
+  plain      | "x"        | "x"
+  capital    | "x"        | "X"
+  sharp      | "ss"       | "ß"
+  accented   | "é"        | "É"
+  apart      | "é"        | "e\u{34f}\u{200d}\u{301}"
+  hyphen     | "-"        | "-"
+  dotless    | "i"        | "ı"
+  dotted     | "i"        | "İ"
+  dot_apart  | "i"        | "i\u{ad}\u{307}"
+  two_dots   | "ị"        | "İ\u{323}"
+  dot_on_top | "í\u{307}" | "Í\u{307}"
+  other_dot  | "ż"        | "Z\u{307}"
 }
 
 table Hidden  | typed: Str {
@@ -135,6 +159,7 @@ table Hidden  | typed: Str {
   soft_hyphen | "\u{ad}"
   zero_width  | "\u{200b}\u{feff}"
   tag         | "\u{e0041}"
+  control     | "\u{1}\u{9f}"
 }
 
 table Space | typed: Str {
@@ -143,6 +168,7 @@ table Space | typed: Str {
   line_end  | "\r\n"
   no_break  | "\u{a0}"
   wide      | "\u{3000}"
+  braille   | "\u{2800}"
 }
 
 type Letters = List<(Letter, Hidden)> where it.size >= 1

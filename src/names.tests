@@ -63,7 +63,7 @@ fn blanked(tree: json.Tree, blank: Str, path: Str = "") -> List<(Text, json.Tree
 }
 
 test "no string in any request can be blank" {
-  blank = each("", " ", "\t\n", "\u{a0}\u{3000}", "\u{200b}", " \u{ad} \u{feff}\u{e0041}")
+  blank = each("", " ", "\t\n", "\u{a0}\u{3000}", "\u{200b}", " \u{ad} \u{feff}\u{e0041}", "\u{2800}\u{7f}")
   with_server(() => {
     team = open_studio(buggy.replace(`"joins"`, `"optional": ["spoiler"], "joins"`))
     combination = `{"title": "Both", "picks": [{"position": "front", "proposal_id": 1}, {"position": "roof", "proposal_id": 1}], "leave_out": ["spoiler"], "finish_choices": [{"proposal_id": 1, "name": "Navy", "action": {"rename_to": "Ink"}}]}`
@@ -93,7 +93,7 @@ test "a name of one character is refused just if that's a space or is invisible"
   set_time_limit(2m)
   for code in 0..=0x10ffff {
     char = Char.of(u32(code)) else continue
-    expect is_name(" {char}\u{200b}") != (char.is_space() or unicode.is_default_ignorable(char))
+    expect is_name(" {char}\u{200b}") != (studio.leaves_a_gap(char) or studio.shows_nothing(char))
   }
 }
 

@@ -1,6 +1,7 @@
 // Helpers for the tests that run the real server beside an empty database.
 import json
 import keys { FakeKeys }
+import unicode
 import server/db { Schema }
 import server/scenarios { Reply, TestClient, as_user }
 import server/test_db
@@ -170,4 +171,13 @@ pub fn preview_and_save(director: TestClient, body: Str, project: Int = 1) -> Re
 
   expect preview.status() == 200 and preview.body == expected
   saved
+}
+
+// What a reader would take for a space, which includes the Braille cell that has no dots.
+pub fn leaves_a_gap(char: Char) -> Bool { char.is_space() or char == '\u{2800}' }
+
+// What a reader wouldn't see at all. NUL is left out, since it's refused.
+pub fn shows_nothing(char: Char) -> Bool {
+  is_control = 0x01 <= Int(char) <= 0x1f or 0x7f <= Int(char) <= 0x9f
+  unicode.is_default_ignorable(char) or (is_control and not leaves_a_gap(char))
 }
