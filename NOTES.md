@@ -40,7 +40,7 @@
 - An open comment outlives a change to its part, and is marked as outdated.
 - If a repaint takes a part back to the revision that a comment was made on, a resolution for a revision in between no longer counts there. Likewise, a resolution for a revision that the part only had before the comment's doesn't count.
 - A comment on a join is dropped if only one side comes along.
-- A finish is a color and a texture, and textures are compared exactly. Finishes' names are kept in lower case, without invisible characters (Unicode's default ignorable ones), and with one plain space between words and none at their ends. So "Deep Blue" and "deep  blue " are one name. The limit of 100 characters applies to that form too, in which "ß" is "ss". A longer name that's already saved can be sent in a director's choice, but a designer's new version has to shorten it, which keeps the revision.
+- A finish is a color and a texture, and textures are compared exactly. Finishes' names are kept in lower case, without invisible characters (Unicode's default ignorable ones, and control characters that aren't spaces), and with one plain space between words and none at their ends. U+2800 is a space. I, i, İ, ı and an i with a combining dot above are all kept as "i", also under another accent. So "Deep Blue" and "deep  blue " are one name. The limit of 100 characters applies to that form too, in which "ß" is "ss". A longer name that's already saved can be sent in a director's choice, but a designer's new version has to shorten it, which keeps the revision.
 - A name that an older build saved keeps its spelling, also in a combination that picks it, and a clash lists it that way. But it's compared as any other is, and a choice can name it as it's shown. If a proposal has one finish under two such spellings, a choice covers both, and a designer's new version lists the name once.
 - If the parts that are picked from one saved proposal have two different finishes under what's now one name, the combination gets 409 `finish_clash`, which no choice can settle. A designer's new version can rename one, which keeps the revisions.
 - The same finish may have two names. A finish that no part uses isn't kept, so it can't clash.
@@ -52,6 +52,6 @@
 - An account has one role, for good. To shut someone out, replace their token. Their approvals stand until they're withdrawn, and any tokens that they handed out as an admin work until those are replaced.
 - The first admin's only token is `ADMIN_TOKEN`, so asking the service to replace it gets 409.
 - A project has up to 50 positions and 200 joins, and a part has 1 to 20 surfaces. A name has up to 100 characters, a model 500 and a comment 2,000.
-- A name, title, material, texture, `model` or comment that has only spaces and invisible characters gets 400, which names the field. One that's already saved is still shown, and its part can be picked, but a designer's new version has to fill it in. A choice's name may be invisible only if that proposal has such a finish.
+- A name, title, material, texture, `model` or comment that has only spaces and invisible characters gets 400, which names the field. Those are the same characters as for a finish's name. NUL isn't one of them, and text that's to be saved gets 400 if it has one. Blank text that's already saved is still shown, and its part can be picked, but a designer's new version has to fill it in. A choice's name may be invisible only if that proposal has such a finish.
 - A project holds up to 1,000 proposals, 10,000 approvals (counting withdrawn ones), 5,000 comments and 20,000 resolutions. Past that, a write gets 409.
 - An account's share of a project is 500 proposals (counting combinations), 5,000 approvals (counting withdrawn ones), 2,500 comments and 10,000 resolutions (those that it made, of anyone's comments). Past that, its write gets 409 `share_reached`, even if the project is full too. An account that's over its share keeps what it saved, and can still withdraw its approvals.

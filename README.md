@@ -77,7 +77,7 @@ A preview has no `id`, `author_id` or `created_at`, and a part that would become
 
 A request that's malformed, or has blank text, gets 400. One that breaks the studio's rules gets 422, or 409 for a clash of finishes, with a `code` and `details` (src/refusals.stet lists the codes).
 
-Finishes' names are one name if they differ only in case, in invisible characters, or in the kind or number of spaces around their words. Hyphens, and different letters that resemble each other, still make different names. So "Deep Blue" doesn't clash with "Deep-Blue", with "DeepBlue" or with a spelling that has a Cyrillic "е".
+Finishes' names are one name if they differ only in case, in invisible characters, or in the kind or number of spaces around their words. That includes Turkish case, so "KIRMIZI" and "Kırmızı" are both "kirmizi". Hyphens, and different letters that resemble each other, still make different names. So "Deep Blue" doesn't clash with "Deep-Blue", with "DeepBlue" or with a spelling that has a Cyrillic "е".
 
 A project has quotas for proposals, approvals, comments and resolutions, and one account can add at most half of each. Past its share, a write gets 409 `share_reached`. Several accounts together can still fill a project, and nothing frees the room.
 
@@ -124,4 +124,4 @@ Whichever program writes to it, the database refuses:
 ### Only tested
 The rest is only tested: reading requests, including the spelling of finishes' names and what counts as blank; checking a new project's layout; each account's share of the quotas (9), which the server counts in the write's own transaction; saving and loading; finding an earlier repaint, and giving the part its revision and nothing else (14); putting replies together, including whether a designer's proposal is complete; that a preview shows what saving would, and changes nothing (11); tokens; and which role may use each route.
 
-The tests run the real server against a plain model of the spec. Its generated reviews have optional parts, incomplete proposals, parts with one or two finishes, names in several spellings, bases, and up to four finish choices that may meet each other or borrow from any proposal. Others keep repainting the same parts, among approvals and comments. Each of its combinations is previewed first, and the two replies are compared byte for byte, apart from what a preview leaves out. Each Unicode character is tried in a finish's name. Other tests have callers at the same time, crashes and lost replies during a combination, and a search for any request that gets a 500. test/largest.py runs the largest car. slow/full_project.py runs a project at its quotas, and takes about three minutes. slow/many_repaints.py runs the longest search for an earlier repaint, and takes about one. To run either, copy it into test/.
+The tests run the real server against a plain model of the spec. Its generated reviews have optional parts, incomplete proposals, parts with one or two finishes, names in several spellings, bases, and up to four finish choices that may meet each other or borrow from any proposal. Others keep repainting the same parts, among approvals and comments. Each of its combinations is previewed first, and the two replies are compared byte for byte, apart from what a preview leaves out. Each Unicode character is tried in a finish's name, and in capitals and small letters, including Turkish ones. Other tests have callers at the same time, crashes and lost replies during a combination, and a search for any request that gets a 500. test/largest.py runs the largest car. slow/full_project.py runs a project at its quotas, and takes about three minutes. slow/many_repaints.py runs the longest search for an earlier repaint, and takes about one. To run either, copy it into test/.

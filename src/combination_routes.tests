@@ -113,7 +113,7 @@ test "whichever letter fills a saved name, a choice that repeats what's shown is
     if finishes.canonical_name(letter) == letter or unicode.trim(letter).is_empty() { continue }
     typed = letter.repeat(100)
     shown = unicode.nfc(unicode.name_key(typed))
-    expect json.decode<NewChoice>(recolor.replace("midnight", shown)).choice().name
+    expect json.decode<NewChoice>(recolor.replace(`"midnight"`, json.quote(shown))).choice().name
       == finishes.canonical_name(typed)
   }
 }

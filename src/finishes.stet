@@ -23,11 +23,32 @@ pub data FinishUse is Json {
 pub fn canonical_name(typed: Str) -> Text {
   var visible = ""
   for char in typed.chars {
-    if not unicode.is_default_ignorable(char) { visible.push_char(char) }
+    if not names.is_invisible(char) {
+      visible.push_char(if names.is_space(char) { ' ' } else { char })
+    }
   }
 
-  unicode.nfc(unicode.name_key(unicode.words(visible).join(" ")))
+  unicode.nfc(with_plain_i(unicode.name_key(unicode.words(visible).join(" "))))
 }
+
+const dot_above = '\u{307}'
+
+// Turkish pairs i with İ and ı with I, and other languages pair i with I, so all four are one
+// letter. In lower case, İ is an i and a dot, which may have an accent below the i between them.
+fn with_plain_i(take lower: Text) -> Text {
+  if not lower.contains("ı") and not lower.contains("{dot_above}") { return lower }
+  var plain = "", is_after_i = false
+  for char in unicode.nfd(lower.replace("ı", "i")).chars {
+    if is_after_i and char == dot_above { continue }
+    is_after_i = char == 'i' or (is_after_i and sorts_before_dot(char))
+    plain.push_char(char)
+  }
+
+  plain
+}
+
+// Accents that don't compete for the dot's place are put ahead of it, however they were typed.
+fn sorts_before_dot(char: Char) -> Bool { unicode.nfd("{dot_above}{char}") == "{char}{dot_above}" }
 
 // A name that's being given to a finish. It can grow as it's converted, as "ß" does to "ss", and
 // what's shown has to be short enough for a client to send back.

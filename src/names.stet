@@ -6,8 +6,15 @@ pub type Name = Text where is_name(it), "must have 1 to 100 characters, and not 
 pub fn is_name(text: Str) -> Bool { text.char_count() <= 100 and not is_blank(text) }
 
 // It has only spaces and invisible characters, if any.
-pub fn is_blank(text: Str) -> Bool {
-  text.chars.all(char => char.is_space() or unicode.is_default_ignorable(char))
+pub fn is_blank(text: Str) -> Bool { text.chars.all(char => is_space(char) or is_invisible(char)) }
+
+// U+2800 is a Braille cell with no dots.
+pub fn is_space(char: Char) -> Bool { char.is_space() or char == '\u{2800}' }
+
+// NUL doesn't count, so that it stays in a name and is refused.
+pub fn is_invisible(char: Char) -> Bool {
+  unicode.is_default_ignorable(char)
+    or (unicode.category(char) == :control and not char.is_space() and char != '\0')
 }
 
 // A place on the car, such as "front" or "rear-seats". It has only one spelling.

@@ -22,7 +22,7 @@ test "a blank model, comment, title or finish's name is refused" {
       ("nose", " ", "parts[0].model"),
       ("Proposal", "\u{200b}", "title"),
       ("Proposal", "\u{2800}", "title"),
-      ("Proposal", "\u{1}", "title"),
+      ("Proposal", `\u0001`, "title"),
       ("Navy", "\u{ad}", "finishes[0].name"),
     ] {
       expect is_refused_for(
@@ -63,7 +63,15 @@ fn blanked(tree: json.Tree, blank: Str, path: Str = "") -> List<(Text, json.Tree
 }
 
 test "no string in any request can be blank" {
-  blank = each("", " ", "\t\n", "\u{a0}\u{3000}", "\u{200b}", " \u{ad} \u{feff}\u{e0041}", "\u{2800}\u{7f}")
+  blank = each(
+    "",
+    " ",
+    "\t\n",
+    "\u{a0}\u{3000}",
+    "\u{200b}",
+    " \u{ad} \u{feff}\u{e0041}",
+    "\u{2800}\u{7f}",
+  )
   with_server(() => {
     team = open_studio(buggy.replace(`"joins"`, `"optional": ["spoiler"], "joins"`))
     combination = `{"title": "Both", "picks": [{"position": "front", "proposal_id": 1}, {"position": "roof", "proposal_id": 1}], "leave_out": ["spoiler"], "finish_choices": [{"proposal_id": 1, "name": "Navy", "action": {"rename_to": "Ink"}}]}`
