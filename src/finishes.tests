@@ -259,6 +259,7 @@ test "two Turkish spellings that were saved in one car are shown as they were, a
     expect paints(team.bo.get("/proposals/1")) == [(front, navy), (roof, black)]
     refused = studio.preview_and_save(team.dee, `{"title": "Mix", "based_on": 1}`)
     expect refused.status() == 409 and refused.text_at("code") == "finish_clash"
+    expect refused.text_at("error").contains("a designer's new version has to rename one")
   })
 }
 
@@ -277,7 +278,7 @@ test "a proposal with a clash of its own lends that name only from the part that
     borrow = [use_from(2, "Deep Blue", 1)]
     refused = combine(team.dee, front_and_roof(2, 2), borrow)
     expect refusal(refused) == `409 finish_clash ["deep  blue","deep blue"]`
-    expect refused.json_at("details") == combine(team.dee, front_and_roof(1, 1)).json_at("details")
+    expect refused.body == combine(team.dee, front_and_roof(1, 1)).body
     expect paints(combine(team.dee, front_and_roof(1, 2), borrow))
       == [("deep blue", navy), ("deep blue", navy)]
     expect paints(combine(team.dee, front_and_roof(2, 1), borrow))

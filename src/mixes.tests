@@ -206,6 +206,23 @@ test "a lender has to be in the project and have the finish, and the choice has 
   })
 }
 
+test "a finish that isn't there is refused with the proposal that lacks it" {
+  with_rivals(team => {
+    paint = car_in("#ffffff", ["roof"]).replace("Body", "Paint")
+    d = team.bo.post("/projects/1/proposals", paint).int_at("id")
+    not_lent = save(team, `"based_on": 1, ` + borrowing(1, "Body", d))
+    expect refusal(not_lent) == `422 unused_finish ["body"]`
+    expect not_lent.text_at("error") == "the lender has no finish of that name"
+    expect not_lent.int_at("details.proposal_id") == d
+
+    rename = Choice { proposal_id: 1, name: "Paint", action: :rename_to("Ink") }
+    not_picked = save(team, "\"based_on\": 1, \"finish_choices\": [{json.encode(rename)}]")
+    expect refusal(not_picked) == `422 unused_finish ["paint"]`
+    expect not_picked.text_at("error").contains("no part that was picked")
+    expect not_picked.int_at("details.proposal_id") == 1
+  })
+}
+
 test "a proposal that supplies the seats can lend the color of its other parts" {
   with_rivals(team => {
     made = save(team, "{with_bos_seats}, {borrowing(1, "Body", 2)}")
