@@ -369,7 +369,7 @@ fn Model.try_choices(edit self, picks: Picks, choices: [ModelChoice], base_id: I
         :rename_to(name) => cover.paint_name = name
         :use_from(id) => cover.paint = paints.get((id, cover.paint_name))
           else @saved_paint(id, cover.paint_name)
-          else return refused(reply, 422, "unused_finish")
+          else return refused_for_lender(reply, id, cover.paint_name)
       }
     }
 
@@ -380,6 +380,7 @@ fn Model.try_choices(edit self, picks: Picks, choices: [ModelChoice], base_id: I
   mixed = covers.filter(a => covers.any(b => a.paint_name == b.paint_name and a.paint != b.paint))
   if not mixed.is_empty() {
     expect texts(reply, "details.clashes", ".name") == mixed.map(cover => cover.paint_name)
+    expect reply.text_at("error").contains("rename or replace one")
     return refused(reply, 409, "finish_clash")
   }
 
@@ -391,6 +392,12 @@ fn Model.try_choices(edit self, picks: Picks, choices: [ModelChoice], base_id: I
 fn refused(reply: Reply, status: Int, code: Str) -> Bool {
   expect reply.status() == status and reply.text_at("code") == code
   false
+}
+
+fn refused_for_lender(reply: Reply, id: Int, name: Str) -> Bool {
+  expect reply.text_at("error").contains("lender") and reply.int_at("details.proposal_id") == id
+  expect texts(reply, "details.names", "") == [name]
+  refused(reply, 422, "unused_finish")
 }
 
 // If the choices that were drawn are refused, the director settles every name that has two paints.
