@@ -42,10 +42,10 @@
 - A comment on a join is dropped if only one side comes along.
 - A finish is a color and a texture, and textures are compared exactly. Finishes' names are kept in lower case, without invisible characters (Unicode's default ignorable ones, and control characters that aren't spaces), and with one plain space between words and none at their ends. U+2800 is a space. I, i, İ, ı and an i with a combining dot above are all kept as "i", also under another accent. So "Deep Blue" and "deep  blue " are one name. The limit of 100 characters applies to that form too, in which "ß" is "ss". A longer name that's already saved can be sent in a director's choice, but a designer's new version has to shorten it, which keeps the revision.
 - A name that an older build saved keeps its spelling, also in a combination that picks it, and a clash lists it that way. But it's compared as any other is, and a choice can name it as it's shown. If a proposal has one finish under two such spellings, a choice covers both, and a designer's new version lists the name once.
-- If the parts that are picked from one saved proposal have two different finishes under what's now one name, the combination gets 409 `finish_clash`, which no choice can settle. A designer's new version can rename one, which keeps the revisions.
+- If the parts that are picked from one saved proposal have two different finishes under what's now one name, the combination gets 409 `finish_clash`, which no choice can settle. Its message says that a designer's new version has to rename one, which keeps the revisions.
 - The same finish may have two names. A finish that no part uses isn't kept, so it can't clash.
-- A choice has to be about a finish of a picked part, and covers every part that's picked from that proposal.
-- `use_from` may name any proposal of the project, and gets 422 `unknown_proposal` for any other. It means the finish that the parts picked from that proposal have under that name, or else the one that its other parts were saved with. If there's none, that's 422 `unused_finish`. If an old proposal has two different ones there, that's 409 `finish_clash`, which lists where it uses them. A clash under another of its names doesn't stop it lending.
+- A choice has to be about a finish of a picked part, and covers every part that's picked from that proposal. Otherwise it gets 422 `unused_finish`, with that proposal as `details.proposal_id`.
+- `use_from` may name any proposal of the project, and gets 422 `unknown_proposal` for any other. It means the finish that the parts picked from that proposal have under that name, or else the one that its other parts were saved with. If there's none, that's 422 `unused_finish`, which says that the lender has no finish of that name, and has the lender as `details.proposal_id`. If an old proposal has two different ones there, that's 409 `finish_clash`, which lists where it uses them, and asks for a designer's new version. A clash under another of its names doesn't stop it lending.
 - Lending a finish earns no credit, and brings no approvals or comments.
 - Anyone with an account may preview a combination. The reply has no `id`, `author_id` or `created_at`, no `title` unless one was sent (null counts as not sent), and no `revision` for a part that would get a new one. A preview is refused for its content just as saving is, but counts toward no quota or share, and works when those are used up.
 - A director who recolors a part isn't credited as its designer. They're the combination's author.

@@ -144,7 +144,7 @@ pub fn combine(pieces: [Piece], choices: [Choice], saved: [SavedFinish]) -> List
       and palettes.have_replacements(choices, pieces, saved)
       and palettes.settle_every_clash(choices, pieces, saved))
 
-  claim if not palettes.has_sound_sources(pieces) { fails Refusal { reason: :finish_clash, .. } }
+  claim if not palettes.has_sound_sources(pieces) { fails Refusal { reason: :saved_clash, .. } }
 
   // The director is only asked to choose if there's a clash.
   claim if choices.is_empty() {
@@ -168,7 +168,7 @@ pub fn combine(pieces: [Piece], choices: [Choice], saved: [SavedFinish]) -> List
   // This step keeps the proof quick.
   prove palettes.have_replacements(choices, pieces, saved)
   clashes = palettes.clashes(drafts)
-  if not clashes.is_empty() { fail palettes.refusal_of(clashes) }
+  if not clashes.is_empty() { fail palettes.refusal_of(:finish_clash, clashes) }
 
   drafts
 }

@@ -3,7 +3,7 @@
 import json { Json }
 import ./finishes { Finish, FinishUse, canonical_name }
 import ./parts { Car, Design, Draft, Piece, Surface }
-import ./refusals { Refusal }
+import ./refusals { Reason, Refusal }
 
 // `use_from` takes the finish that has the same name in another proposal, which is its lender.
 pub type Action = rename_to(Text) | use_from(Int)
@@ -53,7 +53,7 @@ pub fn offers_of(pieces: [Piece]) -> Offers {
   claim if succeeds {
     identical(result.pieces, pieces)
   } else {
-    fails Refusal { reason: :finish_clash, .. }
+    fails Refusal { reason: :saved_clash, .. }
   }
 
   listed = pieces.flat_map(piece => piece.part.design.surfaces.map(surface => {
@@ -64,7 +64,7 @@ pub fn offers_of(pieces: [Piece]) -> Offers {
   for ((source_id, name), finish) in listed {
     if finishes[(source_id, name)] != finish {
       own = pieces.filter(piece => piece.source_id == source_id)
-      fail refusal_of(clashes(own.map(piece => piece.drafted_as(piece.part.design))))
+      fail refusal_of(:saved_clash, clashes(own.map(piece => piece.drafted_as(piece.part.design))))
     }
   }
 
@@ -105,7 +105,8 @@ fn lent_finish(offers: Offers, saved: [SavedFinish], lender_id: Int, name: Text)
 
   if offered_finish(offers, lender_id, name) is some(picked) { return picked }
   named = saved.filter(each => each.proposal_id == lender_id and each.name == name)
-  first = named.first() else fail Refusal { reason: :unused_finish, names: [name] }
+  first = named.first()
+    else fail Refusal { reason: :finish_not_lent, names: [name], proposal_id: lender_id }
   if named.any(other => other.finish != first.finish) {
     fail LenderClash { proposal_id: lender_id, name }
   }
@@ -135,7 +136,7 @@ pub fn validate(choices: [Choice], offers: Offers) {
   var seen = Set<(Int, Text)>()
   for choice in choices {
     if offered_finish(offers, choice.proposal_id, choice.name) is none {
-      fail Refusal { reason: :unused_finish, names: [choice.name] }
+      fail Refusal { reason: :unused_finish, names: [choice.name], proposal_id: choice.proposal_id }
     }
 
     if not seen.add((choice.proposal_id, choice.name)) {
@@ -285,10 +286,10 @@ fn is_disputed(use: Use, uses: [Use]) -> Bool {
   uses.any(other => other.name == use.name and other.finish != use.finish)
 }
 
-pub fn refusal_of(take uses: List<FinishUse>) -> Refusal {
+pub fn refusal_of(reason: Reason, take uses: List<FinishUse>) -> Refusal {
   var names = uses.map(use => use.name).sorted()
   names.dedup()
-  Refusal { reason: :finish_clash, names, clashes: uses }
+  Refusal { reason, names, clashes: uses }
 }
 
 // Lists where the lender, whose car this is, uses that name.
@@ -298,5 +299,5 @@ pub fn LenderClash.refusal(self, car: Car) -> Refusal {
     Piece { position, source_id: @proposal_id, part }.drafted_as(part.design)
   })
 
-  refusal_of(clashes(drafts).filter(use => canonical_name(use.name) == @name))
+  refusal_of(:saved_clash, clashes(drafts).filter(use => canonical_name(use.name) == @name))
 }

@@ -54,13 +54,11 @@ test "a choice has to be the only one about a finish that the pieces have" {
     ..,
   }
 
-  for choice in [
-    Choice { ..rename, name: "noon" },
-    Choice { ..rename, proposal_id: 3 },
-    for_roof(:use_from(3)),
-  ] {
+  for choice in [Choice { ..rename, name: "noon" }, Choice { ..rename, proposal_id: 3 }] {
     expect drafted(rivals(), [choice]) fails Refusal { reason: :unused_finish, .. }
   }
+
+  expect drafted(rivals(), [for_roof(:use_from(3))]) fails Refusal { reason: :finish_not_lent, .. }
 }
 
 test "a lender's picked parts come first, and then the one finish that it was saved with" {
@@ -76,7 +74,7 @@ test "a lender's picked parts come first, and then the one finish that it was sa
   }
 
   borrow = [for_roof(:use_from(3))]
-  expect drafted(rivals(), borrow, others) fails Refusal { reason: :unused_finish, .. }
+  expect drafted(rivals(), borrow, others) fails Refusal { reason: :finish_not_lent, .. }
   expect drafted(rivals(), borrow, [lent, SavedFinish { ..lent, finish: navy }]) fails LenderClash {
     proposal_id: 3,
     name: "midnight",
