@@ -4,6 +4,7 @@
 import json { Json }
 import keys
 import server/scenarios { Reply }
+import server/test_db
 import ./combinations { Pick }
 import ./studio { Team, ids, open_studio, refusal, texts, with_server }
 
@@ -460,6 +461,7 @@ fn Model.apply(edit self, action: Action) {
       expect studio.resolve(@team.fay, car.id, @comments[at].id).status()
         == if applies { 204 } else { 404 }
       if applies { @comments[at].resolved_on.push(car) }
+      @comments[at].compare_resolutions()
     }
     :combine(drawn, left_out, settles) => @combine(@pick(drawn, left_out), settles)
     :vary(base, swaps, left_out, settles) =>
@@ -559,6 +561,14 @@ fn Model.compare_comments(self, car: ModelCar, shown: Reply) {
     expect texts(shown, "dropped_comments.{at}.changed", "")
       == names_of(comment.about.filter(spot => not car.grew_from(comment.on, [spot])))
   }
+}
+
+// Each resolution that was accepted is kept, but only once for the very same parts. A lost one may
+// not show in any car until much later, so this looks at the rows.
+fn ModelComment.compare_resolutions(self) {
+  settled = Set.of(@resolved_on.map(car => @about.map(spot => car.ending(spot))))
+  expect test_db.rows("select count(*) from resolution where comment_id = {@id}")
+    == [["{settled.size}"]]
 }
 
 // The first project has reviews of its own, which shouldn't show in the model's.
@@ -743,4 +753,18 @@ test "they agree on a comment that's resolved in two lines of revisions, and ope
       :combine([1, 9, 0, 0], :spoiler, [:recolor(:roof, :skin, :front)]),
     ]
   )
+}
+
+test "they agree on a comment that's resolved in every car, in any order" (order: [u8; 6]) {
+  set_time_limit(5m)
+  steps: List<PaintingStep> = [
+    :by_director(0, 1),
+    :by_designer(0, :matte, false),
+    :by_director(2, 2),
+    :by_director(0, 1),
+  ]
+
+  cars: List<u8> = [0, 2, 3, 4, 5]
+  in_order = cars.sorted_by(car => order[Int(car)])
+  check((steps + in_order.map(car => PaintingStep.resolve(car, 0))).map(step => step.action()))
 }
