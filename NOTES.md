@@ -39,6 +39,7 @@
 - Approvals and comments belong to revisions. One that's added later shows in every proposal that it applies to, or that dropped it, including older ones.
 - An open comment outlives a change to its part, and is marked as outdated.
 - If a repaint takes a part back to the revision that a comment was made on, a resolution for a revision in between no longer counts there. Likewise, a resolution for a revision that the part only had before the comment's doesn't count.
+- A resolution counts for the revisions of the proposal that it's made on, whether or not the comment is open there. Another for the same revisions adds nothing, and uses no quota. It gets 404 if that proposal's parts never had what the comment is about.
 - A comment on a join is dropped if only one side comes along.
 - A finish is a color and a texture, and textures are compared exactly. Finishes' names are kept in lower case, without invisible characters (Unicode's default ignorable ones, and control characters that aren't spaces), and with one plain space between words and none at their ends. U+2800 is a space. I, i, İ, ı and an i with a combining dot above are all kept as "i", also under another accent. So "Deep Blue" and "deep  blue " are one name. The limit of 100 characters applies to that form too, in which "ß" is "ss". A longer name that's already saved can be sent in a director's choice, but a designer's new version has to shorten it, which keeps the revision.
 - A name that an older build saved keeps its spelling, also in a combination that picks it, and a clash lists it that way. But it's compared as any other is, and a choice can name it as it's shown. If a proposal has one finish under two such spellings, a choice covers both, and a designer's new version lists the name once.

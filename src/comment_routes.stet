@@ -54,19 +54,18 @@ fn add_comment(
   })
 }
 
-// Settles the comment for this proposal's revisions. If it's settled for them already, this does
-// nothing.
+// Settles the comment for this proposal's revisions. That's needed even if it isn't open here,
+// since another car may have reached them by a way on which it is.
 fn resolve_comment(caller: SignedIn<Text>, edit tx: Tx, id: Int, comment_id: Int) {
   Proposal { heading, car, .. } = proposals.load(edit tx, id)
   comment = error.found(reviews.find_comment(edit tx, comment_id))
   if not comment.applies_to(car) { fail error.not_found() }
   closer = access.closer(caller, comment.author_id)
-  if not comment.is_open_in(car) { return }
-
   about = pins.at(car, comment.about.map(pin => pin.position)) catch _ {
     panic("a car that a comment applies to has its parts")
   }
 
+  if comment.resolutions.has(about) { return }
   tx.execute("""
     insert into {access.resolutions_for(closer)} (comment_id, proposal_id, resolved_by, about)
     values ({comment_id}, {id}, {closer.id}, {json.AsText(about)})
