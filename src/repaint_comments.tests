@@ -1,8 +1,11 @@
 // Which comments are open in a repeated repaint. These are scenes on the real server.
 import json
 import keys
+import sql
 import server/scenarios { Reply, TestClient }
 import server/test_db
+import ./database
+import ./main
 import ./palettes { Choice }
 import ./studio { Team, comment_on, finish, ids, part, proposal, resolve, with_server }
 
@@ -35,12 +38,114 @@ fn paint(team: Team, id: Int, lender: Int) -> Int {
   studio.preview_and_save(team.dee, body.finish()).int_at("id")
 }
 
+// Submits a version of A, or of one of its versions, with this roof.
+fn revise(designer: TestClient, base: Int, roof: Str) -> Int {
+  designer.post("/projects/1/proposals", car("#000080", "front-a", roof, base)).int_at("id")
+}
+
 fn show(team: Team, id: Int) -> Reply { team.dee.get("/proposals/{id}") }
 fn open_in(team: Team, id: Int) -> List<Int> { ids(show(team, id), "open_comments") }
 
 fn revisions(team: Team, id: Int) -> List<Int> {
   shown = show(team, id)
   [shown.int_at("parts.0.revision"), shown.int_at("parts.1.revision")]
+}
+
+test "a repeated repaint has the comments of the car that first made it, even later ones" {
+  with_rivals((team, cy) => {
+    v = revise(team.bo, a, "roof-2")
+    _ = comment_on(team.eve, v, ["roof"])
+    _ = comment_on(team.eve, v, ["front", "roof"])
+    g = paint(team, v, green)
+    subjects: List<List<Text>> = [["front"], ["roof"], ["front", "roof"]]
+    for about in subjects { _ = studio.approve(team.eve, g, about) }
+    w = revise(cy, a, "roof-2")
+    k = paint(team, w, green)
+
+    shown = show(team, k)
+    expect revisions(team, k) == revisions(team, g) and ids(shown, "approvals") == [1, 2, 3]
+    expect ids(shown, "open_comments") == [1, 2] and ids(shown, "dropped_comments") == []
+    expect [0, 1].all(at => shown.json_at("open_comments.{at}.is_outdated") == "true")
+    expect studio.texts(shown, "credits", ".name") == ["ann", "cy"]
+    expect shown.int_at("parts.1.source_id") == w and open_in(team, w) == []
+
+    _ = comment_on(team.eve, v, ["roof"])
+    expect open_in(team, g) == [1, 2, 3] and open_in(team, k) == [1, 2, 3]
+    expect resolve(team.eve, k, 1).status() == 204
+    expect open_in(team, g) == [2, 3] and open_in(team, k) == [2, 3]
+    expect open_in(team, v) == [1, 2, 3]
+
+    // The first doesn't follow the later one.
+    _ = comment_on(team.eve, w, ["roof"])
+    expect open_in(team, g) == [2, 3] and open_in(team, k) == [2, 3, 4]
+    expect resolve(team.eve, g, 4).status() == 404
+  })
+}
+
+test "undoing a fix and repainting reopens its comment, also in whatever is made from that" {
+  with_rivals((team, _) => {
+    _ = comment_on(team.eve, a, ["roof"])
+    g = paint(team, a, green)
+    f = revise(team.ann, a, "roof-2")
+    _ = resolve(team.eve, f, 1)
+    u = revise(team.ann, f, "roof-a")
+    k = paint(team, u, green)
+    expect revisions(team, k) == revisions(team, g)
+
+    version = team.ann.post("/projects/1/proposals", car("#008000", "front-a", "roof-3", k))
+    for id in [k, paint(team, k, red), version.int_at("id")] { expect open_in(team, id) == [1] }
+    for id in [f, u, paint(team, f, green)] { expect open_in(team, id) == [] }
+  })
+}
+
+// The first of those scenes, as the build before this rule saved it, as far as K. The proposals are
+// A, V, G, W and K. A proposal's rows have to be added in one transaction, as `do` is.
+const with_hidden_comments: Sql = """
+  do $$ begin
+    insert into account (name, role) select unnest('\{ann,bo,cy}'::text[]), 'designer';
+    insert into project (name, required, optional, joins)
+    values ('Buggy', '\{front,roof}', '\{}', '[\{"first": "front", "second": "roof"}]');
+    insert into proposal (project_id, title, author_id, based_on, finish_choices) values
+      (1, 'A', 2, null, null), (1, 'V', 3, null, null), (1, 'G', 1, 2, '[]'),
+      (1, 'W', 4, null, null), (1, 'K', 1, 4, '[]');
+    insert into revision (position, name, model, earlier, designers) values
+      ('front', 'Part', 'front-a', '\{}', '\{2}'), ('roof', 'Part', 'roof-a', '\{}', '\{2}'),
+      ('roof', 'Part', 'roof-2', '\{2}', '\{2,3}'),
+      ('front', 'Part', 'front-a', '\{1}', '\{2}'), ('roof', 'Part', 'roof-2', '\{2,3}', '\{2,3}'),
+      ('roof', 'Part', 'roof-2', '\{2}', '\{2,4}');
+    insert into part values
+      (1, 'front', 1, null, null, null), (1, 'roof', 2, null, null, null),
+      (2, 'front', 1, 1, null, null), (2, 'roof', 3, 1, null, null),
+      (3, 'front', 4, 2, null, null), (3, 'roof', 5, 2, null, null),
+      (4, 'front', 1, 1, null, null), (4, 'roof', 6, 1, null, null),
+      (5, 'front', 4, 4, null, null), (5, 'roof', 5, 4, '\{2,6}', '\{2,4}');
+    insert into finish
+    select id, 'body', case when id in (3, 5) then '#008000' else '#000080' end, 'gloss'
+    from proposal;
+    insert into surface select proposal_id, position, 'skin', 'steel', 'body' from part;
+    insert into comment (project_id, proposal_id, author_id, about, text) values
+      (1, 2, 1, '[\{"position": "roof", "revision": 3}]', 'The weld cracks.'),
+      (1, 2, 1, '[\{"position": "front", "revision": 1}, \{"position": "roof", "revision": 3}]', 'A gap.');
+    insert into approval (project_id, proposal_id, engineer_id, about, depends_on)
+    values (1, 3, 1, '[\{"position": "roof", "revision": 5}]', '[]');
+  end $$
+  """
+
+test "a repeated repaint that's already saved gains those comments, and keeps all else" {
+  // The rule on shared revisions expects one proposal at a time.
+  inserts: List<Sql> = [
+    "alter table part disable trigger user",
+    with_hidden_comments,
+    "alter table part enable trigger user",
+  ]
+
+  test_db.run(main.main, database.Migrations.steps[..42], inserts: inserts, () => {
+    team = studio.open_studio()
+    expect [1, 2, 3, 4, 5].map(id => open_in(team, id).size) == [0, 2, 2, 0, 2]
+    shown = show(team, 5)
+    expect revisions(team, 5) == [4, 5] and ids(shown, "approvals") == [1]
+    expect studio.texts(shown, "credits", ".name") == ["ann", "cy"]
+  })
 }
 
 test "a resolution counts for a car's revisions even if the comment isn't open there, and only once" {
