@@ -1,6 +1,6 @@
 // Runs generated reviews on the real server and on a plain model of the spec, and compares them.
-// The model has no revisions: a part is the story of how it came to be, and two parts are the very
-// same one if their stories have the same ending.
+// The model has no revisions: a part is the stories of how it came to be, and two parts are the
+// very same one if their stories have the same ending.
 import json { Json }
 import keys
 import server/scenarios { Reply }
@@ -71,9 +71,10 @@ data Cover { material: Material, paint_name: Text, paint: Paint }
 // There's a cover for the skin, and perhaps a second for the trim.
 data Design { shape: Text, covers: List<Cover> }
 
-// `story` has each proposal that created or changed the part. A repaint that's made again is told
-// as the combination that made it first.
-data ModelPart { design: Design, story: List<Int>, designers: Set<Int>, source_id: Int? }
+// A story has each proposal that created or changed the part. A repaint that's made again is told
+// as the combination that made it first, and has that one's stories too. So a part's stories all
+// begin and end alike.
+data ModelPart { design: Design, stories: List<List<Int>>, designers: Set<Int>, source_id: Int? }
 
 // Only a combination has a `base_id`.
 data ModelCar { id: Int, author_id: Int, parts: Map<Spot, ModelPart>, base_id: Int? = none }
@@ -97,7 +98,7 @@ type Model {
 
 fn ModelCar.filled(self) -> List<Spot> { Spot.all.filter(spot => @parts.has(spot)) }
 fn ModelCar.has_all(self, spots: [Spot]) -> Bool { spots.all(spot => @parts.has(spot)) }
-fn ModelCar.ending(self, spot: Spot) -> Int? { (try @parts.get(spot)).story.last() }
+fn ModelCar.ending(self, spot: Spot) -> Int? { (try @parts.get(spot)).stories[0].last() }
 fn names_of(spots: [Spot]) -> List<Text> { spots.map(spot => Text(spot.name)) }
 
 fn Subject.spots(self) -> List<Spot> {
@@ -118,20 +119,27 @@ fn ModelApproval.holds(self, car: ModelCar) -> Bool {
   not @is_withdrawn and car.differs_from(@on, @seen).is_empty()
 }
 
-// What has become of this car's part since it was last the very one that `other` has, if it ever
-// was.
-fn ModelCar.story_since(self, other: ModelCar, spot: Spot) -> List<Int>? {
-  story = (try @parts.get(spot)).story
-  copy story[(try story.find_last(try other.ending(spot)))..]
+// What has become of this car's part since it was last the very one that `other` has, in each story
+// where it ever was.
+fn ModelCar.stories_since(self, other: ModelCar, spot: Spot) -> List<List<Int>> {
+  part = @parts.get(spot) else return []
+  part.stories.filter_map(story => copy story[(try story.find_last(try other.ending(spot)))..])
 }
 
 fn ModelCar.grew_from(self, other: ModelCar, spots: [Spot]) -> Bool {
-  spots.all(spot => @story_since(other, spot) is not none)
+  spots.all(spot => not @stories_since(other, spot).is_empty())
 }
 
+// It's open if it's open by any story, or for a join by any two.
 fn ModelComment.is_open(self, car: ModelCar) -> Bool {
-  car.grew_from(@on, @about) and not @resolved_on.any(fixed => @about.all(spot => {
-    car.story_since(@on, spot) is some(story) and story.any(step => fixed.ending(spot) == step)
+  var tellings: List<List<(Spot, List<Int>)>> = [[]]
+  for spot in @about {
+    stories = car.stories_since(@on, spot)
+    tellings = tellings.flat_map(told => stories.map(story => told + [(spot, story)]))
+  }
+
+  tellings.any(told => not @resolved_on.any(fixed => {
+    told.all(((spot, story)) => story.any(step => fixed.ending(spot) == step))
   }))
 }
 
@@ -171,7 +179,11 @@ fn Model.carried(self, source: ModelCar, spot: Spot, design: Design, by: Int?) -
   var part = ModelPart { ..source.parts[spot], design, source_id: source.id }
   if design.look() != source.parts[spot].design.look() {
     earlier = if by is none { @first_repaint(spot, part) } else { none }
-    part.story.push(earlier else @cars.size)
+    for edit story in part.stories { story.push(earlier else @cars.size) }
+    if earlier is some(first) {
+      for story in @cars[first].parts[spot].stories { part.stories.push_unique(story) }
+    }
+
     if by is some(designer) { part.designers.add(designer) }
   }
 
@@ -183,7 +195,7 @@ fn Model.first_repaint(self, spot: Spot, part: ModelPart) -> Int? {
   @cars.find_where(car => {
     car.author_id == 2
       and car.parts.get(spot) is some(then)
-      and then.story[0] == part.story[0]
+      and then.stories[0][0] == part.stories[0][0]
       and then.design.look() == part.design.look()
       and @sources(car, [spot])[0].parts[spot].design.look() != then.design.look()
   })
@@ -252,7 +264,7 @@ fn Model.submit(edit self, designs: Map<Spot, Design>, is_ann: Bool, base: Model
     car.parts[spot] = if base is some(source) and source.parts.has(spot) {
       @carried(source, spot, design, designer)
     } else {
-      ModelPart { design, story: [@cars.size], designers: Set.of([designer]), source_id: none }
+      ModelPart { design, stories: [[@cars.size]], designers: Set.of([designer]), source_id: none }
     }
   }
 
@@ -563,6 +575,34 @@ fn Model.compare_comments(self, car: ModelCar, shown: Reply) {
   }
 }
 
+// The harm: a repaint gets an older car's revisions, and so its approvals, but not a comment that's
+// open on them there. This goes by the replies alone, so it doesn't share the model's rule.
+fn expect_no_hidden_comment(shown: [Reply]) {
+  var firsts = Map<Int, Reply>()
+  for car in shown {
+    var repeated = Map<Text, Int>()
+    for part in json.parse(car.body).at("parts").items() {
+      (position, revision) = (part.at("position").text(), part.at("revision").int())
+      first_id = firsts.get_or_insert(revision, car).int_at("id")
+      source =
+        shown.first_where(each => part.at("source_id").opt_int() == each.int_at("id")) else continue
+
+      if not source.json_at("parts").contains("\"revision\":{revision},") {
+        repeated[position] = first_id
+      }
+    }
+
+    for first in shown {
+      for at, id in ids(first, "open_comments") {
+        about = texts(first, "open_comments.{at}.about", ".position")
+        if about.all(position => repeated.get(position) == first.int_at("id")) {
+          expect ids(car, "open_comments").has(id)
+        }
+      }
+    }
+  }
+}
+
 // Each resolution that was accepted is kept, but only once for the very same parts. A lost one may
 // not show in any car until much later, so this looks at the rows.
 fn ModelComment.compare_resolutions(self) {
@@ -605,8 +645,10 @@ fn check(actions: [Action]) {
     }
 
     for action in actions { model.apply(action) }
-    for car in model.cars {
-      shown = model.team.dee.get("/proposals/{car.id}")
+    replies = model.cars.map(car => model.team.dee.get("/proposals/{car.id}"))
+    expect_no_hidden_comment(replies)
+    for at, car in model.cars {
+      shown = replies[at]
       car.compare_parts(shown)
       model.compare_base(car, shown)
       model.compare_approvals(car, shown)
@@ -626,6 +668,7 @@ type Lender = Int where 0 <= it <= 2
 type PaintingStep =
   | by_director(u8, Lender)
   | by_designer(u8, Paint, is_ann: Bool)
+  | reshape(u8, is_roof: Bool)
   | approve(u8, Subject)
   | comment(u8, Subject)
   | resolve(u8, u8)
@@ -636,6 +679,7 @@ fn PaintingStep.action(self) -> Action {
   match self {
     :by_director(car, lender) => :vary(car, [], :spoiler, [:borrow(:roof, :skin, u8(lender))])
     :by_designer(car, paint, is_ann) => :revise(car, [:repaint(:midnight, paint)], is_ann)
+    :reshape(car, is_roof) => :revise(car, [:reshape(if is_roof { :roof } else { :front })], true)
     :approve(car, subject) => :approve(car, subject, none)
     :comment(car, subject) => :comment(car, subject)
     :resolve(car, comment) => :resolve(car, comment)
@@ -652,6 +696,39 @@ test "they agree on reviews that are full of repaints" (steps: PaintingSteps) {
   ]
 
   check((start + steps).map(step => step.action()))
+}
+
+// The same paint is reached from three versions, two of which have a comment on their join.
+test "they agree on repaints that are reached in several ways" (steps: PaintingSteps) {
+  set_time_limit(5m)
+  start: List<PaintingStep> = [
+    :by_designer(0, :matte, false),
+    :by_designer(0, :black, true),
+    :comment(2, :front_roof),
+    :comment(3, :front_roof),
+    :by_director(2, 1),
+    :by_director(0, 1),
+    :by_director(3, 2),
+    :by_director(6, 1),
+  ]
+
+  check((start + steps).map(step => step.action()))
+}
+
+test "they agree on a join whose two sides each have to go their own way" {
+  steps: List<PaintingStep> = [
+    :by_designer(0, :matte, false),
+    :by_designer(0, :matte, true),
+    :resolve(2, 1),
+    :resolve(3, 1),
+    :by_director(2, 1),
+    :by_director(3, 1),  // The front can come through one version, and the roof through the other.
+    :by_director(5, 0),
+    :resolve(6, 1),
+    :by_director(6, 1),
+  ]
+
+  check(steps.map(step => step.action()))
 }
 
 test "they agree on a review that combines combinations" {
