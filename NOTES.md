@@ -1,7 +1,7 @@
 # Notes
 
 ## Open question
-- Is it the same repaint if the part was another color before it? "That same part" is taken in the sense below, which covers all of its revisions. So a green roof that's painted red and then green again has its green revision and approvals back, and so does a designer's red version of it that's painted green. But it keeps the comments and credit of the roof that was picked (5, 6), so two cars with one revision can differ in those. If only a repaint of the very same revision was meant, those two should be new revisions.
+- Is it the same repaint if the part was another color before it? "That same part" is taken in the sense below, which covers all of its revisions. So a green roof that's painted red and then green again has its green revision and approvals back, and so does a designer's red version of it that's painted green. But it keeps the credit of the roof that was picked, and has that roof's comments as well as the first green one's (5, 6, 15), so two cars with one revision can differ in those. If only a repaint of the very same revision was meant, those two should be new revisions.
 
 ## Rules that must always hold
 1. A combined car has exactly one part in each required position, and it's the part that I picked, by hand or by starting from a base.
@@ -18,6 +18,7 @@
 12. Starting from a base gives the same parts, finishes, credits, approvals and comments as picking each of those parts by hand.
 13. A part's finish is replaced only where I asked, and by the very finish that I named.
 14. Making the same repaint again never asks an engineer to approve it again.
+15. A repeated repaint never hides a comment that's open on that part in the combination that first made it.
 
 ## Other rules that a user would notice
 - A project or a proposal never changes and is never deleted. To revise a proposal, send all of it again with `based_on`. Any designer may build on any proposal of the project.
@@ -32,7 +33,8 @@
 - A new finish makes a new revision, so the part and its joins have to be approved again, unless it's a repeated repaint. A new name for the same finish doesn't.
 - A repaint is repeated when a combination recolors a part, and an earlier combination recolored the same part to the same result: the same name, `model`, surfaces and materials, with the same color and texture on each surface. The part then takes the revision that it got there, whoever picked it from wherever, and whatever the finishes are called. If an older build gave that repaint several revisions, it takes the oldest combination's, even if only another was approved.
 - Only a combination's repaint is repeated, and only by a combination. So the first time that a director paints a part in a color that a designer once gave it, even its original one, that's a new revision.
-- A repeated repaint has the `source_id`, designers and open comments of the part that was picked, as any repaint does. It also has the comments and resolutions that were made on its revision, but none of the earlier car's others.
+- A repeated repaint has the `source_id` and designers of the part that was picked, as any repaint does. For comments it follows both that part and the one in the combination that first made the repaint, and so does whatever is made from it. A comment is open if it's open by either way, even if it was resolved along the other.
+- Each side of a join may go either way. So a comment on a join that was resolved along both can still be open, if no one resolution lies on both the way that one side takes and the way that the other does.
 - A single part's surroundings are its own materials and finishes, and any other parts that the engineer lists in `depends_on`. A new neighbor alone doesn't end its approval, since the join's approval covers that, and an approval can't depend on a position staying empty.
 - A join with an empty side isn't listed. Approving a join doesn't approve its parts, and approving both parts doesn't approve the join.
 - One engineer's approval is enough, and each engineer can have one approval of the same thing with the same `depends_on`.
@@ -40,7 +42,7 @@
 - An open comment outlives a change to its part, and is marked as outdated.
 - If a repaint takes a part back to the revision that a comment was made on, a resolution for a revision in between no longer counts there. Likewise, a resolution for a revision that the part only had before the comment's doesn't count.
 - A resolution counts for the revisions of the proposal that it's made on, whether or not the comment is open there. Another for the same revisions adds nothing, and uses no quota. It gets 404 if that proposal's parts never had what the comment is about.
-- A comment on a join is dropped if only one side comes along.
+- A comment on a join is dropped if only one side comes along. It's listed as dropped only if it's open in a proposal that a part was picked from, and not if it's only open in the combination that first made a repaint.
 - A finish is a color and a texture, and textures are compared exactly. Finishes' names are kept in lower case, without invisible characters (Unicode's default ignorable ones, and control characters that aren't spaces), and with one plain space between words and none at their ends. U+2800 is a space. I, i, İ, ı and an i with a combining dot above are all kept as "i", also under another accent. So "Deep Blue" and "deep  blue " are one name. The limit of 100 characters applies to that form too, in which "ß" is "ss". A longer name that's already saved can be sent in a director's choice, but a designer's new version has to shorten it, which keeps the revision.
 - A name that an older build saved keeps its spelling, also in a combination that picks it, and a clash lists it that way. But it's compared as any other is, and a choice can name it as it's shown. If a proposal has one finish under two such spellings, a choice covers both, and a designer's new version lists the name once.
 - If the parts that are picked from one saved proposal have two different finishes under what's now one name, the combination gets 409 `finish_clash`, which no choice can settle. Its message says that a designer's new version has to rename one, which keeps the revisions.

@@ -51,7 +51,7 @@ post "$dee" /projects/1/combinations/preview '{'"$mix"'}'
 post "$dee" /projects/1/combinations '{"title": "Best of both", '"$mix"'}'
 ```
 
-With `"action": {"use_from": 1}` the roof would get Arrow's Midnight. It would then be a new revision, and need approving again. Any proposal of the project can lend a finish in that way, even if it supplies no part. If an earlier combination recolored that roof to the same result, it takes that one's revision instead, and its approvals stand.
+With `"action": {"use_from": 1}` the roof would get Arrow's Midnight. It would then be a new revision, and need approving again. Any proposal of the project can lend a finish in that way, even if it supplies no part. If an earlier combination recolored that roof to the same result, it takes that one's revision instead, and its approvals stand. It then has the open comments of both the roof that was picked and the roof in that first combination, including any that come later. The first combination doesn't follow later ones, so it can have the same revisions and list fewer comments.
 
 ## Routes
 Each needs a bearer token. A write that's repeated with the same `Idempotency-Key` header is done once, apart from getting a token. Lists take `limit` and `after`.

@@ -109,7 +109,7 @@ fn make_plan<Title>(edit tx: Tx, project_id: Int, new: NewCombination<Title>) ->
     fail refusal.error()
   }
 
-  // Only the revision is repeated, so a part keeps the comments and credit that it was picked with.
+  // Only the revision is repeated, so a part keeps the history and credit that it was picked with.
   // Transactions are serializable, so two can't both be the first to make a repaint.
   for edit draft in drafts {
     if draft.revision is none {

@@ -59,7 +59,8 @@ fn add_comment(
 fn resolve_comment(caller: SignedIn<Text>, edit tx: Tx, id: Int, comment_id: Int) {
   Proposal { heading, car, .. } = proposals.load(edit tx, id)
   comment = error.found(reviews.find_comment(edit tx, comment_id))
-  if not comment.applies_to(car) { fail error.not_found() }
+  lineages = reviews.load_lineages(edit tx, heading.project_id, [comment])
+  if not comment.applies_to(car, lineages) { fail error.not_found() }
   closer = access.closer(caller, comment.author_id)
   about = pins.at(car, comment.about.map(pin => pin.position)) catch _ {
     panic("a car that a comment applies to has its parts")

@@ -1,6 +1,7 @@
 // Decides which comments are open in a proposal. An approval ends at the first change to its part,
 // but a comment follows the part, since the change needn't have answered it.
-import ./parts { Car, Part }
+import ./lineages { Lineage, Lineages }
+import ./parts { Car }
 import ./pins { Pin }
 
 // `about` is a part, or the two sides of a join. Each resolution has the revisions at those
@@ -14,84 +15,105 @@ pub data Comment {
   resolutions: List<List<Pin>>,
 }
 
-// The car has this revision, or a later one of the same part.
-pub spec fn has_reached_pin(car: Car, pin: Pin) -> Bool {
+// The car's part has come from this revision, by a way that has none of `avoided` on it.
+pub spec fn has_reached_pin(car: Car, lineages: Lineages, pin: Pin, avoided: Set<Int>) -> Bool {
   car.get(pin.position) is some(part)
-    and (part.revision == pin.revision or part.earlier.has(pin.revision))
+    and (lineages.get(pin.position) else Lineage()).reaches(part, pin.revision, avoided)
 }
 
-pub spec fn has_reached(car: Car, pinned: [Pin]) -> Bool {
-  every pin in pinned { has_reached_pin(car, pin) }
+pub spec fn has_reached(car: Car, lineages: Lineages, about: [Pin], avoided: Set<Int>) -> Bool {
+  every pin in about { has_reached_pin(car, lineages, pin, avoided) }
 }
 
-// The part has had the revision `back`, and has neither had `left` since then nor has it now.
-spec fn has_left_for(part: Part, left: Int, back: Int) -> Bool {
-  part.revision != left
-    and (part.revision == back or any at, revision in part.earlier {
-      revision == back and every later in at..part.earlier.size { part.earlier[later] != left }
-    })
-}
-
-// The car has reached the resolution, and no part has since gone to the revision that the comment
-// is about, as a repeated repaint can.
-spec fn is_settled_by(resolution: [Pin], about: [Pin], car: Car) -> Bool {
-  has_reached(car, resolution) and every fixed in resolution {
-    every seen in about {
-      if seen.position == fixed.position and car.get(seen.position) is some(part) {
-        not has_left_for(part, fixed.revision, seen.revision)
-      }
-    }
+spec fn avoids_each(resolutions: [List<Pin>], avoided: Set<Int>) -> Bool {
+  every resolution in resolutions {
+    any fixed in resolution { avoided.has(fixed.revision) }
   }
 }
 
-pub spec fn is_open(comment: Comment, car: Car) -> Bool {
-  has_reached(car, comment.about)
-    and not any resolution in comment.resolutions { is_settled_by(resolution, comment.about, car) }
+// Each side has a way from the comment's revision, such that no resolution has all of its revisions
+// on those ways.
+pub spec fn is_open(comment: Comment, car: Car, lineages: Lineages) -> Bool {
+  any avoided: Set<Int> {
+    avoids_each(comment.resolutions, avoided) and has_reached(car, lineages, comment.about, avoided)
+  }
 }
 
-pub fn Comment.applies_to(self, car: Car) -> Bool {
-  claim result == has_reached(car, @about)
+pub fn leads_to(pin: Pin, car: Car, lineages: Lineages, avoided: Set<Int> = Set()) -> Bool {
+  claim result == has_reached_pin(car, lineages, pin, avoided)
 
-  @about.all(pin => pin.leads_to(car))
+  part = car.get(pin.position) else return false
+  lineage = lineages.get(pin.position) else return Lineage().has_way(part, pin.revision, avoided)
+  lineage.has_way(part, pin.revision, avoided)
+}
+
+pub fn Comment.applies_to(self, car: Car, lineages: Lineages) -> Bool {
+  claim result == has_reached(car, lineages, @about, Set())
+
+  @about.all(pin => leads_to(pin, car, lineages))
 }
 
 // A resolution doesn't reach back, so a proposal that still has the revision from before a fix
 // still has the comment.
-pub fn Comment.is_open_in(self, car: Car) -> Bool {
-  claim result == is_open(self, car)
+pub fn Comment.is_open_in(self, car: Car, lineages: Lineages) -> Bool {
+  claim result == is_open(self, car, lineages)
 
-  @applies_to(car)
-    and not @resolutions.any(resolution => resolution.all(fixed => holds_in(car, fixed, @about)))
+  var resolutions = copy @resolutions
+  @applies_to(car, lineages) and can_avoid(edit resolutions, Set(), @about, car, lineages)
 }
 
-// The car's part has had the revision `fixed`, and no earlier than it last had the comment's.
-fn holds_in(car: Car, fixed: Pin, about: [Pin]) -> Bool {
-  part = car.get(fixed.position) else return false
-  if part.revision == fixed.revision { return true }
-  at = part.earlier.find_last(fixed.revision) else return false
-  about.all(seen => {
-    seen.position != fixed.position
-      or (part.revision != seen.revision and not part.earlier[at + 1..].has(seen.revision))
-  })
+// Searches for ways that miss every resolution, as well as `avoided`. Either side of a join may be
+// the one that misses a resolution, so both are tried.
+fn can_avoid(
+  edit resolutions: List<List<Pin>>,
+  avoided: Set<Int>,
+  about: [Pin],
+  car: Car,
+  lineages: Lineages,
+) -> Bool {
+  at = resolutions.find_where(each => not each.any(fixed => avoided.has(fixed.revision)))
+    else return true
+
+  var is_dead_end = true
+  for fixed in copy resolutions[at] {
+    var wider = copy avoided
+    wider.add(fixed.revision)
+    if about.all(pin => leads_to(pin, car, lineages, wider)) {
+      if can_avoid(edit resolutions, wider, about, car, lineages) { return true }
+      is_dead_end = false
+    }
+  }
+
+  // From now on it's tried first. Otherwise it would be found again under every choice of sides for
+  // the resolutions ahead of it, which may have nothing to do with it.
+  if is_dead_end { resolutions.insert(0, resolutions.remove(at)) }
+  false
 }
 
 // The harm: a car has the very revisions that a comment is about, and hides it because it was
 // resolved for others.
-pub proof fn what_was_seen_is_only_settled_as_it_is(comment: Comment, car: Car) {
+pub proof fn what_was_seen_is_only_settled_as_it_is(
+  comment: Comment,
+  car: Car,
+  lineages: Lineages,
+) {
   require every seen in comment.about { seen.is_in(car) }
   require every resolution in comment.resolutions {
     any fixed in resolution {
-      any seen in comment.about {
-        fixed.position == seen.position and fixed.revision != seen.revision
-      }
+      every seen in comment.about { fixed.revision != seen.revision }
     }
   }
 
-  claim comment.is_open_in(car)
+  claim comment.is_open_in(car, lineages)
 }
 
 // The harm: a comment that nobody has resolved is shaken off by changing its part.
-pub proof fn a_change_never_sheds_a_comment(comment: Comment, before: Car, after: Car) {
+pub proof fn a_change_never_sheds_a_comment(
+  comment: Comment,
+  before: Car,
+  after: Car,
+  lineages: Lineages,
+) {
   require comment.resolutions.is_empty()
   require every pin in comment.about {
     before.get(pin.position) is some(was)
@@ -100,5 +122,5 @@ pub proof fn a_change_never_sheds_a_comment(comment: Comment, before: Car, after
         or now.earlier == was.earlier + [was.revision])
   }
 
-  claim if comment.is_open_in(before) { comment.is_open_in(after) }
+  claim if comment.is_open_in(before, lineages) { comment.is_open_in(after, lineages) }
 }

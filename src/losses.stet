@@ -2,6 +2,7 @@
 import json { Json }
 import ./approvals { Approval }
 import ./comments { Comment }
+import ./lineages { Lineages }
 import ./parts { Car }
 import ./pins { Pin }
 
@@ -62,25 +63,36 @@ pub fn of_approvals(all: [Approval], car: Car, sources: Map<Int, Car>) -> List<L
 }
 
 // It was open where one of the parts that it's about came from, and this car lacks one of them.
-spec fn is_comment_lost(comment: Comment, car: Car, sources: Map<Int, Car>) -> Bool {
-  not comments.has_reached(car, comment.about) and any pin in comment.about {
-    source_of(pin.position, car, sources) is some(source) and comments.is_open(comment, source)
+spec fn is_comment_lost(
+  comment: Comment,
+  car: Car,
+  sources: Map<Int, Car>,
+  lineages: Lineages,
+) -> Bool {
+  not comments.has_reached(car, lineages, comment.about, Set()) and any pin in comment.about {
+    source_of(pin.position, car, sources) is some(source)
+      and comments.is_open(comment, source, lineages)
   }
 }
 
 // `changed` has each position where the car has neither the comment's revision nor a later one.
-spec fn explains_comment(loss: Loss, comment: Comment, car: Car) -> Bool {
+spec fn explains_comment(loss: Loss, comment: Comment, car: Car, lineages: Lineages) -> Bool {
   loss.id == comment.id and loss.about == comment.about and every position: Text {
     loss.changed.has(position) == any pin in comment.about {
-      pin.position == position and not comments.has_reached_pin(car, pin)
+      pin.position == position and not comments.has_reached_pin(car, lineages, pin, Set())
     }
   }
 }
 
-pub fn of_comments(all: [Comment], car: Car, sources: Map<Int, Car>) -> List<Loss> {
-  spec expected = all.filter(comment => is_comment_lost(comment, car, sources))
+pub fn of_comments(
+  all: [Comment],
+  car: Car,
+  sources: Map<Int, Car>,
+  lineages: Lineages,
+) -> List<Loss> {
+  spec expected = all.filter(comment => is_comment_lost(comment, car, sources, lineages))
   claim result.size == expected.size
-    and every at, loss in result { explains_comment(loss, expected[at], car) }
+    and every at, loss in result { explains_comment(loss, expected[at], car, lineages) }
 
   // The harm: a part arrives without a comment that nobody has resolved, and the director isn't
   // told.
@@ -88,25 +100,26 @@ pub fn of_comments(all: [Comment], car: Car, sources: Map<Int, Car>) -> List<Los
     every pin in comment.about {
       if comment.resolutions.is_empty()
           and source_of(pin.position, car, sources) is some(source)
-          and comment.is_open_in(source) {
-        comment.is_open_in(car) or any loss in result { loss.id == comment.id }
+          and comment.is_open_in(source, lineages) {
+        comment.is_open_in(car, lineages) or any loss in result { loss.id == comment.id }
       }
     }
   }
 
   lost = all.filter(comment => {
-    not comment.applies_to(car)
-      and came_from(comment.about, car, sources, source => comment.is_open_in(source))
+    not comment.applies_to(car, lineages)
+      and came_from(comment.about, car, sources, source => comment.is_open_in(source, lineages))
   })
 
   prove lost == expected
-  lost.map(comment => loss_of(comment, car))
+  lost.map(comment => loss_of(comment, car, lineages))
 }
 
-fn loss_of(comment: Comment, car: Car) -> Loss {
-  claim explains_comment(result, comment, car)
+fn loss_of(comment: Comment, car: Car, lineages: Lineages) -> Loss {
+  claim explains_comment(result, comment, car, lineages)
 
-  changed = comment.about.filter(pin => not pin.leads_to(car)).map(pin => pin.position)
+  changed =
+    comment.about.filter(pin => not comments.leads_to(pin, car, lineages)).map(pin => pin.position)
   Loss { id: comment.id, about: comment.about, changed }
 }
 

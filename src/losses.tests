@@ -50,5 +50,5 @@ test "a comment is listed if it was open where a part came from, and lost its ot
     Comment { ..kept, id: 6, about: [front(4)] },
   ]
 
-  expect causes(of_comments(made, mixed(), rivals())) == ["2: front", "3: seats"]
+  expect causes(of_comments(made, mixed(), rivals(), Lineages())) == ["2: front", "3: seats"]
 }

@@ -13,7 +13,8 @@ pub data Design { name: Text, model: Text, surfaces: List<Surface> }
 // A part of a saved proposal. Proposals that hold the same part share its `revision`. `earlier` has
 // the revisions that led to it, oldest first, and `source_id` is the proposal that it came from.
 // Repaints can reach one revision by different ways, so `earlier` and `designers` are this part's
-// own, and `earlier` may have a revision twice, or have the present one.
+// own, and `earlier` may have a revision twice, or have the present one. Comments follow the other
+// ways too, which a Lineage has.
 pub data Part {
   revision: Int,
   earlier: List<Int>,

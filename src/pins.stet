@@ -13,11 +13,6 @@ pub fn Pin.is_in(self, car: Car) -> Bool {
   car.get(@position) is some(part) and part.revision == @revision
 }
 
-// The car has this revision, or a later one of the same part.
-pub fn Pin.leads_to(self, car: Car) -> Bool {
-  car.get(@position) is some(part) and (part.revision == @revision or part.earlier.has(@revision))
-}
-
 // Returns the positions at which the car doesn't have the pinned revision.
 pub fn changed_in(pinned: [Pin], car: Car) -> List<Text> {
   claim every position: Text {

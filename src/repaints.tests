@@ -174,14 +174,14 @@ test "Bo's white version keeps his credit and its comments when it's painted G's
   })
 }
 
-test "Ann's car gets neither Bo's credit nor his version's comments from a repaint of that version" {
+test "Ann's car gets the comments of Bo's version from a repaint of that version, but not his credit" {
   with_green_car(team => {
     white = submit(team.bo, car_in("#ffffff", all, based_on: a))
     _ = studio.comment_on(team.fay, white, ["roof"])
     first = repaint(team.dee, white, b)
     made = repaint(team.dee, a, b)
     expect of_parts(made, "revision") == of_parts(first, "revision")
-    expect texts(made, "credits", ".name") == ["ann"] and ids(made, "open_comments") == []
+    expect texts(made, "credits", ".name") == ["ann"] and ids(made, "open_comments") == [1]
   })
 }
 

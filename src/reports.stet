@@ -95,6 +95,7 @@ pub fn load_contents(
   missing_positions = layout.missing_from(filled)
   given = reviews.load_approvals(edit tx, project_id)
   made = reviews.load_comments(edit tx, project_id)
+  lineages = reviews.load_lineages(edit tx, project_id, made)
   based_on = recipe?.based_on
   Contents {
     based_on,
@@ -108,9 +109,11 @@ pub fn load_contents(
     approvals: approvals.standing(given, car),
     unchecked_parts: approvals.unchecked_parts(given, car).sorted(),
     unchecked_joins: approvals.unchecked_joins(given, layout, car),
-    open_comments: made.filter(each => each.is_open_in(car)).map(each => comment_view(each, car)),
+    open_comments: made
+      .filter(each => each.is_open_in(car, lineages))
+      .map(each => comment_view(each, car)),
     dropped_approvals: losses.of_approvals(given, car, sources),
-    dropped_comments: losses.of_comments(made, car, sources),
+    dropped_comments: losses.of_comments(made, car, sources, lineages),
   }
 }
 
