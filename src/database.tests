@@ -503,6 +503,30 @@ test "whatever an account adds, it stops at half of that quota, and only there" 
   })
 }
 
+// A transaction that's run again takes another id. So if there's a gap, one of these lost to
+// another, and could have kept losing until it failed.
+test "no write has to be run again because of another, in its own project or any other" {
+  set_time_limit(2m)
+  writes = [each(Write.all), each(Write.all)]
+  with_server(() => {
+    team = open_studio(studio.buggy)
+    _ = team.dee.post("/projects", studio.buggy)
+    for project in [1, 2] { _ = Write.submit.send(team.ann, project, 0) }
+    for at in 0..6 { _ = Write.comment.send(team.eve, at % 2 + 1, 0) }
+
+    clients = writes.map(write => studio.hire("busy", write.role))
+    replies = tasks.map_index(6, at => writes[at % 2].send(clients[at % 2], at % 2 + 1, at / 2))
+    expect replies.all(reply => reply.status() < 300)
+    expect test_db.rows("""
+      select sum(last_value) - (select count(*) from proposal) - (select count(*) from approval)
+        - (select count(*) from comment)
+      from pg_sequences
+      where sequencename in ('proposal_id_seq', 'approval_id_seq', 'comment_id_seq')
+      """)
+      == [["0"]]
+  })
+}
+
 test "every quota is among those writes, including any that's added later" {
   with_server(() => {
     quotas = test_db.rows("select name from st_step where name like '%_fit_quota'")

@@ -58,6 +58,6 @@ fn expect_all_saved(team: Team, repaints: Int) {
 
 test "large repaints are saved while a designer submits to another project, and don't hold him up" {
   set_time_limit(2m)
-  repaints = each(1, 8)
+  repaints = each(1, 8, 40)  // The last is more than the server has connections.
   with_large_car(team => expect_all_saved(team, repaints))
 }
