@@ -6,6 +6,7 @@ import json { Json }
 import keys
 import sql { Row }
 import server/auth
+import server/db { Tx }
 import server/http { SignedIn, Staff }
 import server/row_ids
 import server/tables
@@ -129,6 +130,13 @@ pub Projects is row_ids.Table {
 
 pub fn projects() -> sql.Rows<Projects> { Projects.rows().read_only() }
 pub fn projects_for(_: Director) -> sql.Writable<Projects, sql.Everyone> { Projects.rows() }
+
+// A project's writes take turns. This waits for one, and keeps it until the commit, so later
+// statements see all that was saved before. Saved proposals never change, so read those first, and
+// keep the turn short.
+pub fn wait_for_turn(edit tx: Tx, project_id: Int) {
+  _ = tx.one<Int>("select id from {Projects.rows()} where id = {project_id} for no key update")
+}
 
 pub type Proposals {}
 Proposals is tables.Shared { name = "proposal" }

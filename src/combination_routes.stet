@@ -58,7 +58,11 @@ fn add_combination(
 ) -> Saved {
   plan = make_plan(edit tx, project_id, new)
   refuse_nul(new.title, plan.recipe)
-  proposals.save(edit tx, director.author(), project_id, new.title, plan.drafts, plan.recipe)
+
+  // Two can't both be the first to make a repaint.
+  access.wait_for_turn(edit tx, project_id)
+  drafts = with_repeats(edit tx, project_id, plan.drafts)
+  proposals.save(edit tx, director.author(), project_id, new.title, drafts, plan.recipe)
 }
 
 data Preview is Json { project_id: Int, title: Text?, contents: format.Flat<Contents> }
@@ -66,7 +70,7 @@ data Preview is Json { project_id: Int, title: Text?, contents: format.Flat<Cont
 fn preview(_: SignedIn<Text>, edit tx: Tx, project_id: Int, new: NewCombination<Name?>) -> Preview {
   Plan { layout, sources, recipe, drafts } = make_plan(edit tx, project_id, new)
   refuse_nul(new.title, recipe)
-  car = parts.previewed(drafts)
+  car = parts.previewed(with_repeats(edit tx, project_id, drafts))
   contents = reports.load_contents(edit tx, project_id, layout, car, sources, recipe)
   Preview { project_id, title: new.title, contents: format.Flat(contents) }
 }
@@ -99,7 +103,7 @@ fn make_plan<Title>(edit tx: Tx, project_id: Int, new: NewCombination<Title>) ->
   }
 
   lent = proposals.load_lent_finishes(edit tx, project_id, choices)
-  var drafts = combinations.combine(pieces, choices, lent) catch failure {
+  drafts = combinations.combine(pieces, choices, lent) catch failure {
     refusal = match failure {
       Refusal(plain) => plain
       LenderClash(clash) =>
@@ -109,15 +113,19 @@ fn make_plan<Title>(edit tx: Tx, project_id: Int, new: NewCombination<Title>) ->
     fail refusal.error()
   }
 
-  // Only the revision is repeated, so a part keeps the history and credit that it was picked with.
-  // Transactions are serializable, so two can't both be the first to make a repaint.
+  Plan { layout, sources, recipe: Recipe { based_on: new.based_on, choices }, drafts }
+}
+
+// Only a repaint's revision is repeated, so a part keeps the history and credit that it was picked
+// with.
+fn with_repeats(edit tx: Tx, project_id: Int, take drafts: List<Draft>) -> List<Draft> {
   for edit draft in drafts {
     if draft.revision is none {
       draft.revision = proposals.find_repaint(edit tx, project_id, draft)
     }
   }
 
-  Plan { layout, sources, recipe: Recipe { based_on: new.based_on, choices }, drafts }
+  drafts
 }
 
 // Postgres can't store a NUL. This is the reply that saving one gets, which a preview has to match.

@@ -58,6 +58,9 @@ fn add_comment(
 // since another car may have reached them by a way on which it is.
 fn resolve_comment(caller: SignedIn<Text>, edit tx: Tx, id: Int, comment_id: Int) {
   Proposal { heading, car, .. } = proposals.load(edit tx, id)
+
+  // Two can't both resolve it for these revisions.
+  access.wait_for_turn(edit tx, heading.project_id)
   comment = error.found(reviews.find_comment(edit tx, comment_id))
   lineages = reviews.load_lineages(edit tx, heading.project_id, [comment])
   if not comment.applies_to(car, lineages) { fail error.not_found() }
@@ -70,7 +73,6 @@ fn resolve_comment(caller: SignedIn<Text>, edit tx: Tx, id: Int, comment_id: Int
   tx.execute("""
     insert into {access.resolutions_for(closer)} (comment_id, proposal_id, resolved_by, about)
     values ({comment_id}, {id}, {closer.id}, {json.AsText(about)})
-    on conflict do nothing
     """)
 
   shares.check(edit tx, :resolutions, heading.project_id, closer.id)

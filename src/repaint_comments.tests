@@ -2,6 +2,7 @@
 import json
 import keys
 import sql
+import tasks
 import server/scenarios { Reply, TestClient }
 import server/test_db
 import ./database
@@ -161,5 +162,14 @@ test "a resolution counts for a car's revisions even if the comment isn't open t
     expect open_in(team, g) == [] and open_in(team, a) == [1]
     for id in [h, g, r] { expect resolve(team.dee, id, 1).status() == 204 }
     expect test_db.rows("select count(*) from resolution") == [["2"]]
+  })
+}
+
+test "resolutions that are sent at once, on cars with the same revisions, are kept once" {
+  with_rivals((team, _) => {
+    _ = comment_on(team.eve, a, ["roof"])
+    cars = List.filled_by(4, _ => paint(team, a, green))
+    expect tasks.map_index(4, at => resolve(team.eve, cars[at], 1).status()) == [204, 204, 204, 204]
+    expect test_db.rows("select count(*) from resolution") == [["1"]]
   })
 }

@@ -13,8 +13,9 @@ pub table Kind | share: Int | in_words: Literal {
 }
 
 // Call this after adding a row. If that took the account past its share, it fails, which undoes the
-// change. Transactions are serializable, so two can't both take the last place.
+// change. It counts in the project's turn, so two can't both take the last place.
 pub fn check(edit tx: Tx, kind: Kind, project_id: Int, account_id: Int) {
+  access.wait_for_turn(edit tx, project_id)
   added = match kind {
     :proposals => tx.one<Int>("""
       select count(*) from {access.proposals()}
