@@ -19,6 +19,7 @@
 13. A part's finish is replaced only where I asked, and by the very finish that I named.
 14. Making the same repaint again never asks an engineer to approve it again.
 15. A repeated repaint never hides a comment that's open on that part in the combination that first made it.
+16. Other people's work in another project never makes my combination fail.
 
 ## Other rules that a user would notice
 - A project or a proposal never changes and is never deleted. To revise a proposal, send all of it again with `based_on`. Any designer may build on any proposal of the project.
@@ -58,3 +59,4 @@
 - A name, title, material, texture, `model` or comment that has only spaces and invisible characters gets 400, which names the field. Those are the same characters as for a finish's name. NUL isn't one of them, and text that's to be saved gets 400 if it has one. Blank text that's already saved is still shown, and its part can be picked, but a designer's new version has to fill it in. A choice's name may be invisible only if that proposal has such a finish.
 - A project holds up to 1,000 proposals, 10,000 approvals (counting withdrawn ones), 5,000 comments and 20,000 resolutions. Past that, a write gets 409.
 - An account's share of a project is 500 proposals (counting combinations), 5,000 approvals (counting withdrawn ones), 2,500 comments and 10,000 resolutions (those that it made, of anyone's comments). Past that, its write gets 409 `share_reached`, even if the project is full too. An account that's over its share keeps what it saved, and can still withdraw its approvals.
+- A project's writes take turns. Each copy of the server works on up to four of a project's submissions at once, and as many of its combinations and of its previews. The rest wait, and get 503 if their 30 s run out.

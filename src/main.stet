@@ -17,6 +17,7 @@ import ./comment_routes
 import ./database
 import ./project_routes
 import ./proposal_routes
+import ./queues
 import ./refusals
 
 fn add_routes(edit router: http.Router<Text>) {
@@ -61,6 +62,7 @@ pub fn main() {
         request => access.sign_in(request, admin_token),
         refusals.respond,
         add_routes,
+        order: queues.ByProject {},
       )
     }
   })
