@@ -1,6 +1,6 @@
 #!/usr/bin/env python3
-"""Fills a project with repaints of the largest car that differ only in one finish, which is the most
-that the search for an earlier repaint can have to compare. Then makes one more, and repeats it.
+"""Fills a project with repaints of the largest car that differ only in one finish, and indexes
+them as the migration does. Then makes one more, and repeats it.
 
 It needs psql, and what a script in test/ gets: PROGRAM, PORT, URL and DATABASE_URL.
 """
@@ -28,6 +28,7 @@ select id, name, case when color = '#001009' then '#a' || lpad(id::text, 5, '0')
 from proposal join finish on proposal_id = 4 where id > 4;
 insert into surface
 select id, position, name, material, finish_name from proposal join surface on proposal_id = 4 where id > 4 order by id;
+select count(index_repaints(id)) from proposal where id > 4;
 """
 
 
@@ -55,7 +56,7 @@ def main(director, designer, _engineer):
     assert repaint(2, "combinations/preview", 200) == oldest
     assert not any("revision" in part for part in repaint(3, "combinations/preview", 200))
 
-    # Postgres may plan the search differently once it has counted the rows.
+    # Postgres may plan its statements differently once it has counted the rows.
     subprocess.run(["psql", "-q", os.environ["DATABASE_URL"], "-c", "analyze proposal, part, revision, finish, surface"], check=True)
     assert repaint(3) == repaint(3) != oldest
 

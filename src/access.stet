@@ -168,6 +168,12 @@ Surfaces is tables.Shared { name = "surface" }
 pub fn surfaces() -> sql.Rows<Surfaces> { Surfaces.rows().read_only() }
 pub fn surfaces_for(_: Author) -> sql.Writable<Surfaces, sql.Everyone> { Surfaces.rows() }
 
+// The database keeps this index itself.
+pub type Repaints {}
+Repaints is tables.Shared { name = "repaint" }
+
+pub fn repaints() -> sql.Rows<Repaints> { Repaints.rows().read_only() }
+
 pub type Approvals {}
 
 Approvals is tables.Shared {

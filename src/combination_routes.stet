@@ -61,7 +61,7 @@ fn add_combination(
 
   // Two can't both be the first to make a repaint.
   access.wait_for_turn(edit tx, project_id)
-  drafts = with_repeats(edit tx, project_id, plan.drafts)
+  drafts = with_repeats(edit tx, plan.drafts)
   proposals.save(edit tx, director.author(), project_id, new.title, drafts, plan.recipe)
 }
 
@@ -70,7 +70,7 @@ data Preview is Json { project_id: Int, title: Text?, contents: format.Flat<Cont
 fn preview(_: SignedIn<Text>, edit tx: Tx, project_id: Int, new: NewCombination<Name?>) -> Preview {
   Plan { layout, sources, recipe, drafts } = make_plan(edit tx, project_id, new)
   refuse_nul(new.title, recipe)
-  car = parts.previewed(with_repeats(edit tx, project_id, drafts))
+  car = parts.previewed(with_repeats(edit tx, drafts))
   contents = reports.load_contents(edit tx, project_id, layout, car, sources, recipe)
   Preview { project_id, title: new.title, contents: format.Flat(contents) }
 }
@@ -118,11 +118,9 @@ fn make_plan<Title>(edit tx: Tx, project_id: Int, new: NewCombination<Title>) ->
 
 // Only a repaint's revision is repeated, so a part keeps the history and credit that it was picked
 // with.
-fn with_repeats(edit tx: Tx, project_id: Int, take drafts: List<Draft>) -> List<Draft> {
+fn with_repeats(edit tx: Tx, take drafts: List<Draft>) -> List<Draft> {
   for edit draft in drafts {
-    if draft.revision is none {
-      draft.revision = proposals.find_repaint(edit tx, project_id, draft)
-    }
+    if draft.revision is none { draft.revision = proposals.find_repaint(edit tx, draft) }
   }
 
   drafts

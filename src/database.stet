@@ -300,5 +300,46 @@ pub Migrations is db.Schema {
       "add_own_history",
       "alter table part add column own_earlier bigint[], add column own_designers bigint[]",
     ),
+
+    // An index of the revision that each repaint first got. Its key is a hash of the part's first
+    // revision and of all that the repaint left it with, apart from the names of its finishes. Each
+    // combination adds to it as it commits, whichever build saved it. Until Postgres has counted the
+    // rows, it would spend 20 times as long compiling that statement as running it.
+    db.step(
+      "create_repaint",
+      """
+        create table repaint (key bytea primary key, revision_id bigint not null references revision);
+        create function index_repaints(combination bigint)
+        returns void language sql set search_path from current set jit = off as $$
+          insert into repaint
+          select sha256(convert_to(jsonb_build_array(earlier[1], name, model, (
+            select jsonb_object_agg(surface.name, (
+              select array[material, color, texture] from finish
+              where finish.proposal_id = combination and finish.name = finish_name))
+            from surface where surface.proposal_id = combination and surface.position = part.position
+          ))::text, 'UTF8')), revision_id
+          from part join revision on revision.id = revision_id
+          where proposal_id = combination and revision_id <> (
+            select source.revision_id from part source
+            where source.proposal_id = part.source_id and source.position = part.position)
+          on conflict do nothing
+        $$;
+        create function index_new_repaints()
+        returns trigger language plpgsql set search_path from current as $$
+          begin perform index_repaints(new.id); return null; end
+        $$;
+        create constraint trigger index_new_repaints after insert on proposal initially deferred
+          for each row when (new.finish_choices is not null) execute function index_new_repaints()
+        """,
+    ),
+
+    // An older build may have given one repaint several revisions, and the oldest's has to win.
+    db.step(
+      "index_saved_repaints",
+      """
+        select index_repaints(id)
+        from (select id from proposal where finish_choices is not null order by id) oldest_first
+        """,
+    ),
   ]
 }

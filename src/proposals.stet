@@ -77,42 +77,19 @@ pub fn load_lent_finishes(edit tx: Tx, project_id: Int, choices: [Choice]) -> Li
 
 // Returns the revision that the oldest combination got when it recolored this draft's part to the
 // same result, if one did. Two parts are the same if they lead back to the same first revision.
-pub fn find_repaint(edit tx: Tx, project_id: Int, draft: Draft) -> Int? {
+pub fn find_repaint(edit tx: Tx, draft: Draft) -> Int? {
   require not draft.earlier.is_empty()
 
-  // A project can have a million surfaces to compare, as in slow/many_repaints.py. So each inner
-  // `limit` is there to have Postgres go by the tables' keys, and stop at the first difference.
+  // This has to be the key that `index_repaints` makes, in src/database.stet.
   Design { name, model, surfaces } = draft.design
+  looks = Map.of(surfaces, each => {
+    (each.name, (each.material, each.finish.color, each.finish.texture))
+  })
+
+  described = json.encode((draft.earlier[0], name, model, looks))
   tx.one<Int>("""
-    select repaint.revision_id
-    from {access.proposals()}, lateral (
-      select part.revision_id, coalesce(
-        (select false from {access.surfaces()}
-          where surface.proposal_id = part.proposal_id and surface.position = part.position
-            and (
-              select array[surface.name, surface.material, color, texture] from {access.finishes()}
-              where finish.proposal_id = surface.proposal_id and finish.name = surface.finish_name
-            ) not in (
-              select array[name, material, color, texture] from unnest(
-                {surfaces.map(each => each.name)}::text[],
-                {surfaces.map(each => each.material)}::text[],
-                {surfaces.map(each => each.finish.color)}::text[],
-                {surfaces.map(each => each.finish.texture)}::text[]
-              ) wanted (name, material, color, texture))
-          limit 1),
-        (select count(*) = {surfaces.size} from {access.surfaces()}
-          where surface.proposal_id = part.proposal_id and surface.position = part.position)
-      ) as matches
-      from {access.parts()}
-        join {access.revisions()} on revision.id = part.revision_id
-        join {access.parts()} source
-          on source.proposal_id = part.source_id and source.position = part.position
-      where part.proposal_id = proposal.id and part.position = {draft.position}
-        and part.revision_id <> source.revision_id and revision.earlier[1] = {draft.earlier[0]}
-        and revision.name = {name} and revision.model = {model}
-      limit 1) repaint
-    where project_id = {project_id} and finish_choices is not null and repaint.matches
-    order by proposal.id limit 1
+    select revision_id from {access.repaints()}
+    where key = sha256(convert_to({described}::text::jsonb::text, 'UTF8'))
     """)
 }
 

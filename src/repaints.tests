@@ -257,6 +257,20 @@ test "a designer's version in the same green has new revisions" {
   })
 }
 
+test "a repaint is found again whatever its text has, and however its surfaces were listed" {
+  with_green_car(team => {
+    odd: [Str] = ["NULL", "\"\\, \{}", "Zoë \u{1f697}\u{1}"]
+    surfaces = odd.map(text => studio.surface(text, text, "Body"))
+    roofs = [surfaces, surfaces.reversed()].map(listed => {
+      roof = studio.part_with("roof", odd[1], listed)
+      body = car_in(navy, all, based_on: a).replace(part("roof", "roof-1", "Body"), roof)
+      repaint(team.dee, submit(team.ann, body), c).int_at("parts.1.revision")
+    })
+
+    expect roofs == [13, 13]
+  })
+}
+
 // ## What an older build saved
 
 // Proposal 1 is A and 2 is C. A proposal's rows have to be added in one transaction, as `do` is.
