@@ -303,8 +303,8 @@ pub Migrations is db.Schema {
 
     // An index of the revision that each repaint first got. Its key is a hash of the part's first
     // revision and of all that the repaint left it with, apart from the names of its finishes. Each
-    // combination adds to it as it commits, whichever build saved it. Until Postgres has counted the
-    // rows, it would spend 20 times as long compiling that statement as running it.
+    // combination adds to it as it commits, whichever build saved it. Until Postgres has counted
+    // the rows, it would spend 20 times as long compiling that statement as running it.
     db.step(
       "create_repaint",
       """

@@ -11,10 +11,10 @@ pub fn is_blank(text: Str) -> Bool { text.chars.all(char => is_space(char) or is
 // U+2800 is a Braille cell with no dots.
 pub fn is_space(char: Char) -> Bool { char.is_space() or char == '\u{2800}' }
 
-// NUL doesn't count, so that it stays in a name and is refused.
+// That includes control characters, but not NUL, so that it stays in a name and is refused.
 pub fn is_invisible(char: Char) -> Bool {
   unicode.is_default_ignorable(char)
-    or (unicode.category(char) == :control and not char.is_space() and char != '\0')
+    or (char is '\u{1}'..='\u{1f}' | '\u{7f}'..='\u{9f}' and not char.is_space())
 }
 
 // A place on the car, such as "front" or "rear-seats". It has only one spelling.

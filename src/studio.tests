@@ -178,6 +178,6 @@ pub fn leaves_a_gap(char: Char) -> Bool { char.is_space() or char == '\u{2800}' 
 
 // What a reader wouldn't see at all. NUL is left out, since it's refused.
 pub fn shows_nothing(char: Char) -> Bool {
-  is_control = 0x01 <= Int(char) <= 0x1f or 0x7f <= Int(char) <= 0x9f
+  is_control = unicode.category(char) == :control and char != '\0'
   unicode.is_default_ignorable(char) or (is_control and not leaves_a_gap(char))
 }
