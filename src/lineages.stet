@@ -29,6 +29,8 @@ pub fn Lineage.add(edit self, revision: Int, source: Int?) -> Int {
 
 // There's a way from the revision `seen` to this step, which has none of `avoided` on it.
 spec fn Lineage.reaches_step(self, at: Int, seen: Int, avoided: Set<Int>) -> Bool {
+  decreases max(at, 0)
+
   step = @steps.get(at) else return false
   not avoided.has(step.revision)
     and (step.revision == seen
@@ -79,4 +81,83 @@ fn Lineage.reached_steps(self, seen: Int, avoided: Set<Int>) -> List<Bool> {
   }
 
   reached
+}
+
+// ## Lemmas
+
+pub proof fn Lineage.avoiding_less_keeps_a_way(
+  self,
+  part: Part,
+  seen: Int,
+  more: Set<Int>,
+  less: Set<Int>,
+) {
+  require more.has_all(less)
+  claim if @reaches(part, seen, more) { @reaches(part, seen, less) }
+
+  @keeps_way_to_end(part.earlier + [part.revision], seen, more, less)
+}
+
+proof fn Lineage.keeps_way_to_end(self, line: [Int], seen: Int, more: Set<Int>, less: Set<Int>) {
+  require more.has_all(less)
+  claim if @reaches_end(line, seen, more) { @reaches_end(line, seen, less) }
+
+  revision = line.last() else return
+  @keeps_way_to_end(line[..line.size - 1], seen, more, less)
+  if @firsts.get(revision) is some(first) { @keeps_way_to_step(first, seen, more, less) }
+}
+
+proof fn Lineage.keeps_way_to_step(self, at: Int, seen: Int, more: Set<Int>, less: Set<Int>) {
+  require more.has_all(less)
+  claim if @reaches_step(at, seen, more) { @reaches_step(at, seen, less) }
+  decreases max(at, 0)
+
+  step = @steps.get(at) else return
+  if step.source is some(source) and 0 <= source < at {
+    @keeps_way_to_step(source, seen, more, less)
+  }
+
+  if 0 <= step.first < at { @keeps_way_to_step(step.first, seen, more, less) }
+}
+
+// The part is the first that had its revision: that step's sources have just its earlier ones.
+pub spec fn Lineage.is_first(self, part: Part) -> Bool {
+  @firsts.get(part.revision) is some(first) and @has_line(first, part.earlier + [part.revision])
+}
+
+spec fn Lineage.has_line(self, at: Int, line: [Int]) -> Bool {
+  decreases max(at, 0)
+
+  step = @steps.get(at) else return false
+  line.last() == step.revision
+    and (line.size == 1
+      or (step.source is some(source)
+        and 0 <= source < at
+        and (@has_line(source, line) or @has_line(source, line[..line.size - 1]))))
+}
+
+pub proof fn Lineage.a_repeat_has_the_ways_of_the_first(
+  self,
+  first: Part,
+  repeat: Part,
+  seen: Int,
+  avoided: Set<Int>,
+) {
+  require @is_first(first), repeat.revision == first.revision
+  claim if @reaches(first, seen, avoided) { @reaches(repeat, seen, avoided) }
+
+  @step_has_ways_of_line(@firsts[first.revision], first.earlier + [first.revision], seen, avoided)
+}
+
+proof fn Lineage.step_has_ways_of_line(self, at: Int, line: [Int], seen: Int, avoided: Set<Int>) {
+  claim if @has_line(at, line) and @reaches_end(line, seen, avoided) {
+    @reaches_step(at, seen, avoided)
+  }
+
+  decreases max(at, 0)
+
+  if line.size > 0 and @steps.get(at)?.source is some(source) and 0 <= source < at {
+    @step_has_ways_of_line(source, line, seen, avoided)
+    @step_has_ways_of_line(source, line[..line.size - 1], seen, avoided)
+  }
 }

@@ -100,8 +100,8 @@ pub fn of_comments(
     every pin in comment.about {
       if comment.resolutions.is_empty()
           and source_of(pin.position, car, sources) is some(source)
-          and comment.is_open_in(source, lineages) {
-        comment.is_open_in(car, lineages) or any loss in result { loss.id == comment.id }
+          and comments.is_open(comment, source, lineages) {
+        comments.is_open(comment, car, lineages) or any loss in result { loss.id == comment.id }
       }
     }
   }
@@ -112,7 +112,21 @@ pub fn of_comments(
   })
 
   prove lost == expected
-  lost.map(comment => loss_of(comment, car, lineages))
+  prove every comment in all {
+    if comment.resolutions.is_empty()
+        and comments.has_reached(car, lineages, comment.about, Set()) {
+      comments.is_open(comment, car, lineages)
+    }
+  }
+
+  listed = lost.map(comment => loss_of(comment, car, lineages))
+  prove every comment in all {
+    if is_comment_lost(comment, car, sources, lineages) {
+      any loss in listed { loss.id == comment.id }
+    }
+  }
+
+  listed
 }
 
 fn loss_of(comment: Comment, car: Car, lineages: Lineages) -> Loss {
