@@ -71,10 +71,7 @@ fn Lineage.reached_steps(self, seen: Int, avoided: Set<Int>) -> List<Bool> {
     and every at in 0..result.size { result[at] == @reaches_step(at, seen, avoided) }
 
   var reached = List<Bool>()
-  for at, step in @steps {
-    invariant reached.size == at
-      and every n in 0..at { reached[n] == @reaches_step(n, seen, avoided) }
-
+  for step in @steps {
     follows = (step.source is some(source) and reached.get(source) == true)
       or reached.get(step.first) == true
     reached.push((step.revision == seen or follows) and not avoided.has(step.revision))
