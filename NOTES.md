@@ -1,14 +1,15 @@
 # Notes
 
-## Open question
+## Open questions
 - Is it the same repaint if the part was another color before it? "That same part" is taken in the sense below, which covers all of its revisions. So a green roof that's painted red and then green again has its green revision and approvals back, and so does a designer's red version of it that's painted green. But it keeps the credit of the roof that was picked, and has that roof's comments as well as the first green one's (5, 6, 15), so two cars with one revision can differ in those. If only a repaint of the very same revision was meant, those two should be new revisions.
+- Should a comment be resolvable on a car that it never reached? The first combination to make a repaint doesn't follow later ones, so a comment that only a later one has gets 404 there, though their revisions are the same. It can be resolved on the later one.
 
 ## Rules that must always hold
 1. A combined car has exactly one part in each required position, and it's the part that I picked, by hand or by starting from a base.
 2. A join is shown as approved only if an engineer approved these very two revisions together. Every other join is listed as unchecked.
 3. My approval never stands for something that I didn't see, and once it's withdrawn it stands nowhere.
 4. Two different finishes never get into a new proposal under names that differ only in case, spacing between or around words, or invisible characters. No finish is renamed or replaced unless the director said so.
-5. My open comment stays with its part or join, wherever that goes, until it's resolved for that revision or an earlier one.
+5. My open comment stays with its part or join, wherever that goes, until it's resolved for that revision, or for an earlier one on each way to it.
 6. Whoever designed a part is credited wherever it's used, and nobody else is.
 7. Making a new proposal never changes the ones that it draws on.
 8. A revision has the same materials and finishes in every proposal that has it, whatever they're called there.

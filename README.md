@@ -9,6 +9,8 @@ Postgres 14 or later has to be installed. This builds the server, and runs it on
 
 It listens on `HOST` and `PORT` (127.0.0.1:8080). To use a database of your own, set `DATABASE_URL`, and list the server's public names in `HOSTS`.
 
+Any number of copies can share a database. But stop those of an older build before you start a new one, since they may not take turns with it, and could then give one repaint two revisions or pass a share. The first start on an older database indexes its repaints, which takes about 10 s for a project that's full of the largest.
+
 ## An example
 Run this in a shell that has the same `ADMIN_TOKEN`, on an empty database.
 
@@ -75,7 +77,7 @@ A proposal is shown with its `parts`, `finishes`, `credits`, `missing_positions`
 
 A preview has no `id`, `author_id` or `created_at`, and a part that would become a new revision has no `revision`, though one that repeats a repaint does. It counts toward no quota.
 
-A request that's malformed, or has blank text, gets 400. One that breaks the studio's rules gets 422, or 409 for a clash of finishes, with a `code` and `details` (src/refusals.stet lists the codes).
+A request that's malformed, or has blank text, gets 400. One that breaks the studio's rules gets 422, or 409 for a clash of finishes, with a `code` and `details` (src/refusals.stet lists the codes). An `unused_finish` has the proposal that lacks the finish as `details.proposal_id`.
 
 Finishes' names are one name if they differ only in case, in invisible characters, or in the kind or number of spaces around their words. That includes Turkish case, so "KIRMIZI" and "Kırmızı" are both "kirmizi". Hyphens, and different letters that resemble each other, still make different names. So "Deep Blue" doesn't clash with "Deep-Blue", with "DeepBlue" or with a spelling that has a Cyrillic "е".
 
@@ -102,13 +104,15 @@ Finishes:
 Approvals and comments:
 - An approval or a comment can be about one of the proposal's parts, or two that are neighbors, and nothing else. It's tied to just those parts' revisions, and an approval also to those in `depends_on` (3, 5).
 - An approval stands exactly when it isn't withdrawn and the proposal has every revision that it's tied to. A part, or a join that has both of its parts, is listed as unchecked exactly when no standing approval is about that very revision, or those two (2, 3).
-- A comment is open in a proposal that has its revisions or later ones, until it's resolved. A resolution counts for the revisions that it was made on, and later ones. It stops counting if a repaint takes a part back to the revision that the comment is about, unless it was made on that revision (5).
+- A comment is open in a proposal exactly when some way leads from its revision to the proposal's part, and no resolution was made on that way. A way goes through the parts that were picked, and at a repeated repaint it may go through the first instead. It starts from the last time that the part had the comment's revision. Each side of a join takes a way of its own, and a resolution only counts if it's on both (5).
+- A repeated repaint has every comment that's open on that part in the combination that first made it, and likewise on a join whose two sides both have that combination's revisions and ways (15). That takes the first part's history as given. Loading it is only tested.
 - An approval is listed as dropped exactly when it stands in a proposal that supplied a position that it's about, and doesn't stand here. A comment is listed exactly when it's open in such a proposal, and one of its parts didn't come along. `changed` has exactly the positions that are the cause. So a part that's left out, or swapped for a rival's, doesn't have its own approvals and comments listed.
 - The check for withdrawing an approval or resolving a comment passes exactly its author and the directors.
 
 The proofs stop at those functions:
 - They don't cover what a route passes to one or does with its answer, or any SQL, and they don't rule out a panic.
-- They don't cover which revision a recolored part gets. A search in SQL decides that afterwards, and the saved part takes its name, `model` and approvals from the revision that's found. So it's only tested that a repeated repaint gets its approvals back (14), and that a recolored part never gets those of a different design (2, 3). The database checks some of that, as below.
+- They don't cover which revision a recolored part gets. An index in the database decides that afterwards, and the saved part takes its name, `model` and approvals from the revision that's found. So it's only tested that a repeated repaint gets its approvals back (14), and that a recolored part never gets those of a different design (2, 3). The database checks some of that, as below.
+- They don't say how long it takes to decide whether a comment on a join is open. It's a search, which is quick in every history that was tried, including one with 2^200 ways to each side. But someone could contrive hundreds of repaints and resolutions that make one car too slow to show. Resolving the comment on that car ends that.
 - They take it as given which spellings are one finish's name.
 - They follow a part only through `based_on` and picks. A copy that's sent afresh, or a part that's taken out and put back in a later version, has none of its comments or credit.
 
@@ -122,6 +126,6 @@ Whichever program writes to it, the database refuses:
 - A stored token for the first admin.
 
 ### Only tested
-The rest is only tested: reading requests, including the spelling of finishes' names and what counts as blank; checking a new project's layout; each account's share of the quotas (9), which the server counts in the write's own transaction; saving and loading; finding an earlier repaint, and giving the part its revision and nothing else (14); putting replies together, including whether a designer's proposal is complete; that a preview shows what saving would, and changes nothing (11); tokens; and which role may use each route.
+The rest is only tested: reading requests, including the spelling of finishes' names and what counts as blank; checking a new project's layout; each account's share of the quotas (9), which the server counts in the project's turn; that work in one project doesn't fail or hold up another's (16); saving and loading; which resolutions are recorded; a refusal's message and details; finding an earlier repaint, and giving the part its revision and nothing else (14); putting replies together, including whether a designer's proposal is complete; that a preview shows what saving would, and changes nothing (11); tokens; and which role may use each route.
 
-The tests run the real server against a plain model of the spec. Its generated reviews have optional parts, incomplete proposals, parts with one or two finishes, names in several spellings, bases, and up to four finish choices that may meet each other or borrow from any proposal. Others keep repainting the same parts, among approvals and comments. Each of its combinations is previewed first, and the two replies are compared byte for byte, apart from what a preview leaves out. Each Unicode character is tried in a finish's name, and in capitals and small letters, including Turkish ones. Other tests have callers at the same time, crashes and lost replies during a combination, and a search for any request that gets a 500. test/largest.py runs the largest car. slow/full_project.py runs a project at its quotas, and takes about three minutes. slow/many_repaints.py runs the longest search for an earlier repaint, and takes about one. To run either, copy it into test/.
+The tests run the real server against a plain model of the spec. Its generated reviews have optional parts, incomplete proposals, parts with one or two finishes, names in several spellings, bases, and up to four finish choices that may meet each other or borrow from any proposal. Others keep repainting and reshaping the same parts, among approvals, comments and resolutions. Each of its combinations is previewed first, and the two replies are compared byte for byte, apart from what a preview leaves out. Each Unicode character is tried in a finish's name, and in capitals and small letters, including Turkish ones. Other tests have callers at the same time, in one project and in two, crashes and lost replies during a combination, and a search for any request that gets a 500. test/largest.py runs the largest car. slow/full_project.py runs a project at its quotas, and takes about three minutes. slow/many_repaints.py runs a project that's full of repaints, and takes about one. slow/crowded.py saves large combinations while another project is busy, and takes about two. To run any of those, copy it into test/.
