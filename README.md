@@ -105,7 +105,7 @@ Approvals and comments:
 - An approval or a comment can be about one of the proposal's parts, or two that are neighbors, and nothing else. It's tied to just those parts' revisions, and an approval also to those in `depends_on` (3, 5).
 - An approval stands exactly when it isn't withdrawn and the proposal has every revision that it's tied to. A part, or a join that has both of its parts, is listed as unchecked exactly when no standing approval is about that very revision, or those two (2, 3).
 - A comment is open in a proposal exactly when some way leads from its revision to the proposal's part, and no resolution was made on that way. A way goes through the parts that were picked, and at a repeated repaint it may go through the first instead. It starts from the last time that the part had the comment's revision. Each side of a join takes a way of its own, and a resolution only counts if it's on both (5).
-- A repeated repaint has every comment that's open on that part in the combination that first made it, and likewise on a join whose two sides both have that combination's revisions and ways (15). That takes the first part's history as given. Loading it is only tested.
+- A repeated repaint has every comment that's open on that part in the combination that first made it, or on a join whose sides both repeat it (15). That takes the first part's history as given. Loading it is only tested.
 - An approval is listed as dropped exactly when it stands in a proposal that supplied a position that it's about, and doesn't stand here. A comment is listed exactly when it's open in such a proposal, and one of its parts didn't come along. `changed` has exactly the positions that are the cause. So a part that's left out, or swapped for a rival's, doesn't have its own approvals and comments listed.
 - The check for withdrawing an approval or resolving a comment passes exactly its author and the directors.
 

@@ -70,7 +70,8 @@ pub fn Comment.is_open_in(self, car: Car, lineages: Lineages) -> Bool {
     avoiding_less_keeps_ways(@about, car, lineages, more, Set())
   }
 
-  var resolutions = copy @resolutions
+  // One for this car's own revisions ends the search at once, so it goes first.
+  var resolutions = @resolutions.sorted_by(each => not each.all(fixed => fixed.is_in(car)))
   @applies_to(car, lineages) and can_avoid(edit resolutions, Set(), @about, car, lineages)
 }
 
