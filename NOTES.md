@@ -1,9 +1,5 @@
 # Notes
 
-## Open questions
-- Is it the same repaint if the part was another color before it? "That same part" is taken in the sense below, which covers all of its revisions. So a green roof that's painted red and then green again has its green revision and approvals back, and so does a designer's red version of it that's painted green. But it keeps the credit of the roof that was picked, and has that roof's comments as well as the first green one's (5, 6, 15), so two cars with one revision can differ in those. If only a repaint of the very same revision was meant, those two should be new revisions.
-- Should a comment be resolvable on a car that it never reached? The first combination to make a repaint doesn't follow later ones, so a comment that only a later one has gets 404 there, though their revisions are the same. It can be resolved on the later one.
-
 ## Rules that must always hold
 1. A combined car has exactly one part in each required position, and it's the part that I picked, by hand or by starting from a base.
 2. A join is shown as approved only if an engineer approved these very two revisions together. Every other join is listed as unchecked.
@@ -25,7 +21,7 @@
 ## Other rules that a user would notice
 - A project or a proposal never changes and is never deleted. To revise a proposal, send all of it again with `based_on`. Any designer may build on any proposal of the project.
 - One server is one studio, and everyone with an account reads everything, including their rivals' proposals.
-- A part is the same part only when it was picked in a combination, or is in the same position of the proposal that a version is `based_on`. Rules 5, 6 and 14 hold in that sense. So a designer who sends a copy without `based_on`, or takes a part out and puts it back in a later version, gets its only credit and sheds its open comments, though it needs approving again.
+- A part is the same part only when it was picked in a combination, or is in the same position of the proposal that a version is `based_on`. That covers all of its revisions, so a green roof that's painted red and then green again has its green revision back. Rules 5, 6 and 14 hold in that sense. So a designer who sends a copy without `based_on`, or takes a part out and puts it back in a later version, gets its only credit and sheds its open comments, though it needs approving again.
 - In a new version, whatever is in a position is the next revision of the base's part there, however different it is, so it has that part's designers and open comments. Going back to an earlier design is a new revision too.
 - A part's `model` is a reference to geometry that's kept elsewhere, and the service can't see if that changes. So it should name a fixed version.
 - A designer's proposal may be incomplete, and still lend its parts. A combination has to be complete, and has an optional part only if that's picked.
@@ -43,7 +39,7 @@
 - Approvals and comments belong to revisions. One that's added later shows in every proposal that it applies to, or that dropped it, including older ones.
 - An open comment outlives a change to its part, and is marked as outdated.
 - If a repaint takes a part back to the revision that a comment was made on, a resolution for a revision in between no longer counts there. Likewise, a resolution for a revision that the part only had before the comment's doesn't count.
-- A resolution counts for the revisions of the proposal that it's made on, whether or not the comment is open there. Another for the same revisions adds nothing, and uses no quota. It gets 404 if that proposal's parts never had what the comment is about.
+- A resolution counts for the revisions of the proposal that it's made on, whether or not the comment is open there. Another for the same revisions adds nothing, and uses no quota. It gets 404 on a car that the comment never reached, even if a later car with the same revisions lists it.
 - A comment on a join is dropped if only one side comes along. It's listed as dropped only if it's open in a proposal that a part was picked from, and not if it's only open in the combination that first made a repaint.
 - A finish is a color and a texture, and textures are compared exactly. Finishes' names are kept in lower case, without invisible characters (Unicode's default ignorable ones, and control characters that aren't spaces), and with one plain space between words and none at their ends. U+2800 is a space. I, i, İ, ı and an i with a combining dot above are all kept as "i", also under another accent. So "Deep Blue" and "deep  blue " are one name. The limit of 100 characters applies to that form too, in which "ß" is "ss". A longer name that's already saved can be sent in a director's choice, but a designer's new version has to shorten it, which keeps the revision.
 - A name that an older build saved keeps its spelling, also in a combination that picks it, and a clash lists it that way. But it's compared as any other is, and a choice can name it as it's shown. If a proposal has one finish under two such spellings, a choice covers both, and a designer's new version lists the name once.
