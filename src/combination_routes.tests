@@ -7,6 +7,7 @@ import server/test_db
 import ./database
 import ./main
 import ./studio { Team, approve, arrow, comment_on, ids, open_studio, refusal, with_server }
+import ./studio { pick, rename, use_from }
 
 with scenarios, Keys, keys.KeyChecks = studio.test_keys()
 
@@ -22,17 +23,12 @@ fn with_rivals(color: Str) -> Team {
 }
 
 // Takes the front, the roof and the seats from these proposals.
-fn combine(client: TestClient, front: Int, roof: Int, seats: Int, choice: Str = "") -> Reply {
-  picks = [
-    Pick { position: "front", proposal_id: front },
-    Pick { position: "roof", proposal_id: roof },
-    Pick { position: "seats", proposal_id: seats },
-  ]
-  studio.combine(client, picks, if choice.is_empty() { List<Text>() } else { [Text(choice)] })
+fn combine(client: TestClient, front: Int, roof: Int, seats: Int, choices: [Choice] = []) -> Reply {
+  studio.combine(client, [pick("front", front), pick("roof", roof), pick("seats", seats)], choices)
 }
 
-const rename: Str = `{"proposal_id":2,"name":"MIDNIGHT","action":{"rename_to":"Ink"}}`
-const recolor: Str = `{"proposal_id":2,"name":"midnight","action":{"use_from":1}}`
+const to_ink = rename(2, "MIDNIGHT", "Ink")
+const to_navy = use_from(2, "midnight", 1)
 
 test "a director takes the front of one proposal, the roof of another and the seats of a third" {
   with_server(() => {
@@ -73,12 +69,11 @@ test "a finish's name is only kept if it can be sent back in a choice" {
     team = with_rivals("#000000")
     (longest, too_long) = ("ß".repeat(50), "ß".repeat(50) + "x")
     expect team.ann.post("/projects/1/proposals", arrow().replace("Tan", too_long)).status() == 400
-    expect combine(team.dee, 1, 2, 2, rename.replace("Ink", too_long)).status() == 400
+    expect combine(team.dee, 1, 2, 2, [rename(2, "MIDNIGHT", too_long)]).status() == 400
 
-    renamed = combine(team.dee, 1, 2, 2, rename.replace("Ink", longest))
+    renamed = combine(team.dee, 1, 2, 2, [rename(2, "MIDNIGHT", longest)])
     kept = renamed.text_at("parts.1.surfaces.0.finish")
-    back = rename.replace("2", "3").replace("MIDNIGHT", kept)
-    expect kept.size == 100 and combine(team.dee, 3, 3, 3, back).status() == 201
+    expect kept.size == 100 and combine(team.dee, 3, 3, 3, [rename(3, kept, "Ink")]).status() == 201
   })
 }
 
@@ -97,9 +92,9 @@ const with_long_names: Sql = """
 test "a clash under a longer name, which an older build saved, is settled by the name that's shown" {
   test_db.run(main.main, database.Migrations.steps[..5], inserts: [with_long_names], () => {
     dee = studio.hire("dee", "director")
-    picks = [Pick { position: "front", proposal_id: 1 }, Pick { position: "roof", proposal_id: 2 }]
+    picks = studio.front_and_roof(1, 2)
     shown = studio.combine(dee, picks).text_at("details.names.0")
-    choice = rename.replace("MIDNIGHT", shown)
+    choice = rename(2, shown, "Ink")
     expect shown.size == 200 and studio.combine(dee, picks, [choice]).status() == 201
   })
 }
@@ -113,7 +108,7 @@ test "whichever letter fills a saved name, a choice that repeats what's shown is
     if finishes.canonical_name(letter) == letter or unicode.trim(letter).is_empty() { continue }
     typed = letter.repeat(100)
     shown = unicode.nfc(unicode.name_key(typed))
-    expect json.decode<NewChoice>(recolor.replace(`"midnight"`, json.quote(shown))).choice().name
+    expect json.decode<NewChoice>(json.encode(use_from(2, shown, 1))).choice().name
       == finishes.canonical_name(typed)
   }
 }
@@ -126,13 +121,14 @@ test "a renamed finish keeps its part's approvals, and a replaced one ends them"
     _ = approve(team.eve, 2, ["front", "roof"])
     _ = comment_on(team.fay, 2, ["roof"])
 
-    renamed = combine(team.dee, 1, 2, 2, rename)
+    renamed = combine(team.dee, 1, 2, 2, [to_ink])
     expect renamed.json_at("finishes.0") == `{"name":"ink","color":"#000000","texture":"gloss"}`
-    expect renamed.json_at("finish_choices.0") == rename.lower_ascii()
+    expect renamed.json_at("finish_choices.0")
+      == `{"proposal_id":2,"name":"midnight","action":{"rename_to":"ink"}}`
     expect ids(renamed, "approvals") == [1, 2] and ids(renamed, "open_comments") == [1]
     expect renamed.json_at("unchecked_joins") == `[{"first":"front","second":"roof"}]`
 
-    recolored = combine(team.dee, 1, 2, 2, recolor)
+    recolored = combine(team.dee, 1, 2, 2, [to_navy])
     expect recolored.text_at("finishes.0.color") == "#000080"
       and recolored.int_at("finishes.size") == 2
     expect ids(recolored, "approvals").is_empty() and recolored.int_at("unchecked_joins.size") == 2
@@ -153,7 +149,7 @@ test "the reply says what the picked parts lost, and which change was the cause"
     _ = comment_on(team.fay, 2, ["roof", "seats"])
     _ = comment_on(team.fay, 2, ["front"])
 
-    made = combine(team.dee, 1, 2, 2, recolor)
+    made = combine(team.dee, 1, 2, 2, [to_navy])
     expect ids(made, "approvals") == [5] and ids(made, "dropped_approvals") == [2, 3, 4]
     expect [0, 1, 2].map(at => made.json_at("dropped_approvals.{at}.changed"))
       == [`["roof"]`, `["roof"]`, `["front"]`]
@@ -179,7 +175,7 @@ test "only a director combines, and only a whole car from the project's own prop
     _ = team.ann.post("/projects/2/proposals", arrow())
     for other in [team.ann, team.eve] { expect combine(other, 1, 2, 1).status() == 403 }
     expect refusal(combine(team.dee, 1, 2, 3)) == `422 unknown_proposal ["3"]`
-    expect refusal(studio.combine(team.dee, [Pick { position: "roof", proposal_id: 1 }]))
+    expect refusal(studio.combine(team.dee, [pick("roof", 1)]))
       == `422 missing_part ["front","seats"]`
   })
 }
@@ -207,10 +203,10 @@ test "a retry makes one whole proposal, whatever failed the first time" {
   set_time_limit(5m)
   with_server(() => {
     dee = with_rivals("#000000").dee.with_header("idempotency-key", "k")
-    _ = simulate(() => combine(dee, 1, 2, 2, recolor))
+    _ = simulate(() => combine(dee, 1, 2, 2, [to_navy]))
     expect scenarios.becomes_true(1m, () => dee.get("/projects").end is :status(200))
 
-    again = combine(dee, 1, 2, 2, recolor)
+    again = combine(dee, 1, 2, 2, [to_navy])
     expect again.status() == 201 and again.int_at("parts.2.surfaces.size") == 1
     expect ids(dee.get("/projects/1/proposals"), "items") == [1, 2, again.int_at("id")]
   })

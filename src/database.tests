@@ -144,8 +144,7 @@ test "a repaint's revision is only shared by a combination that has that part, l
       _ = team.ann.post("/projects/1/proposals", body)
     }
 
-    repaint: Str = `{"title": "Green", "based_on": 1, "finish_choices": [{"proposal_id": 1, "name": "Body", "action": {"use_from": 2}}]}`
-    expect team.dee.post("/projects/1/combinations", repaint).int_at("parts.0.revision") == 4
+    expect studio.paint(team.dee, 1, 2).int_at("parts.0.revision") == 4
 
     skin: Str = "skin, steel, #008000, gloss"
     refused = broke("shared_revision_is_picked_or_repainted")

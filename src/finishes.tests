@@ -7,19 +7,12 @@ import ./database
 import ./main
 import ./palettes { Choice }
 import ./studio { Team, buggy, buggy_in, combine, finish, front_and_roof, part, proposal, refusal }
+import ./studio { rename, use_from }
 
 with scenarios, Keys, keys.KeyChecks = studio.test_keys()
 
 const navy: Str = "#000080"
 const black: Str = "#000000"
-
-fn rename(proposal_id: Int, name: Str, new_name: Str) -> Text {
-  json.encode(Choice { proposal_id, name, action: :rename_to(new_name) })
-}
-
-fn use_from(proposal_id: Int, name: Str, other_id: Int) -> Text {
-  json.encode(Choice { proposal_id, name, action: :use_from(other_id) })
-}
 
 // The name and the color of each part's finish.
 fn paints(shown: Reply) -> List<(Text, Text)> {
@@ -227,7 +220,7 @@ test "no choice settles a clash within one saved proposal, but a new version doe
   with_saved_names("deep blue", "deep  blue", team => {
     both = front_and_roof(1, 1)
     to_ink = rename(1, "deep blue", "Ink")
-    tries: List<List<Text>> = [
+    tries: List<List<Choice>> = [
       [],
       [to_ink],
       [to_ink, rename(1, "deep  blue", "Jet")],

@@ -1,12 +1,9 @@
 // Who may call what. The other routes' scenes are beside their modules.
-import json
 import server/access_test { Customer }
 import server/request_search
 import server/scenarios { TestClient, anonymous }
 import server/test_db
-import ./combinations { Pick }
-import ./palettes { Choice }
-import ./studio { admin, coupe, hire, with_server }
+import ./studio { Combination, admin, coupe, hire, with_server }
 
 with scenarios, Keys, KeyChecks = studio.test_keys()
 
@@ -46,15 +43,14 @@ fn set_up_team(name: Str) -> Customer {
   director_id = studio.comment_on(director, id, ["roof"]).int_at("author_id")
   _ = studio.resolve(director, id, studio.comment_on(director, id, ["front"]).int_at("id"))
 
-  picks = ["front", "roof", "seats"].map(position => Pick { position, proposal_id: id })
-  for action in [palettes.Action.rename_to("sand"), :use_from(id)] {
-    choices = [Choice { proposal_id: id, name: "midnight", action }]
-    body = json.object().text("title", name).put("picks", picks).put("finish_choices", choices)
-    expect studio.preview_and_save(director, body.finish(), project).status() == 201
+  picks = ["front", "roof", "seats"].map(position => studio.pick(position, id))
+  for choice in [studio.rename(id, "midnight", "sand"), studio.use_from(id, "midnight", id)] {
+    request = Combination { title: name, picks, finish_choices: [choice] }
+    expect studio.preview_and_save(director, request.json(), project).status() == 201
   }
 
-  varied = json.object().text("title", name).put("based_on", id).put("leave_out", ["roof", "seats"])
-  expect studio.preview_and_save(director, varied.finish(), project).status() == 201
+  varied = Combination { title: name, based_on: id, leave_out: ["roof", "seats"] }
+  expect studio.preview_and_save(director, varied.json(), project).status() == 201
 
   Customer {
     people: [director, engineer, designer],

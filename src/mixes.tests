@@ -7,18 +7,12 @@ import server/scenarios { Reply, TestClient }
 import server/test_db
 import ./database
 import ./main
-import ./palettes { Choice }
-import ./studio { Team, approve, finish, ids, part, proposal, refusal, texts, with_server }
+import ./studio {
+  Combination, Team, approve, coupe_in, ids, of_parts, paint, painting, pick, refusal,
+}
+import ./studio { rename, texts, use_from, with_server }
 
 with scenarios, Keys, keys.KeyChecks = studio.test_keys()
-
-fn car_in(color: Str, positions: [Str]) -> Text {
-  parts = positions.map(position => {
-    part(position, "{position} in {color}", if position == "seats" { "Trim" } else { "Body" })
-  })
-
-  proposal([finish("Body", color), finish("Trim", "#222222")], parts)
-}
 
 // Ann's A is proposal 1, Bo's B is 2 and Cy's C is 3, and 4 is in another project. Eve has approved
 // A's parts (1 to 4) and joins (5 to 7), then B's parts (8 to 10) and joins (11 and 12). She has a
@@ -27,11 +21,12 @@ fn with_rivals(scene: fn(Team)) {
   with_server(() => {
     team = studio.open_studio()
     all: [Str] = ["front", "roof", "seats", "spoiler"]
-    _ = team.ann.post("/projects/1/proposals", car_in("#000080", all))
-    _ = team.bo.post("/projects/1/proposals", car_in("#800000", all[..3]))
-    _ = studio.hire("cy", "designer").post("/projects/1/proposals", car_in("#008000", ["roof"]))
+    _ = team.ann.post("/projects/1/proposals", coupe_in("#000080", all, "a"))
+    _ = team.bo.post("/projects/1/proposals", coupe_in("#800000", all[..3], "b"))
+    _ = studio.hire("cy", "designer")
+      .post("/projects/1/proposals", coupe_in("#008000", ["roof"], "c"))
     _ = team.dee.post("/projects", studio.coupe)
-    _ = team.ann.post("/projects/2/proposals", car_in("#ffffff", all))
+    _ = team.ann.post("/projects/2/proposals", coupe_in("#ffffff", all, "d"))
     for (id, positions) in [(1, all), (2, all[..3])] {
       for position in positions { _ = approve(team.eve, id, [position]) }
       for other in positions {
@@ -47,10 +42,6 @@ fn with_rivals(scene: fn(Team)) {
 // Saves a combination that has a title and these fields, and checks its preview against the reply.
 fn save(team: Team, fields: Str) -> Reply {
   studio.preview_and_save(team.dee, "\{\"title\": \"Mix\", {fields}}")
-}
-
-fn of_parts(shown: Reply, field: Str) -> List<Int> {
-  List.filled_by(shown.int_at("parts.size"), at => shown.int_at("parts.{at}.{field}"))
 }
 
 // ## Starting from a car
@@ -165,17 +156,11 @@ test "a combination that an older build saved has no base, and can be one" {
 
 // ## Borrowing a color
 
-// The field that gives that proposal's finish the color that it has in the lender.
-fn borrowing(proposal_id: Int, name: Str, lender_id: Int) -> Text {
-  choice = Choice { proposal_id, name, action: :use_from(lender_id) }
-  "\"finish_choices\": [{json.encode(choice)}]"
-}
-
 test "a director paints Ann's car in Cy's green, and then starts from the green car" {
   with_rivals(team => {
     _ = approve(team.fay, 3, ["roof"])
     _ = studio.comment_on(team.fay, 3, ["roof"])
-    green = save(team, `"based_on": 1, ` + borrowing(1, "Body", 3))
+    green = paint(team.dee, 1, 3)
     expect green.status() == 201 and of_parts(green, "revision") == [13, 14, 3, 15]
     expect texts(green, "finishes", ".color") == ["#008000", "#222222"]
     expect ids(green, "approvals") == [3] and ids(green, "dropped_approvals") == [1, 2, 4, 5, 6, 7]
@@ -195,28 +180,28 @@ test "a director paints Ann's car in Cy's green, and then starts from the green 
 test "a lender has to be in the project and have the finish, and the choice has to be about a picked part" {
   with_rivals(team => {
     for (choice, expected) in [
-      (borrowing(1, "Trim", 3), `422 unused_finish ["trim"]`),
-      (borrowing(3, "Body", 1), `422 unused_finish ["body"]`),
-      (borrowing(4, "Body", 1), `422 unused_finish ["body"]`),
-      (borrowing(1, "Body", 4), `422 unknown_proposal ["4"]`),
-      (borrowing(1, "Body", 99), `422 unknown_proposal ["99"]`),
+      (use_from(1, "Trim", 3), `422 unused_finish ["trim"]`),
+      (use_from(3, "Body", 1), `422 unused_finish ["body"]`),
+      (use_from(4, "Body", 1), `422 unused_finish ["body"]`),
+      (use_from(1, "Body", 4), `422 unknown_proposal ["4"]`),
+      (use_from(1, "Body", 99), `422 unknown_proposal ["99"]`),
     ] {
-      expect refusal(save(team, `"based_on": 1, ` + choice)) == expected
+      request = Combination { based_on: 1, finish_choices: [choice] }
+      expect refusal(studio.preview_and_save(team.dee, request.json())) == expected
     }
   })
 }
 
 test "a finish that isn't there is refused with the proposal that lacks it" {
   with_rivals(team => {
-    paint = car_in("#ffffff", ["roof"]).replace("Body", "Paint")
-    d = team.bo.post("/projects/1/proposals", paint).int_at("id")
-    not_lent = save(team, `"based_on": 1, ` + borrowing(1, "Body", d))
+    d = studio.submit(team.bo, coupe_in("#ffffff", ["roof"], "d").replace("Body", "Paint"))
+    not_lent = paint(team.dee, 1, d)
     expect refusal(not_lent) == `422 unused_finish ["body"]`
     expect not_lent.text_at("error") == "the lender has no finish of that name"
     expect not_lent.int_at("details.proposal_id") == d
 
-    rename = Choice { proposal_id: 1, name: "Paint", action: :rename_to("Ink") }
-    not_picked = save(team, "\"based_on\": 1, \"finish_choices\": [{json.encode(rename)}]")
+    request = Combination { based_on: 1, finish_choices: [rename(1, "Paint", "Ink")] }
+    not_picked = studio.preview_and_save(team.dee, request.json())
     expect refusal(not_picked) == `422 unused_finish ["paint"]`
     expect not_picked.text_at("error").contains("no part that was picked")
     expect not_picked.int_at("details.proposal_id") == 1
@@ -225,7 +210,8 @@ test "a finish that isn't there is refused with the proposal that lacks it" {
 
 test "a proposal that supplies the seats can lend the color of its other parts" {
   with_rivals(team => {
-    made = save(team, "{with_bos_seats}, {borrowing(1, "Body", 2)}")
+    request = Combination { ..painting(1, 2), picks: [pick("seats", 2)], leave_out: ["spoiler"] }
+    made = studio.preview_and_save(team.dee, request.json())
     expect texts(made, "finishes", ".color") == ["#800000", "#222222"]
     expect made.json_at("credits.1.positions") == `["seats"]`
   })
@@ -233,17 +219,19 @@ test "a proposal that supplies the seats can lend the color of its other parts" 
 
 // ## Seeing it first
 
-fn preview(client: TestClient, fields: Str, project: Int = 1) -> Reply {
-  client.post("/projects/{project}/combinations/preview", "\{{fields}}")
+fn preview(client: TestClient, body: Str, project: Int = 1) -> Reply {
+  client.post("/projects/{project}/combinations/preview", body)
 }
 
-const with_bos_roof: Str = `"based_on": 1, "picks": [{"position": "roof", "proposal_id": 2}]`
+const untitled = "\{{with_bos_seats}}"
 
 test "a preview shows what a recolored roof would cost, before it's saved" {
   with_rivals(team => {
-    expect refusal(save(team, with_bos_roof)) == `409 finish_clash ["body"]`
+    with_bos_roof = Combination { based_on: 1, picks: [pick("roof", 2)] }
+    expect refusal(studio.preview_and_save(team.dee, with_bos_roof.json()))
+      == `409 finish_clash ["body"]`
 
-    settled = "{with_bos_roof}, {borrowing(2, "Body", 1)}"
+    settled = Combination { ..with_bos_roof, finish_choices: [use_from(2, "Body", 1)] }.json()
     shown = preview(team.dee, settled)
     expect shown.status() == 200
     expect shown.json_at("parts.1").starts_with(`{"position":"roof","source_id":2,`)
@@ -253,7 +241,7 @@ test "a preview shows what a recolored roof would cost, before it's saved" {
     expect shown.json_at("changed_positions") == `["roof"]`
     expect ids(team.dee.get("/projects/1/proposals"), "items") == [1, 2, 3]
 
-    made = save(team, settled)
+    made = studio.preview_and_save(team.dee, settled)
     expect made.int_at("id") == 5 and of_parts(made, "revision") == [1, 13, 3, 4]
   })
 }
@@ -261,7 +249,7 @@ test "a preview shows what a recolored roof would cost, before it's saved" {
 test "an approval that depends on a recolored part doesn't stand in the preview" {
   with_rivals(team => {
     _ = approve(team.fay, 1, ["seats"], depends_on: ["roof"])
-    shown = preview(team.fay, `"based_on": 1, ` + borrowing(1, "Body", 3))
+    shown = preview(team.fay, painting(1, 3).json())
     expect ids(shown, "approvals") == [3] and ids(shown, "dropped_approvals").has(13)
     expect shown.json_at("open_comments.0.is_outdated") == "true"
   })
@@ -270,37 +258,34 @@ test "an approval that depends on a recolored part doesn't stand in the preview"
 test "anyone with an account can preview, with no title, and sees the reviews as they are by then" {
   with_rivals(team => {
     bo = team.bo.with_header("idempotency-key", "k")
-    shown = preview(bo, with_bos_seats)
+    shown = preview(bo, untitled)
     expect shown.status() == 200 and ids(shown, "approvals") == [1, 2, 5, 10]
     expect shown.body.starts_with(`{"project_id":1,"based_on":1,`)
-    expect preview(bo, `"title": null, ` + with_bos_seats).body == shown.body
-    for other in [team.eve, studio.admin()] {
-      expect preview(other, with_bos_seats).body == shown.body
-    }
+    expect preview(bo, "\{\"title\": null, {with_bos_seats}}").body == shown.body
+    for other in [team.eve, studio.admin()] { expect preview(other, untitled).body == shown.body }
 
     titled = "\{\"title\": \"Mix\", {with_bos_seats}}"
     expect team.bo.post("/projects/1/combinations", titled).status() == 403
-    expect team.dee.post("/projects/1/combinations", "\{{with_bos_seats}}").text_at("field")
-      == "title"
+    expect team.dee.post("/projects/1/combinations", untitled).text_at("field") == "title"
 
     _ = team.eve.delete("/approvals/1")
-    later = preview(bo, with_bos_seats)
+    later = preview(bo, untitled)
     expect ids(later, "approvals") == [2, 5, 10] and later.json_at("unchecked_parts") == `["front"]`
-    expect preview(scenarios.anonymous(), with_bos_seats).status() == 401
-    expect preview(team.bo, with_bos_seats, project: 9).status() == 404
+    expect preview(scenarios.anonymous(), untitled).status() == 401
+    expect preview(team.bo, untitled, project: 9).status() == 404
   })
 }
 
 test "a preview refuses what's malformed just as saving does, including text that Postgres can't store" {
   with_rivals(team => {
-    rename: Str =
+    renaming: Str =
       `"finish_choices": [{"proposal_id": 1, "name": "Body", "action": {"rename_to": "Ink"}}]`
     for fields in [
       `"based_on": "A"`,
       `"based_on": 1, "leave_out": ["Roof"]`,
       `"based_on": 1, "leave_off": []`,
-      `"based_on": 1, ` + rename.replace("Body", "\u{ad}"),
-      `"based_on": 1, ` + rename.replace("Ink", `I\u0000nk`),
+      `"based_on": 1, ` + renaming.replace("Body", "\u{ad}"),
+      `"based_on": 1, ` + renaming.replace("Ink", `I\u0000nk`),
     ] {
       expect save(team, fields).status() == 400
     }
@@ -324,7 +309,7 @@ test "a preview changes nothing in the database" {
   with_rivals(team => {
     before = test_db.rows(everything)
     dee = team.dee.with_header("idempotency-key", "k")
-    expect preview(dee, `"title": "Mix", "based_on": 1, ` + borrowing(1, "Body", 3)).status() == 200
+    expect preview(dee, painting(1, 3).json()).status() == 200
     expect test_db.rows(everything) == before
     _ = save(team, `"based_on": 1`)
     expect test_db.rows(everything) != before
@@ -333,14 +318,14 @@ test "a preview changes nothing in the database" {
 
 test "previews that meet a withdrawal and a save each show one moment" {
   with_rivals(team => {
-    before = preview(team.bo, with_bos_seats).body
+    before = preview(team.bo, untitled).body
     replies = tasks.map_index(6, at => match at {
       1 => team.eve.delete("/approvals/1")
       3 => team.dee.post("/projects/1/combinations", `{"title": "Mix", "based_on": 1}`)
-      else => preview(team.bo, with_bos_seats)
+      else => preview(team.bo, untitled)
     })
 
-    after = preview(team.bo, with_bos_seats).body
+    after = preview(team.bo, untitled).body
     expect before != after and replies[3].int_at("id") == 5
     for at in [0, 2, 4, 5] {
       expect replies[at].body == before or replies[at].body == after

@@ -1,5 +1,4 @@
 // Which comments are open in a repeated repaint. These are scenes on the real server.
-import json
 import keys
 import sql
 import tasks
@@ -7,8 +6,7 @@ import server/scenarios { Reply, TestClient }
 import server/test_db
 import ./database
 import ./main
-import ./palettes { Choice }
-import ./studio { Team, comment_on, finish, ids, part, proposal, resolve, with_server }
+import ./studio { Team, comment_on, finish, ids, of_parts, paint, part, proposal, resolve }
 
 with scenarios, Keys, keys.KeyChecks = studio.test_keys()
 
@@ -23,7 +21,7 @@ fn car(color: Str, front: Str, roof: Str, based_on: Int? = none) -> Text {
 }
 
 fn with_rivals(scene: fn(Team, TestClient)) {
-  with_server(() => {
+  studio.with_server(() => {
     (team, cy) = (studio.open_studio(studio.buggy), studio.hire("cy", "designer"))
     _ = team.ann.post("/projects/1/proposals", car("#000080", "front-a", "roof-a"))
     _ = team.bo.post("/projects/1/proposals", car("#800000", "front-b", "roof-b"))
@@ -32,36 +30,26 @@ fn with_rivals(scene: fn(Team, TestClient)) {
   })
 }
 
-// Saves the car in the lender's color, and checks its preview against the reply.
-fn paint(team: Team, id: Int, lender: Int) -> Int {
-  choices = [Choice { proposal_id: id, name: "Body", action: :use_from(lender) }]
-  body = json.object().text("title", "Painted").put("based_on", id).put("finish_choices", choices)
-  studio.preview_and_save(team.dee, body.finish()).int_at("id")
-}
-
 // Submits a version of A, or of one of its versions, with this roof.
 fn revise(designer: TestClient, base: Int, roof: Str) -> Int {
-  designer.post("/projects/1/proposals", car("#000080", "front-a", roof, base)).int_at("id")
+  studio.submit(designer, car("#000080", "front-a", roof, base))
 }
 
 fn show(team: Team, id: Int) -> Reply { team.dee.get("/proposals/{id}") }
 fn open_in(team: Team, id: Int) -> List<Int> { ids(show(team, id), "open_comments") }
 
-fn revisions(team: Team, id: Int) -> List<Int> {
-  shown = show(team, id)
-  [shown.int_at("parts.0.revision"), shown.int_at("parts.1.revision")]
-}
+fn revisions(team: Team, id: Int) -> List<Int> { of_parts(show(team, id), "revision") }
 
 test "a repeated repaint has the comments of the car that first made it, even later ones" {
   with_rivals((team, cy) => {
     v = revise(team.bo, a, "roof-2")
     _ = comment_on(team.eve, v, ["roof"])
     _ = comment_on(team.eve, v, ["front", "roof"])
-    g = paint(team, v, green)
+    g = paint(team.dee, v, green).int_at("id")
     subjects: List<List<Text>> = [["front"], ["roof"], ["front", "roof"]]
     for about in subjects { _ = studio.approve(team.eve, g, about) }
     w = revise(cy, a, "roof-2")
-    k = paint(team, w, green)
+    k = paint(team.dee, w, green).int_at("id")
 
     shown = show(team, k)
     expect revisions(team, k) == revisions(team, g) and ids(shown, "approvals") == [1, 2, 3]
@@ -86,16 +74,19 @@ test "a repeated repaint has the comments of the car that first made it, even la
 test "undoing a fix and repainting reopens its comment, also in whatever is made from that" {
   with_rivals((team, _) => {
     _ = comment_on(team.eve, a, ["roof"])
-    g = paint(team, a, green)
+    g = paint(team.dee, a, green).int_at("id")
     f = revise(team.ann, a, "roof-2")
     _ = resolve(team.eve, f, 1)
     u = revise(team.ann, f, "roof-a")
-    k = paint(team, u, green)
+    k = paint(team.dee, u, green).int_at("id")
     expect revisions(team, k) == revisions(team, g)
 
     version = team.ann.post("/projects/1/proposals", car("#008000", "front-a", "roof-3", k))
-    for id in [k, paint(team, k, red), version.int_at("id")] { expect open_in(team, id) == [1] }
-    for id in [f, u, paint(team, f, green)] { expect open_in(team, id) == [] }
+    for id in [k, paint(team.dee, k, red).int_at("id"), version.int_at("id")] {
+      expect open_in(team, id) == [1]
+    }
+
+    for id in [f, u, paint(team.dee, f, green).int_at("id")] { expect open_in(team, id) == [] }
   })
 }
 
@@ -152,9 +143,9 @@ test "a repeated repaint that's already saved gains those comments, and keeps al
 test "a resolution counts for a car's revisions even if the comment isn't open there, and only once" {
   with_rivals((team, _) => {
     _ = comment_on(team.eve, a, ["roof"])
-    r = paint(team, a, red)
+    r = paint(team.dee, a, red).int_at("id")
     expect resolve(team.eve, r, 1).status() == 204
-    (h, g) = (paint(team, r, green), paint(team, a, green))
+    (h, g) = (paint(team.dee, r, green).int_at("id"), paint(team.dee, a, green).int_at("id"))
     expect revisions(team, h) == revisions(team, g)
     expect open_in(team, g) == [1] and open_in(team, h) == []
 
@@ -168,7 +159,7 @@ test "a resolution counts for a car's revisions even if the comment isn't open t
 test "resolutions that are sent at once, on cars with the same revisions, are kept once" {
   with_rivals((team, _) => {
     _ = comment_on(team.eve, a, ["roof"])
-    cars = List.filled_by(4, _ => paint(team, a, green))
+    cars = List.filled_by(4, _ => paint(team.dee, a, green).int_at("id"))
     expect tasks.map_index(4, at => resolve(team.eve, cars[at], 1).status()) == [204, 204, 204, 204]
     expect test_db.rows("select count(*) from resolution") == [["1"]]
   })

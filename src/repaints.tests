@@ -1,15 +1,14 @@
 // A director makes a repaint again. These are scenes on the real server, which all start from a car
 // that was painted green and approved.
-import json
 import keys
 import sql
 import tasks
-import server/scenarios { Reply, TestClient }
+import server/scenarios
 import server/test_db
 import ./database
 import ./main
-import ./palettes { Choice }
-import ./studio { Team, approve, finish, ids, part, proposal, texts, with_server }
+import ./studio { Combination, Team, approve, coupe_in, ids, of_parts, paint, painting, part, pick }
+import ./studio { submit, texts, use_from, with_server }
 
 with scenarios, Keys, keys.KeyChecks = studio.test_keys()
 
@@ -24,41 +23,15 @@ const c = 3
 const g = 4
 const revisions_of_g: List<Int> = [9, 10, 3, 11]
 
-fn car_in(color: Str, positions: [Str], based_on: Int? = none) -> Text {
-  parts = positions.map(position => {
-    part(position, "{position}-1", if position == "seats" { "Trim" } else { "Body" })
-  })
-
-  proposal([finish("Body", color), finish("Trim", "#222222")], parts, based_on)
-}
-
-fn submit(designer: TestClient, body: Str) -> Int {
-  designer.post("/projects/1/proposals", body).int_at("id")
-}
-
-// Starts from `base`, and gives the finish of the parts from `source` the lender's color.
-fn request(base: Int, source: Int, lender: Int, picks: Str = "") -> Text {
-  choice = json.encode(Choice { proposal_id: source, name: "Body", action: :use_from(lender) })
-  "\{\"title\": \"Mix\", \"based_on\": {base}, \"picks\": [{picks}], \"finish_choices\": [{choice}]}"
-}
-
-fn repaint(director: TestClient, base: Int, lender: Int) -> Reply {
-  studio.preview_and_save(director, request(base, base, lender))
-}
-
-fn of_parts(shown: Reply, field: Str) -> List<Int> {
-  List.filled_by(shown.int_at("parts.size"), at => shown.int_at("parts.{at}.{field}"))
-}
-
 // Ann's A is navy, Bo's B is red, Cy's C is a green roof, and G is A in that green. Eve has
 // approved G's parts (1 to 4) and joins (5 to 7).
 fn with_green_car(scene: fn(Team)) {
   with_server(() => {
     team = studio.open_studio()
-    _ = submit(team.ann, car_in(navy, all))
-    _ = submit(team.bo, car_in("#800000", all[..3]).replace("-1", "-b"))
-    _ = submit(studio.hire("cy", "designer"), car_in(green, ["roof"]).replace("-1", "-c"))
-    expect of_parts(repaint(team.dee, a, c), "revision") == revisions_of_g
+    _ = submit(team.ann, coupe_in(navy, all))
+    _ = submit(team.bo, coupe_in("#800000", all[..3], "b"))
+    _ = submit(studio.hire("cy", "designer"), coupe_in(green, ["roof"], "c"))
+    expect of_parts(paint(team.dee, a, c), "revision") == revisions_of_g
     for position in all { _ = approve(team.eve, g, [position]) }
     for other in ["front", "seats", "spoiler"] { _ = approve(team.eve, g, ["roof", other]) }
     scene(team)
@@ -71,7 +44,7 @@ test "another director makes the same repaint after a restart, and shares its ap
   with_green_car(team => {
     scenarios.kill()
     scenarios.start([])
-    made = repaint(studio.hire("di", "director"), a, c)
+    made = paint(studio.hire("di", "director"), a, c)
     expect made.status() == 201 and made.int_at("id") == 5
     expect of_parts(made, "revision") == revisions_of_g
     expect of_parts(made, "source_id") == [a, a, a, a]
@@ -89,8 +62,8 @@ test "another director makes the same repaint after a restart, and shares its ap
 
 test "with Bo's seats, only the seats and their join are left to check" {
   with_green_car(team => {
-    seats: Str = `{"position": "seats", "proposal_id": 2}`
-    made = studio.preview_and_save(team.dee, request(a, a, c, seats))
+    request = Combination { ..painting(a, c), picks: [pick("seats", b)] }
+    made = studio.preview_and_save(team.dee, request.json())
     expect of_parts(made, "revision") == [9, 10, 7, 11]
       and ids(made, "approvals") == [1, 2, 4, 5, 7]
     expect made.json_at("unchecked_parts") == `["seats"]`
@@ -100,9 +73,9 @@ test "with Bo's seats, only the seats and their join are left to check" {
 
 test "it doesn't matter what the finish is called, or who lends it" {
   with_green_car(team => {
-    version = submit(team.ann, car_in(navy, all, based_on: a).replace("Body", "Paint"))
-    d = submit(team.bo, car_in(green, ["roof"]).replace("Body", "Paint"))
-    made = studio.preview_and_save(team.dee, request(version, version, d).replace("Body", "Paint"))
+    version = submit(team.ann, coupe_in(navy, all, based_on: a).replace("Body", "Paint"))
+    d = submit(team.bo, coupe_in(green, ["roof"]).replace("Body", "Paint"))
+    made = studio.preview_and_save(team.dee, painting(version, d).json().replace("Body", "Paint"))
     expect of_parts(made, "revision") == revisions_of_g and made.int_at("approvals.size") == 7
     expect texts(made, "finishes", ".name") == ["paint", "trim"]
   })
@@ -110,8 +83,13 @@ test "it doesn't matter what the finish is called, or who lends it" {
 
 test "a part that's repainted to match its base hasn't changed from it" {
   with_green_car(team => {
-    roof: Str = `{"position": "roof", "proposal_id": 1}`
-    made = studio.preview_and_save(team.dee, request(g, a, g, roof))
+    request = Combination {
+      based_on: g,
+      picks: [pick("roof", a)],
+      finish_choices: [use_from(a, "Body", g)],
+    }
+
+    made = studio.preview_and_save(team.dee, request.json())
     expect of_parts(made, "revision") == revisions_of_g
     expect of_parts(made, "source_id") == [g, a, g, g]
     expect made.int_at("approvals.size") == 7 and made.json_at("changed_positions") == "[]"
@@ -122,7 +100,7 @@ test "directors who make a new repaint at the same time all get the same revisio
   with_green_car(team => {
     directors = [team.dee, studio.hire("di", "director")]
     made = tasks.map_index(6, at => {
-      directors[at % 2].post("/projects/1/combinations", request(a, a, b))
+      directors[at % 2].post("/projects/1/combinations", painting(a, b).json())
     })
 
     expect Set.of(made.map(reply => reply.int_at("id"))).size == 6
@@ -136,12 +114,12 @@ test "directors who make a new repaint at the same time all get the same revisio
 test "a car that goes from green to red and back has its approvals again, and every open comment" {
   with_green_car(team => {
     on_green = studio.comment_on(team.fay, g, ["roof"]).int_at("id")
-    red = repaint(team.dee, g, b).int_at("id")
+    red = paint(team.dee, g, b).int_at("id")
     _ = studio.resolve(team.fay, red, on_green)
     on_red = studio.comment_on(team.fay, red, ["roof"]).int_at("id")
     before = [g, red].map(id => team.dee.get("/proposals/{id}").body)
 
-    back = repaint(team.dee, red, c)
+    back = paint(team.dee, red, c)
     expect of_parts(back, "revision") == revisions_of_g and back.int_at("approvals.size") == 7
     expect ids(back, "open_comments") == [on_green, on_red]
     expect [0, 1].map(at => back.json_at("open_comments.{at}.is_outdated")) == ["false", "true"]
@@ -155,15 +133,15 @@ test "a car that goes from green to red and back has its approvals again, and ev
 
 test "Bo's white version keeps his credit and its comments when it's painted G's green" {
   with_green_car(team => {
-    white = submit(team.bo, car_in("#ffffff", all, based_on: a))
+    white = submit(team.bo, coupe_in("#ffffff", all, based_on: a))
     _ = studio.comment_on(team.fay, white, ["roof"])
     before = team.dee.get("/proposals/{g}").body
-    made = repaint(team.dee, white, c)
+    made = paint(team.dee, white, c)
     expect of_parts(made, "revision") == revisions_of_g and made.int_at("approvals.size") == 7
 
     // So does whatever is made from it, even for a comment that comes later.
     id = made.int_at("id")
-    version = submit(team.ann, car_in("#000000", all, based_on: id))
+    version = submit(team.ann, coupe_in("#000000", all, based_on: id))
     _ = studio.comment_on(team.fay, white, ["front", "roof"])
     for shown in [id, version].map(each => team.dee.get("/proposals/{each}")) {
       expect texts(shown, "credits", ".name") == ["ann", "bo"]
@@ -176,10 +154,10 @@ test "Bo's white version keeps his credit and its comments when it's painted G's
 
 test "Ann's car gets the comments of Bo's version from a repaint of that version, but not his credit" {
   with_green_car(team => {
-    white = submit(team.bo, car_in("#ffffff", all, based_on: a))
+    white = submit(team.bo, coupe_in("#ffffff", all, based_on: a))
     _ = studio.comment_on(team.fay, white, ["roof"])
-    first = repaint(team.dee, white, b)
-    made = repaint(team.dee, a, b)
+    first = paint(team.dee, white, b)
+    made = paint(team.dee, a, b)
     expect of_parts(made, "revision") == of_parts(first, "revision")
     expect texts(made, "credits", ".name") == ["ann"] and ids(made, "open_comments") == [1]
   })
@@ -189,17 +167,17 @@ test "Ann's car gets the comments of Bo's version from a repaint of that version
 
 test "a copy that's sent afresh is another part, so its repaint is new" {
   with_green_car(team => {
-    made = repaint(team.dee, submit(team.bo, car_in(navy, all)), c)
+    made = paint(team.dee, submit(team.bo, coupe_in(navy, all)), c)
     expect of_parts(made, "revision") == [16, 17, 14, 18] and ids(made, "approvals") == []
   })
 }
 
 test "a color that only a designer gave the part is a new repaint, even if a combination picked it" {
   with_green_car(team => {
-    red = submit(team.ann, car_in("#800000", all, based_on: a))
-    _ = studio.preview_and_save(team.dee, "\{\"title\": \"Red\", \"based_on\": {red}}")
-    expect of_parts(repaint(team.dee, a, b), "revision") == [15, 16, 3, 17]
-    expect of_parts(repaint(team.dee, g, a), "revision") == [18, 19, 3, 20]
+    red = submit(team.ann, coupe_in("#800000", all, based_on: a))
+    _ = studio.preview_and_save(team.dee, Combination { based_on: red }.json())
+    expect of_parts(paint(team.dee, a, b), "revision") == [15, 16, 3, 17]
+    expect of_parts(paint(team.dee, g, a), "revision") == [18, 19, 3, 20]
   })
 }
 
@@ -207,13 +185,13 @@ test "every surface has to match, and there can't be fewer" {
   with_green_car(team => {
     skin = studio.surface("skin", "steel", "Body")
     rail = studio.surface("Rail", "steel", "Trim")
-    plain = car_in(navy, all, based_on: a)
+    plain = coupe_in(navy, all, based_on: a)
     with_rail = plain.replace(
       part("roof", "roof-1", "Body"),
       studio.part_with("roof", "roof-1", [skin, rail]),
     )
     roofs = [with_rail, with_rail.replace("#222222", "#333333"), plain, with_rail].map(body => {
-      repaint(team.dee, submit(team.ann, body), b).int_at("parts.1.revision")
+      paint(team.dee, submit(team.ann, body), b).int_at("parts.1.revision")
     })
 
     expect Set.of(roofs).size == 3 and roofs[3] == roofs[0]
@@ -222,9 +200,9 @@ test "every surface has to match, and there can't be fewer" {
 
 test "another texture is another repaint, which can be made again too" {
   with_green_car(team => {
-    e = submit(team.bo, car_in(green, ["roof"]).replace("gloss", "matte"))
+    e = submit(team.bo, coupe_in(green, ["roof"]).replace("gloss", "matte"))
     for _ in 0..2 {
-      made = repaint(team.dee, a, e)
+      made = paint(team.dee, a, e)
       expect of_parts(made, "revision") == [13, 14, 3, 15] and ids(made, "approvals") == [3]
     }
   })
@@ -242,8 +220,8 @@ test "a roof with another model, name or surfaces is a new revision in the same 
   )
 
   with_green_car(team => {
-    version = submit(team.ann, car_in(navy, all, based_on: a).replace(roof, other))
-    made = repaint(team.dee, version, c)
+    version = submit(team.ann, coupe_in(navy, all, based_on: a).replace(roof, other))
+    made = paint(team.dee, version, c)
     expect of_parts(made, "revision") == [9, 13, 3, 11] and ids(made, "approvals") == [1, 3, 4]
     expect made.json_at("unchecked_parts") == `["roof"]`
       and made.int_at("unchecked_joins.size") == 3
@@ -252,7 +230,7 @@ test "a roof with another model, name or surfaces is a new revision in the same 
 
 test "a designer's version in the same green has new revisions" {
   with_green_car(team => {
-    version = team.ann.post("/projects/1/proposals", car_in(green, all, based_on: a))
+    version = team.ann.post("/projects/1/proposals", coupe_in(green, all, based_on: a))
     expect of_parts(version, "revision") == [12, 13, 3, 14] and ids(version, "approvals") == [3]
   })
 }
@@ -263,8 +241,8 @@ test "a repaint is found again whatever its text has, and however its surfaces w
     surfaces = odd.map(text => studio.surface(text, text, "Body"))
     roofs = [surfaces, surfaces.reversed()].map(listed => {
       roof = studio.part_with("roof", odd[1], listed)
-      body = car_in(navy, all, based_on: a).replace(part("roof", "roof-1", "Body"), roof)
-      repaint(team.dee, submit(team.ann, body), c).int_at("parts.1.revision")
+      body = coupe_in(navy, all, based_on: a).replace(part("roof", "roof-1", "Body"), roof)
+      paint(team.dee, submit(team.ann, body), c).int_at("parts.1.revision")
     })
 
     expect roofs == [13, 13]
@@ -327,11 +305,11 @@ test "combinations that made one repaint with different revisions keep them, and
       expect of_parts(shown[0], "revision") == revisions_of_g and ids(shown[0], "approvals") == []
       expect of_parts(shown[1], "revision") == [6, 7, 3, 8] and ids(shown[1], "approvals") == [1]
 
-      expect of_parts(repaint(dee, 1, 2), "revision") == revisions_of_g
+      expect of_parts(paint(dee, 1, 2), "revision") == revisions_of_g
       expect [3, 4].map(id => dee.get("/proposals/{id}").body) == shown.map(reply => reply.body)
 
       // H is that green already, so nothing is recolored.
-      expect of_parts(repaint(dee, 4, 2), "revision") == [6, 7, 3, 8]
+      expect of_parts(paint(dee, 4, 2), "revision") == [6, 7, 3, 8]
     },
   )
 }

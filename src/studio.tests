@@ -1,5 +1,5 @@
 // Helpers for the tests that run the real server beside an empty database.
-import json
+import json { Json }
 import keys { FakeKeys }
 import unicode
 import server/db { Schema }
@@ -8,6 +8,7 @@ import server/test_db
 import ./combinations { Pick }
 import ./database
 import ./main
+import ./palettes { Choice }
 
 const admin_token: Str = "the admin's token for tests"
 
@@ -34,11 +35,6 @@ pub const coupe: Str = `{"name": "Coupe", "required": ["front", "roof", "seats"]
 
 pub const buggy: Str = `{"name": "Buggy", "required": ["front", "roof"], "joins": [{"first": "front", "second": "roof"}]}`
 
-// A refusal in one line, as in `422 unknown_position ["boot"]`.
-pub fn refusal(reply: Reply) -> Text {
-  "{reply.status()} {reply.text_at("code")} {reply.json_at("details.names")}"
-}
-
 // Dee directs, Ann and Bo design, and Eve and Fay are engineers. Their ids are 2 to 6.
 pub data Team { dee: TestClient, ann: TestClient, bo: TestClient, eve: TestClient, fay: TestClient }
 
@@ -55,6 +51,8 @@ pub fn open_studio(project: Str = coupe) -> Team {
   expect team.dee.post("/projects", project).status() == 201
   team
 }
+
+// ## Designing
 
 pub fn finish(name: Str, color: Str, texture: Str = "gloss") -> Text {
   json.object().text("name", name).text("color", color).text("texture", texture).finish()
@@ -108,25 +106,26 @@ pub fn buggy_in(name: Str, color: Str) -> Text {
   proposal([finish(name, color)], [part("front", "nose", name), part("roof", "canopy", name)])
 }
 
-pub fn front_and_roof(front_id: Int, roof_id: Int) -> List<Pick> {
-  [
-    Pick { position: "front", proposal_id: front_id },
-    Pick { position: "roof", proposal_id: roof_id },
-  ]
+// A coupe, or some of one, whose body has this color. Each part's model is its position and the
+// `style`, as in "roof-1".
+pub fn coupe_in(color: Str, positions: [Str], style: Str = "1", based_on: Int? = none) -> Text {
+  parts = positions.map(position => {
+    part(position, "{position}-{style}", if position == "seats" { "Trim" } else { "Body" })
+  })
+
+  proposal([finish("Body", color), finish("Trim", "#222222")], parts, based_on)
 }
+
+// Adds a proposal to project 1, and returns its id.
+pub fn submit(designer: TestClient, body: Str) -> Int {
+  designer.post("/projects/1/proposals", body).int_at("id")
+}
+
+// ## Reviewing
 
 pub fn approve(client: TestClient, id: Int, about: [Text], depends_on: [Text] = []) -> Reply {
   body = json.object().put("about", about).put("depends_on", depends_on).finish()
   client.post("/proposals/{id}/approvals", body)
-}
-
-// The ids of the records in one of a reply's lists.
-pub fn ids(reply: Reply, list: Str) -> List<Int> {
-  List.filled_by(reply.int_at("{list}.size"), at => reply.int_at("{list}.{at}.id"))
-}
-
-pub fn texts(reply: Reply, list: Str, field: Str) -> List<Text> {
-  List.filled_by(reply.int_at("{list}.size"), at => reply.text_at("{list}.{at}{field}"))
 }
 
 pub fn comment_on(client: TestClient, id: Int, about: [Text]) -> Reply {
@@ -138,12 +137,52 @@ pub fn resolve(client: TestClient, id: Int, comment_id: Int) -> Reply {
   client.post("/proposals/{id}/comments/{comment_id}/resolve", "")
 }
 
-pub fn combine(client: TestClient, picks: [Pick], choices: [Text] = [], project: Int = 1) -> Reply {
-  body = json.object()
-    .text("title", "Best of all")
-    .put("picks", picks)
-    .put("finish_choices", array(choices))
-  client.post("/projects/{project}/combinations", body.finish())
+// ## Combining
+
+// The body of a request to save or preview a combination.
+pub data Combination is Json {
+  title: Text = "Best of all",
+  based_on: Int? = none,
+  picks: List<Pick> = [],
+  leave_out: List<Text> = [],
+  finish_choices: List<Choice> = [],
+}
+
+pub fn Combination.json(self) -> Text { json.encode(self) }
+
+pub fn pick(position: Str, proposal_id: Int) -> Pick { Pick { position, proposal_id } }
+
+pub fn front_and_roof(front_id: Int, roof_id: Int) -> List<Pick> {
+  [pick("front", front_id), pick("roof", roof_id)]
+}
+
+pub fn rename(proposal_id: Int, name: Str, new_name: Str) -> Choice {
+  Choice { proposal_id, name, action: :rename_to(new_name) }
+}
+
+pub fn use_from(proposal_id: Int, name: Str, lender_id: Int) -> Choice {
+  Choice { proposal_id, name, action: :use_from(lender_id) }
+}
+
+// Asks for the base, with the color that the lender has for "Body".
+pub fn painting(base_id: Int, lender_id: Int) -> Combination {
+  Combination { based_on: base_id, finish_choices: [use_from(base_id, "Body", lender_id)] }
+}
+
+// Previews and saves that.
+pub fn paint(director: TestClient, base_id: Int, lender_id: Int) -> Reply {
+  preview_and_save(director, painting(base_id, lender_id).json())
+}
+
+// Saves a combination that has no base, without previewing it.
+pub fn combine(
+  client: TestClient,
+  picks: [Pick],
+  choices: [Choice] = [],
+  project: Int = 1,
+) -> Reply {
+  request = Combination { picks, finish_choices: choices }
+  client.post("/projects/{project}/combinations", request.json())
 }
 
 // Saves a combination. Its preview has to have given the same refusal, or else the same reply
@@ -172,6 +211,29 @@ pub fn preview_and_save(director: TestClient, body: Str, project: Int = 1) -> Re
   expect preview.status() == 200 and preview.body == expected
   saved
 }
+
+// ## Reading replies
+
+// A refusal in one line, as in `422 unknown_position ["boot"]`.
+pub fn refusal(reply: Reply) -> Text {
+  "{reply.status()} {reply.text_at("code")} {reply.json_at("details.names")}"
+}
+
+// The ids of the records in one of a reply's lists.
+pub fn ids(reply: Reply, list: Str) -> List<Int> {
+  List.filled_by(reply.int_at("{list}.size"), at => reply.int_at("{list}.{at}.id"))
+}
+
+pub fn texts(reply: Reply, list: Str, field: Str) -> List<Text> {
+  List.filled_by(reply.int_at("{list}.size"), at => reply.text_at("{list}.{at}{field}"))
+}
+
+// A number that each part has, such as its "revision".
+pub fn of_parts(shown: Reply, field: Str) -> List<Int> {
+  List.filled_by(shown.int_at("parts.size"), at => shown.int_at("parts.{at}.{field}"))
+}
+
+// ## Characters
 
 // What a reader would take for a space, which includes the Braille cell that has no dots.
 pub fn leaves_a_gap(char: Char) -> Bool { char.is_space() or char == '\u{2800}' }

@@ -2,8 +2,7 @@
 import json
 import keys
 import tasks
-import server/scenarios { Reply, TestClient }
-import ./palettes { Choice }
+import server/scenarios
 import ./studio { Team, buggy, buggy_in, finish, part, proposal, with_server }
 
 with scenarios, Keys, keys.KeyChecks = studio.test_keys()
@@ -33,17 +32,12 @@ fn with_large_car(scene: fn(Team)) {
   })
 }
 
-fn repaint(director: TestClient, nth: Int) -> Reply {
-  choices = [Choice { proposal_id: 1, name: "Body", action: :use_from(2 + nth % lender_count) }]
-  body = json.object().text("title", "Mix").put("based_on", 1).put("finish_choices", choices)
-  director.post("/projects/2/combinations", body.finish())
-}
-
 // Sends that many repaints at once, while Bo submits to the other project every 200 ms.
 fn expect_all_saved(team: Team, repaints: Int) {
   _ = tasks.map_index(1 + repaints, at => {
     if at > 0 {
-      expect repaint(team.dee, at).status() == 201
+      request = studio.painting(1, 2 + at % lender_count)
+      expect team.dee.post("/projects/2/combinations", request.json()).status() == 201
       return
     }
 
