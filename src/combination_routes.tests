@@ -3,9 +3,7 @@ import sql
 import tasks
 import unicode
 import server/scenarios { Reply, TestClient }
-import server/test_db
-import ./database
-import ./main
+import ./older_builds { with_data_of }
 import ./studio { Team, approve, arrow, comment_on, ids, open_studio, refusal, with_server }
 import ./studio { pick, rename, use_from }
 
@@ -90,7 +88,7 @@ const with_long_names: Sql = """
   """
 
 test "a clash under a longer name, which an older build saved, is settled by the name that's shown" {
-  test_db.run(main.main, database.Migrations.steps[..5], inserts: [with_long_names], () => {
+  with_data_of(:before_reviews, [with_long_names], () => {
     dee = studio.hire("dee", "director")
     picks = studio.front_and_roof(1, 2)
     shown = studio.combine(dee, picks).text_at("details.names.0")

@@ -5,7 +5,7 @@ import tasks
 import server/db { Db }
 import server/scenarios { Reply, TestClient }
 import server/test_db
-import ./main
+import ./older_builds { with_data_of }
 import ./studio { approve, arrow, comment_on, open_studio, resolve, with_server }
 
 with scenarios, Keys, keys.KeyChecks = studio.test_keys()
@@ -255,7 +255,7 @@ test "a withdrawal changes no other column of its approval" {
 test "an unchanged part keeps its revision, however the database sorts its surfaces' names" {
   // A column can't be altered once a rule reads it, so the server runs the later steps afterward.
   as_dictionary: Sql = `alter table surface alter name type text collate "und-x-icu"`
-  test_db.run(main.main, Migrations.steps[..5], inserts: [as_dictionary], () => {
+  with_data_of(:before_reviews, [as_dictionary], () => {
     team = open_studio()
     finishes = [studio.finish("Red", "#ff0000")]
     surfaces = ["arch", "Zinc strip"].map(name => studio.surface(name, "steel", "Red"))
@@ -271,7 +271,7 @@ test "a token that an older build stored for the first admin stops working, and 
     update account set token_hash = sha256('spare') where id = 1;
     insert into account (name, role, token_hash) values ('al', 'admin', sha256('al'))
     """
-  test_db.run(main.main, Migrations.steps[..5], inserts: [stored], () => {
+  with_data_of(:before_reviews, [stored], () => {
     expect studio.with_token("spare", "spare").get("/accounts").status() == 401
     expect studio.with_token("al", "al").get("/accounts").status() == 200
   })
@@ -398,7 +398,7 @@ const with_many_approvals: Sql = """
 
 test "an engineer who was already over her share keeps her approvals, and can withdraw them" {
   set_time_limit(2m)
-  test_db.run(main.main, Migrations.steps[..8], inserts: [with_many_approvals], () => {
+  with_data_of(:before_database_rules, [with_many_approvals], () => {
     eve = studio.with_token("eve", "eve")
     expect eve.get("/proposals/1").int_at("approvals.size") == 6000
     expect is_over_share(approve(eve, 1, ["roof"]), "5,000")

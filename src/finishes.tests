@@ -2,9 +2,7 @@
 import keys
 import sql
 import server/scenarios { Reply }
-import server/test_db
-import ./database
-import ./main
+import ./older_builds { with_data_of }
 import ./palettes { Choice }
 import ./studio { Team, buggy, buggy_in, combine, finish, front_and_roof, part, proposal, refusal }
 import ./studio { rename, use_from }
@@ -198,9 +196,7 @@ fn with_saved_names(front: Str, roof: Str, scene: fn(Team)) {
     "insert into surface values (1, 'front', 'skin', 'steel', {front}), (1, 'roof', 'skin', 'steel', {roof})",
   ]
 
-  test_db.run(main.main, database.Migrations.steps[..5], inserts: inserts, () => {
-    scene(studio.open_studio())
-  })
+  with_data_of(:before_reviews, inserts, () => { scene(studio.open_studio()) })
 }
 
 test "a saved name is shown as it was, and clashes with its plain spelling" {

@@ -5,8 +5,7 @@ import sql
 import tasks
 import server/scenarios { Reply, TestClient }
 import server/test_db
-import ./database
-import ./main
+import ./older_builds { with_data_of }
 import ./studio {
   Combination, Team, approve, coupe_in, ids, of_parts, paint, painting, pick, refusal,
 }
@@ -145,7 +144,7 @@ const with_old_combination: Sql = """
   """
 
 test "a combination that an older build saved has no base, and can be one" {
-  test_db.run(main.main, database.Migrations.steps[..8], inserts: [with_old_combination], () => {
+  with_data_of(:before_database_rules, [with_old_combination], () => {
     team = studio.open_studio()
     shown = team.dee.get("/proposals/2")
     expect shown.text_at("finish_choices.0.name") == "navy" and not shown.body.contains("based_on")

@@ -3,9 +3,7 @@ import json
 import keys
 import sql
 import server/scenarios
-import server/test_db
-import ./database
-import ./main
+import ./older_builds { with_data_of }
 import ./studio { buggy, buggy_in, front_and_roof, open_studio, with_server }
 
 with scenarios, Keys, keys.KeyChecks = studio.test_keys()
@@ -120,7 +118,7 @@ const with_blank_text: Sql = """
   """
 
 test "blank text that's already saved is still shown, and its parts can be picked" {
-  test_db.run(main.main, database.Migrations.steps[..8], inserts: [with_blank_text], () => {
+  with_data_of(:before_database_rules, [with_blank_text], () => {
     dee = studio.hire("dee", "director")
     for path in ["/accounts", "/projects", "/projects/1/proposals"] {
       expect dee.get(path).status() == 200

@@ -4,8 +4,7 @@ import sql
 import tasks
 import server/scenarios { Reply, TestClient }
 import server/test_db
-import ./database
-import ./main
+import ./older_builds { with_data_of }
 import ./studio { Team, comment_on, finish, ids, of_parts, paint, part, proposal, resolve }
 
 with scenarios, Keys, keys.KeyChecks = studio.test_keys()
@@ -131,7 +130,7 @@ test "a repeated repaint that's already saved gains those comments, and keeps al
     "alter table part enable trigger user",
   ]
 
-  test_db.run(main.main, database.Migrations.steps[..42], inserts: inserts, () => {
+  with_data_of(:before_repaint_index, inserts, () => {
     team = studio.open_studio()
     expect [1, 2, 3, 4, 5].map(id => open_in(team, id).size) == [0, 2, 2, 0, 2]
     shown = show(team, 5)

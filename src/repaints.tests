@@ -5,8 +5,7 @@ import sql
 import tasks
 import server/scenarios
 import server/test_db
-import ./database
-import ./main
+import ./older_builds { with_data_of }
 import ./studio { Combination, Team, approve, coupe_in, ids, of_parts, paint, painting, part, pick }
 import ./studio { submit, texts, use_from, with_server }
 
@@ -295,21 +294,16 @@ const with_twins: Sql = """
   """
 
 test "combinations that made one repaint with different revisions keep them, and the oldest's is taken" {
-  test_db.run(
-    main.main,
-    database.Migrations.steps[..39],
-    inserts: [with_rivals, with_twins],
-    () => {
-      dee = studio.hire("dee", "director")
-      shown = [3, 4].map(id => dee.get("/proposals/{id}"))
-      expect of_parts(shown[0], "revision") == revisions_of_g and ids(shown[0], "approvals") == []
-      expect of_parts(shown[1], "revision") == [6, 7, 3, 8] and ids(shown[1], "approvals") == [1]
+  with_data_of(:before_repeated_repaints, [with_rivals, with_twins], () => {
+    dee = studio.hire("dee", "director")
+    shown = [3, 4].map(id => dee.get("/proposals/{id}"))
+    expect of_parts(shown[0], "revision") == revisions_of_g and ids(shown[0], "approvals") == []
+    expect of_parts(shown[1], "revision") == [6, 7, 3, 8] and ids(shown[1], "approvals") == [1]
 
-      expect of_parts(paint(dee, 1, 2), "revision") == revisions_of_g
-      expect [3, 4].map(id => dee.get("/proposals/{id}").body) == shown.map(reply => reply.body)
+    expect of_parts(paint(dee, 1, 2), "revision") == revisions_of_g
+    expect [3, 4].map(id => dee.get("/proposals/{id}").body) == shown.map(reply => reply.body)
 
-      // H is that green already, so nothing is recolored.
-      expect of_parts(paint(dee, 4, 2), "revision") == [6, 7, 3, 8]
-    },
-  )
+    // H is that green already, so nothing is recolored.
+    expect of_parts(paint(dee, 4, 2), "revision") == [6, 7, 3, 8]
+  })
 }
