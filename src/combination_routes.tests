@@ -4,21 +4,11 @@ import tasks
 import unicode
 import server/scenarios { Reply, TestClient }
 import ./older_builds { with_data_of }
-import ./studio { Team, approve, arrow, comment_on, ids, open_studio, refusal, with_server }
+import ./rivals { with_arrow_and_bolt }
+import ./studio { approve, arrow, comment_on, ids, refusal }
 import ./studio { pick, rename, use_from }
 
 with scenarios, Keys, keys.KeyChecks = studio.test_keys()
-
-// Ann's Arrow is proposal 1, and Bo's Bolt is 2. Bolt's Midnight is `color`, and Arrow's is navy.
-fn with_rivals(color: Str) -> Team {
-  team = open_studio()
-  _ = team.ann.post("/projects/1/proposals", arrow())
-  _ = team.bo.post(
-    "/projects/1/proposals",
-    arrow().replace("arrow", "bolt").replace("#000080", color),
-  )
-  team
-}
 
 // Takes the front, the roof and the seats from these proposals.
 fn combine(client: TestClient, front: Int, roof: Int, seats: Int, choices: [Choice] = []) -> Reply {
@@ -29,8 +19,7 @@ const to_ink = rename(2, "MIDNIGHT", "Ink")
 const to_navy = use_from(2, "midnight", 1)
 
 test "a director takes the front of one proposal, the roof of another and the seats of a third" {
-  with_server(() => {
-    team = with_rivals("#000080")
+  with_arrow_and_bolt("#000080", team => {
     _ = studio.hire("cy", "designer")
       .post("/projects/1/proposals", arrow().replace("arrow", "comet"))
     before = [1, 2, 3].map(id => team.dee.get("/proposals/{id}").body)
@@ -48,8 +37,7 @@ test "a director takes the front of one proposal, the roof of another and the se
 }
 
 test "two finishes with one name are refused, and the reply says where each is used" {
-  with_server(() => {
-    team = with_rivals("#000000")
+  with_arrow_and_bolt("#000000", team => {
     refused = combine(team.dee, 1, 2, 2)
     expect refusal(refused) == `409 finish_clash ["midnight"]`
     expect refused.json_at("details.clashes.1")
@@ -63,8 +51,7 @@ test "two finishes with one name are refused, and the reply says where each is u
 
 // In lower case "ß" is "ss", so a name can be longer as it's kept than as it was typed.
 test "a finish's name is only kept if it can be sent back in a choice" {
-  with_server(() => {
-    team = with_rivals("#000000")
+  with_arrow_and_bolt("#000000", team => {
     (longest, too_long) = ("ß".repeat(50), "ß".repeat(50) + "x")
     expect team.ann.post("/projects/1/proposals", arrow().replace("Tan", too_long)).status() == 400
     expect combine(team.dee, 1, 2, 2, [rename(2, "MIDNIGHT", too_long)]).status() == 400
@@ -112,8 +99,7 @@ test "whichever letter fills a saved name, a choice that repeats what's shown is
 }
 
 test "a renamed finish keeps its part's approvals, and a replaced one ends them" {
-  with_server(() => {
-    team = with_rivals("#000000")
+  with_arrow_and_bolt("#000000", team => {
     _ = approve(team.eve, 2, ["roof"])
     _ = approve(team.eve, 2, ["roof", "seats"])
     _ = approve(team.eve, 2, ["front", "roof"])
@@ -136,8 +122,7 @@ test "a renamed finish keeps its part's approvals, and a replaced one ends them"
 }
 
 test "the reply says what the picked parts lost, and which change was the cause" {
-  with_server(() => {
-    team = with_rivals("#000000")
+  with_arrow_and_bolt("#000000", team => {
     _ = approve(team.eve, 1, ["roof"])  // This roof isn't picked, so the new car lost nothing.
     _ = approve(team.eve, 1, ["front", "roof"])
     _ = approve(team.eve, 2, ["roof"])
@@ -157,8 +142,7 @@ test "the reply says what the picked parts lost, and which change was the cause"
 }
 
 test "a join that's approved in one combination stands in another with the same two revisions" {
-  with_server(() => {
-    team = with_rivals("#000080")
+  with_arrow_and_bolt("#000080", team => {
     _ = combine(team.dee, 1, 2, 1)
     _ = approve(team.eve, 3, ["front", "roof"])
     expect ids(combine(team.dee, 3, 2, 2), "approvals") == [1]
@@ -167,8 +151,7 @@ test "a join that's approved in one combination stands in another with the same 
 }
 
 test "only a director combines, and only a whole car from the project's own proposals" {
-  with_server(() => {
-    team = with_rivals("#000080")
+  with_arrow_and_bolt("#000080", team => {
     _ = team.dee.post("/projects", studio.coupe)
     _ = team.ann.post("/projects/2/proposals", arrow())
     for other in [team.ann, team.eve] { expect combine(other, 1, 2, 1).status() == 403 }
@@ -179,8 +162,7 @@ test "only a director combines, and only a whole car from the project's own prop
 }
 
 test "directors combine while an engineer withdraws, and no result keeps the approval" {
-  with_server(() => {
-    team = with_rivals("#000080")
+  with_arrow_and_bolt("#000080", team => {
     _ = approve(team.eve, 2, ["roof", "seats"])
     statuses = tasks.map_index(3, at => {
       if at == 1 {
@@ -199,8 +181,8 @@ test "directors combine while an engineer withdraws, and no result keeps the app
 
 test "a retry makes one whole proposal, whatever failed the first time" {
   set_time_limit(5m)
-  with_server(() => {
-    dee = with_rivals("#000000").dee.with_header("idempotency-key", "k")
+  with_arrow_and_bolt("#000000", team => {
+    dee = team.dee.with_header("idempotency-key", "k")
     _ = simulate(() => combine(dee, 1, 2, 2, [to_navy]))
     expect scenarios.becomes_true(1m, () => dee.get("/projects").end is :status(200))
 

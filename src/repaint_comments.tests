@@ -5,33 +5,19 @@ import tasks
 import server/scenarios { Reply, TestClient }
 import server/test_db
 import ./older_builds { with_data_of }
-import ./studio { Team, comment_on, finish, ids, of_parts, paint, part, proposal, resolve }
+import ./rivals { buggy_with, with_three_buggies }
+import ./studio { Team, comment_on, ids, of_parts, paint, resolve }
 
 with scenarios, Keys, keys.KeyChecks = studio.test_keys()
 
-// Ann's A is navy. Bo's B lends its red, and Cy's C its green.
+// The proposals that each scene starts with. The last two lend their colors.
 const a = 1
 const red = 2
 const green = 3
 
-fn car(color: Str, front: Str, roof: Str, based_on: Int? = none) -> Text {
-  parts = [part("front", front, "Body"), part("roof", roof, "Body")]
-  proposal([finish("Body", color)], parts, based_on)
-}
-
-fn with_rivals(scene: fn(Team, TestClient)) {
-  studio.with_server(() => {
-    (team, cy) = (studio.open_studio(studio.buggy), studio.hire("cy", "designer"))
-    _ = team.ann.post("/projects/1/proposals", car("#000080", "front-a", "roof-a"))
-    _ = team.bo.post("/projects/1/proposals", car("#800000", "front-b", "roof-b"))
-    _ = cy.post("/projects/1/proposals", car("#008000", "front-c", "roof-c"))
-    scene(team, cy)
-  })
-}
-
 // Submits a version of A, or of one of its versions, with this roof.
 fn revise(designer: TestClient, base: Int, roof: Str) -> Int {
-  studio.submit(designer, car("#000080", "front-a", roof, base))
+  studio.submit(designer, buggy_with("#000080", "front-a", roof, base))
 }
 
 fn show(team: Team, id: Int) -> Reply { team.dee.get("/proposals/{id}") }
@@ -40,7 +26,7 @@ fn open_in(team: Team, id: Int) -> List<Int> { ids(show(team, id), "open_comment
 fn revisions(team: Team, id: Int) -> List<Int> { of_parts(show(team, id), "revision") }
 
 test "a repeated repaint has the comments of the car that first made it, even later ones" {
-  with_rivals((team, cy) => {
+  with_three_buggies((team, cy) => {
     v = revise(team.bo, a, "roof-2")
     _ = comment_on(team.eve, v, ["roof"])
     _ = comment_on(team.eve, v, ["front", "roof"])
@@ -71,7 +57,7 @@ test "a repeated repaint has the comments of the car that first made it, even la
 }
 
 test "undoing a fix and repainting reopens its comment, also in whatever is made from that" {
-  with_rivals((team, _) => {
+  with_three_buggies((team, _) => {
     _ = comment_on(team.eve, a, ["roof"])
     g = paint(team.dee, a, green).int_at("id")
     f = revise(team.ann, a, "roof-2")
@@ -80,7 +66,7 @@ test "undoing a fix and repainting reopens its comment, also in whatever is made
     k = paint(team.dee, u, green).int_at("id")
     expect revisions(team, k) == revisions(team, g)
 
-    version = team.ann.post("/projects/1/proposals", car("#008000", "front-a", "roof-3", k))
+    version = team.ann.post("/projects/1/proposals", buggy_with("#008000", "front-a", "roof-3", k))
     for id in [k, paint(team.dee, k, red).int_at("id"), version.int_at("id")] {
       expect open_in(team, id) == [1]
     }
@@ -140,7 +126,7 @@ test "a repeated repaint that's already saved gains those comments, and keeps al
 }
 
 test "a resolution counts for a car's revisions even if the comment isn't open there, and only once" {
-  with_rivals((team, _) => {
+  with_three_buggies((team, _) => {
     _ = comment_on(team.eve, a, ["roof"])
     r = paint(team.dee, a, red).int_at("id")
     expect resolve(team.eve, r, 1).status() == 204
@@ -156,7 +142,7 @@ test "a resolution counts for a car's revisions even if the comment isn't open t
 }
 
 test "resolutions that are sent at once, on cars with the same revisions, are kept once" {
-  with_rivals((team, _) => {
+  with_three_buggies((team, _) => {
     _ = comment_on(team.eve, a, ["roof"])
     cars = List.filled_by(4, _ => paint(team.dee, a, green).int_at("id"))
     expect tasks.map_index(4, at => resolve(team.eve, cars[at], 1).status()) == [204, 204, 204, 204]

@@ -251,7 +251,7 @@ test "a repaint is found again whatever its text has, and however its surfaces w
 // ## What an older build saved
 
 // Proposal 1 is A and 2 is C. A proposal's rows have to be added in one transaction, as `do` is.
-const with_rivals: Sql = """
+const with_navy_car_and_green_roof: Sql = """
   do $$ begin
     insert into project (name, required, optional, joins)
     values ('Coupe', '\{front,roof,seats}', '\{spoiler}', '[]');
@@ -294,7 +294,7 @@ const with_twins: Sql = """
   """
 
 test "combinations that made one repaint with different revisions keep them, and the oldest's is taken" {
-  with_data_of(:before_repeated_repaints, [with_rivals, with_twins], () => {
+  with_data_of(:before_repeated_repaints, [with_navy_car_and_green_roof, with_twins], () => {
     dee = studio.hire("dee", "director")
     shown = [3, 4].map(id => dee.get("/proposals/{id}"))
     expect of_parts(shown[0], "revision") == revisions_of_g and ids(shown[0], "approvals") == []

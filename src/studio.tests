@@ -212,6 +212,12 @@ pub fn preview_and_save(director: TestClient, body: Str, project: Int = 1) -> Re
   saved
 }
 
+// Likewise, for a title and these fields. They're sent as they're written, so they may be
+// malformed.
+pub fn save_fields(director: TestClient, fields: Str) -> Reply {
+  preview_and_save(director, "\{\"title\": \"Best of all\", {fields}}")
+}
+
 // ## Reading replies
 
 // A refusal in one line, as in `422 unknown_position ["boot"]`.
