@@ -3,7 +3,9 @@ import json
 import keys
 import tasks
 import server/scenarios
+import server/test_db
 import ./studio { Team, buggy, buggy_in, finish, part, proposal, with_server }
+import ./writes { Write, with_two_projects }
 
 with scenarios, Keys, keys.KeyChecks = studio.test_keys()
 
@@ -54,4 +56,23 @@ test "large repaints are saved while a designer submits to another project, and 
   set_time_limit(2m)
   repaints = each(1, 8, 40)  // The last is more than the server has connections.
   with_large_car(team => expect_all_saved(team, repaints))
+}
+
+// A transaction that's run again takes another id. So if there's a gap, one of these lost to
+// another, and could have kept losing until it failed.
+test "no write has to be run again because of another, in its own project or any other" {
+  set_time_limit(2m)
+  kinds = [each(Write.all), each(Write.all)]
+  with_two_projects(() => {
+    clients = kinds.map(write => studio.hire("busy", write.role))
+    replies = tasks.map_index(6, at => kinds[at % 2].send(clients[at % 2], at % 2 + 1, at / 2))
+    expect replies.all(reply => reply.status() < 300)
+    expect test_db.rows("""
+      select sum(last_value) - (select count(*) from proposal) - (select count(*) from approval)
+        - (select count(*) from comment)
+      from pg_sequences
+      where sequencename in ('proposal_id_seq', 'approval_id_seq', 'comment_id_seq')
+      """)
+      == [["0"]]
+  })
 }
