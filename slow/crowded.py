@@ -13,7 +13,7 @@ import time
 from concurrent.futures import ThreadPoolExecutor
 
 sys.path.insert(0, os.path.join(os.path.dirname(os.path.realpath(__file__)), "..", "test"))
-from largest import POSITIONS, call, open_project, with_server
+from studio import POSITIONS, borrowing, call, open_project, with_server
 
 
 def car(colors, positions=POSITIONS):
@@ -30,11 +30,6 @@ def car(colors, positions=POSITIONS):
     ]
     finishes = [{"name": name, "color": color, "texture": "gloss"} for name, color in colors.items()]
     return {"title": "Car", "finishes": finishes, "parts": parts}
-
-
-def borrowing(base, lenders):
-    choices = [{"proposal_id": base, "name": name, "action": {"use_from": id}} for name, id in lenders.items()]
-    return {"title": "Borrowed", "based_on": base, "finish_choices": choices}
 
 
 @contextlib.contextmanager

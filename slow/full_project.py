@@ -6,13 +6,12 @@ It takes some minutes. It needs psql, and what a script in test/ gets: PROGRAM, 
 DATABASE_URL.
 """
 import os
-import subprocess
 import sys
 import time
 
 sys.path.insert(0, os.path.join(os.path.dirname(os.path.realpath(__file__)), "..", "test"))
-from largest import JOINS, POSITIONS, call, finish_name, hire, largest_proposal, longest
-from largest import open_project, with_server
+from studio import JOINS, POSITIONS, call, finish_name, hire, largest_proposal, longest
+from studio import open_project, run_sql, use_from, with_server
 
 # Copies one engineer's reviews until the quotas are full, which is much quicker than sending them.
 MULTIPLY = """
@@ -45,7 +44,7 @@ def main(director, designer, engineer):
         call(engineer, f"/proposals/{versions[900]}/comments", {"about": join, "text": longest("", 2000)})
     for _ in range(49):
         hire("engineer")
-    subprocess.run(["psql", "-q", os.environ["DATABASE_URL"], "-c", MULTIPLY], check=True)
+    run_sql(MULTIPLY)
 
     began = time.time()
     assert len(call(director, f"/proposals/{versions[-1]}")["approvals"]) == 10_000
@@ -58,10 +57,7 @@ def main(director, designer, engineer):
     assert len(made["open_comments"]) == 5000 and len(made["unchecked_joins"]) == 200
 
     uses = [(pick["proposal_id"], finish_name(None, n)) for pick in picks for n in range(20)]
-    choices = [
-        {"proposal_id": id, "name": name, "action": {"use_from": versions[at % len(versions)]}}
-        for at, (id, name) in enumerate(uses)
-    ]
+    choices = [use_from(id, name, versions[at % len(versions)]) for at, (id, name) in enumerate(uses)]
     request = {"title": "Borrowed", "based_on": versions[-1], "picks": picks[1:], "finish_choices": choices}
     began = time.time()
     saved = call(director, f"{project}/combinations", request)

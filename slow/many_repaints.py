@@ -5,12 +5,11 @@ them as the migration does. Then makes one more, and repeats it.
 It needs psql, and what a script in test/ gets: PROGRAM, PORT, URL and DATABASE_URL.
 """
 import os
-import subprocess
 import sys
 import time
 
 sys.path.insert(0, os.path.join(os.path.dirname(os.path.realpath(__file__)), "..", "test"))
-from largest import call, finish_name, largest_proposal, open_project, with_server
+from studio import borrowing, call, finish_name, largest_proposal, open_project, run_sql, with_server
 
 # Copies the repaint that's proposal 4, each time with new revisions and another last color. That's
 # much quicker than sending them.
@@ -43,8 +42,7 @@ def main(director, designer, _engineer):
 
     def repaint(lender, route="combinations", status=201):
         # Surface 9 is the last, in order of their names.
-        choice = {"proposal_id": 1, "name": finish_name(None, 9), "action": {"use_from": lender}}
-        request = {"title": "Repaint", "based_on": 1, "finish_choices": [choice]}
+        request = borrowing(1, {finish_name(None, 9): lender})
         began = time.time()
         reply = call(director, f"{project}/{route}", request, status=status)
         print(f"{route} with lender {lender} took {time.time() - began:.1f} s")
@@ -52,12 +50,12 @@ def main(director, designer, _engineer):
 
     oldest = repaint(2)
     for statements in (set_rules("disable"), MULTIPLY, set_rules("enable")):
-        subprocess.run(["psql", "-q", os.environ["DATABASE_URL"], "-c", statements], check=True)
+        run_sql(statements)
     assert repaint(2, "combinations/preview", 200) == oldest
     assert not any("revision" in part for part in repaint(3, "combinations/preview", 200))
 
     # Postgres may plan its statements differently once it has counted the rows.
-    subprocess.run(["psql", "-q", os.environ["DATABASE_URL"], "-c", "analyze proposal, part, revision, finish, surface"], check=True)
+    run_sql("analyze proposal, part, revision, finish, surface")
     assert repaint(3) == repaint(3) != oldest
 
 

@@ -1,75 +1,10 @@
 #!/usr/bin/env python3
 """Runs the built server on the largest car that it allows, and then with many people at once."""
-import itertools
-import json
-import os
-import subprocess
 import time
-import urllib.error
-import urllib.request
 from concurrent.futures import ThreadPoolExecutor
 
-ADMIN = "the-admin-token-for-this-script"
-POSITIONS = [f"{n:02}".ljust(40, "p") for n in range(50)]
-JOINS = list(itertools.combinations(POSITIONS, 2))[:200]
-HTTP = urllib.request.build_opener(urllib.request.ProxyHandler({}))
-
-
-def call(token, path, body=None, status=None, escaped=True):
-    """An escaped character takes up to 12 bytes, so that's the longest that a body can be."""
-    data = None if body is None else json.dumps(body, ensure_ascii=escaped).encode()
-    headers = {"authorization": f"Bearer {token}", "content-type": "application/json"}
-    try:
-        reply = HTTP.open(urllib.request.Request(os.environ["URL"] + path, data, headers), timeout=60)
-    except urllib.error.HTTPError as refusal:
-        reply = refusal
-    text = reply.read()
-    assert reply.status == (status or (200 if body is None else 201)), (path, reply.status, text[:300])
-    return json.loads(text) if text.startswith(b"{") else None
-
-
-def wait_for_server():
-    for _ in range(300):
-        try:
-            return call(ADMIN, "/accounts")
-        except urllib.error.URLError:
-            time.sleep(0.1)
-    raise SystemExit("the server didn't start")
-
-
-def hire(role):
-    account = call(ADMIN, "/accounts", {"name": longest(role), "role": role})
-    return call(ADMIN, f"/accounts/{account['id']}/token", {})["token"]
-
-
-def longest(start, size=100):
-    return start.ljust(size, "🚗")
-
-
-def finish_name(at, surface):
-    return longest(f"finish {surface} " if at is None else f"finish {surface} of {at} ")
-
-
-def largest_proposal(rival):
-    """Every rival has the same 20 finish names, each for a color of its own."""
-    finishes = [
-        {"name": finish_name(None, n), "color": f"#{rival:03}{n:03}", "texture": longest("")}
-        for n in range(20)
-    ]
-    surfaces = [
-        {"name": longest(str(n)), "material": longest(""), "finish": finish_name(None, n)}
-        for n in range(20)
-    ]
-    parts = [
-        {"position": position, "name": longest(""), "model": longest("", 500), "surfaces": surfaces}
-        for position in POSITIONS
-    ]
-    return {"title": longest(""), "finishes": finishes, "parts": parts}
-
-
-def open_project(director):
-    joins = [{"first": first, "second": second} for first, second in JOINS]
-    return call(director, "/projects", {"name": longest(""), "required": POSITIONS, "joins": joins})["id"]
+from studio import JOINS, POSITIONS, borrowing, call, finish_name, hire, largest_proposal, longest
+from studio import open_project, with_server
 
 
 def preview_and_save(director, project, request):
@@ -123,8 +58,7 @@ def combine_fifty_rivals(director, designer, engineer):
     # Each of that car's 1,000 finishes is borrowed, from a proposal that supplies no part.
     white = [{**finish, "color": "#ffffff"} for finish in made["finishes"]]
     lender = call(designer, f"{project}/proposals", {**again, "finishes": white})["id"]
-    choices = [{"proposal_id": made["id"], "name": f["name"], "action": {"use_from": lender}} for f in white]
-    request = {"title": "White", "based_on": made["id"], "finish_choices": choices}
+    request = borrowing(made["id"], {finish["name"]: lender for finish in white})
     varied = preview_and_save(director, project, request)
     assert varied["finishes"] == white and varied["changed_positions"] == POSITIONS
     assert varied["approvals"] == [] and len(varied["dropped_approvals"]) == 50
@@ -161,26 +95,10 @@ def work_at_once(director, project, rival):
 
 
 def repaint_at_once(director, project, rival):
-    choice = {"proposal_id": rival, "name": finish_name(None, 0), "action": {"use_from": rival + 1}}
-    request = {"title": "Repainted", "based_on": rival, "finish_choices": [choice]}
+    request = borrowing(rival, {finish_name(None, 0): rival + 1})
     with ThreadPoolExecutor(8) as pool:
         made = list(pool.map(lambda _: call(director, f"{project}/combinations", request), range(8)))
     assert all(car["parts"] == made[0]["parts"] and car["changed_positions"] == POSITIONS for car in made)
-
-
-def with_server(scene):
-    with open("server.log", "w") as log:
-        settings = {**os.environ, "ADMIN_TOKEN": ADMIN}
-        server = subprocess.Popen([os.environ["PROGRAM"]], env=settings, stdout=log, stderr=log)
-    try:
-        wait_for_server()
-        scene(hire("director"), hire("designer"), hire("engineer"))
-    except BaseException:
-        print("".join(open("server.log").readlines()[-30:]))
-        raise
-    finally:
-        server.terminate()
-        server.wait()
 
 
 def main(director, designer, engineer):
