@@ -191,3 +191,20 @@ test "a retry makes one whole proposal, whatever failed the first time" {
     expect ids(dee.get("/projects/1/proposals"), "items") == [1, 2, again.int_at("id")]
   })
 }
+
+test "a repeat with the same key gets the same proposal, with its approvals as they are by then" {
+  rivals.with_three_buggies((team, _) => {
+    (dee, body) = (team.dee.with_header("idempotency-key", "k"), studio.painting(1, 3).json())
+    id = dee.post("/projects/1/combinations", body).int_at("id")
+    _ = approve(team.eve, id, ["roof"])
+
+    again = dee.post("/projects/1/combinations", body)
+    expect again.status() == 201 and again.int_at("id") == id
+    expect ids(again, "approvals") == [1] and again.json_at("unchecked_parts") == `["front"]`
+
+    page = dee.get("/projects/1/proposals?limit=3")
+    expect ids(page, "items") == [1, 2, 3]
+    expect ids(dee.get("/projects/1/proposals?limit=3&after={page.text_at("next")}"), "items")
+      == [id]
+  })
+}

@@ -1,6 +1,7 @@
 import keys
 import tasks
 import server/scenarios
+import ./rivals
 import ./studio { arrow, comment_on, ids, open_studio, refusal, resolve, with_server }
 
 with scenarios, Keys, keys.KeyChecks = studio.test_keys()
@@ -43,5 +44,14 @@ test "a comment has to be about something that the proposal has" {
     expect comment_on(team.bo, 3, ["roof"]).status() == 404
     expect comment_on(team.bo, 1, ["roof"]).status() == 201
     expect resolve(team.bo, 2, 1).status() == 404 and resolve(team.bo, 1, 2).status() == 404
+  })
+}
+
+test "a comment that a car never had gets 404 before 403, and one that's resolved still gets 403" {
+  rivals.with_three_buggies((team, _) => {
+    _ = comment_on(team.eve, 1, ["roof"])
+    expect resolve(team.bo, 2, 1).status() == 404 and resolve(team.bo, 1, 1).status() == 403
+    expect resolve(team.eve, 1, 1).status() == 204
+    expect resolve(team.bo, 1, 1).status() == 403 and resolve(team.dee, 1, 1).status() == 204
   })
 }

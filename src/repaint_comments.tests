@@ -6,7 +6,7 @@ import server/scenarios { Reply, TestClient }
 import server/test_db
 import ./older_builds { with_data_of }
 import ./rivals { buggy_with, with_three_buggies }
-import ./studio { Team, comment_on, ids, of_parts, paint, resolve }
+import ./studio { Combination, Team, comment_on, ids, of_parts, paint, resolve }
 
 with scenarios, Keys, keys.KeyChecks = studio.test_keys()
 
@@ -72,6 +72,25 @@ test "undoing a fix and repainting reopens its comment, also in whatever is made
     }
 
     for id in [f, u, paint(team.dee, f, green).int_at("id")] { expect open_in(team, id) == [] }
+  })
+}
+
+test "a comment is only listed as dropped if it's open in a proposal that a part was picked from" {
+  with_three_buggies((team, cy) => {
+    v = revise(team.bo, a, "roof-2")
+    _ = comment_on(team.eve, v, ["front", "roof"])
+    _ = paint(team.dee, v, green)
+    w = revise(cy, a, "roof-2")
+    k = paint(team.dee, w, green).int_at("id")
+    expect open_in(team, k) == [1]
+
+    picks = [studio.pick("front", green)]
+    x = studio.preview_and_save(team.dee, Combination { based_on: k, picks }.json())
+    y = studio.preview_and_save(team.dee, Combination { ..studio.painting(w, green), picks }.json())
+    expect of_parts(x, "revision") == of_parts(y, "revision")
+    expect ids(x, "open_comments") == [] and ids(y, "open_comments") == []
+    expect ids(x, "dropped_comments") == [1] and ids(y, "dropped_comments") == []
+    expect x.json_at("dropped_comments.0.changed") == `["front"]`
   })
 }
 

@@ -1,4 +1,4 @@
-// A director makes a repaint again. These are scenes on the real server, which all start from a car
+// A director makes a repaint again. These are scenes on the real server, and most start from a car
 // that was painted green and approved.
 import keys
 import sql
@@ -6,6 +6,7 @@ import tasks
 import server/scenarios
 import server/test_db
 import ./older_builds { with_data_of }
+import ./rivals
 import ./studio { Combination, Team, approve, coupe_in, ids, of_parts, paint, painting, part, pick }
 import ./studio { submit, texts, use_from, with_server }
 
@@ -105,6 +106,27 @@ test "directors who make a new repaint at the same time all get the same revisio
     expect Set.of(made.map(reply => reply.int_at("id"))).size == 6
     expect Set.of(made.map(reply => of_parts(reply, "revision"))).size == 1
     expect test_db.rows("select count(*) from revision") == [["14"]]
+  })
+}
+
+test "parts that were repainted in different cars have their own approvals, and not their join's" {
+  rivals.with_three_buggies((team, _) => {
+    with_one_of_cys = ["roof", "front"].map(position => {
+      request = Combination { ..painting(a, c), picks: [pick(position, c)] }
+      studio.preview_and_save(team.dee, request.json())
+    })
+
+    [x, y] = with_one_of_cys else panic("there are two")
+    _ = approve(team.eve, x.int_at("id"), ["front"])
+    _ = approve(team.eve, y.int_at("id"), ["roof"])
+    for car in with_one_of_cys { _ = approve(team.eve, car.int_at("id"), ["front", "roof"]) }
+
+    made = paint(team.dee, a, c)
+    expect of_parts(made, "revision")
+      == [x.int_at("parts.0.revision"), y.int_at("parts.1.revision")]
+    expect ids(made, "approvals") == [1, 2] and ids(made, "dropped_approvals") == []
+    expect made.json_at("unchecked_parts") == "[]"
+    expect made.json_at("unchecked_joins") == `[{"first":"front","second":"roof"}]`
   })
 }
 
