@@ -4,30 +4,23 @@ import json { Json }
 import server/http
 import ./finishes { FinishUse }
 
-pub table Reason    | status: u16 | message: Literal {
-  repeated_position | 422         | "a position is named more than once"
-  unknown_position  | 422         | "the project has no such position"
-  repeated_join     | 422         | "a join is listed more than once"
-  repeated_surface  | 422         | "a part has two surfaces with one name"
-  repeated_finish   | 422         | "a finish is named more than once"
-  unknown_finish    | 422         | "there's no finish with that name"
-  unknown_proposal  | 422         | "the project has no such proposal"
-  empty_position    | 422         | "the proposal has no part in that position"
-  not_neighbors     | 422         | "those positions aren't neighbors"
-  unused_finish     | 422         | "no part that was picked from that proposal has that finish"
-  finish_not_lent   | 422         | "the lender has no finish of that name"
-  missing_part      | 422         | "no part was picked for a required position"
-  finish_clash      | 409         | "different finishes share a name, so rename or replace one"
-  saved_clash       | 409         | "different finishes share a name within one saved proposal, so a designer's new version has to rename one"
-}
-
-// A reply's `code` is its reason's name, apart from two that only have their own message.
-fn Reason.code(self) -> Reason {
-  match self {
-    :finish_not_lent => :unused_finish
-    :saved_clash => :finish_clash
-    else => self
-  }
+// A client is sent the status, the code and the message, and never the reason's own name. Two
+// reasons share a code if only their advice differs.
+pub table Reason    | status: u16 | code: Literal       | message: Literal {
+  repeated_position | 422         | "repeated_position" | "a position is named more than once"
+  unknown_position  | 422         | "unknown_position"  | "the project has no such position"
+  repeated_join     | 422         | "repeated_join"     | "a join is listed more than once"
+  repeated_surface  | 422         | "repeated_surface"  | "a part has two surfaces with one name"
+  repeated_finish   | 422         | "repeated_finish"   | "a finish is named more than once"
+  unknown_finish    | 422         | "unknown_finish"    | "there's no finish with that name"
+  unknown_proposal  | 422         | "unknown_proposal"  | "the project has no such proposal"
+  empty_position    | 422         | "empty_position"    | "the proposal has no part in that position"
+  not_neighbors     | 422         | "not_neighbors"     | "those positions aren't neighbors"
+  unused_finish     | 422         | "unused_finish"     | "no part that was picked from that proposal has that finish"
+  finish_not_lent   | 422         | "unused_finish"     | "the lender has no finish of that name"
+  missing_part      | 422         | "missing_part"      | "no part was picked for a required position"
+  finish_clash      | 409         | "finish_clash"      | "different finishes share a name, so rename or replace one"
+  saved_clash       | 409         | "finish_clash"      | "different finishes share a name within one saved proposal, so a designer's new version has to rename one"
 }
 
 // `names` has the positions, finishes or proposals that are at fault. `proposal_id` is the proposal
@@ -45,7 +38,7 @@ data Details is Json { names: List<Text>, proposal_id: Int?, clashes: List<Finis
 pub fn Refusal.error(self) -> error.Error {
   clashes = if @clashes.is_empty() { none } else { some(@clashes) }
   details = json.encode(Details { names: @names, proposal_id: @proposal_id, clashes })
-  plain = error.new(@reason.status, "{@reason.message}", code: "{@reason.code()}")
+  plain = error.new(@reason.status, "{@reason.message}", code: "{@reason.code}")
   error.with_attachment(plain, "details", details.into_bytes())
 }
 
