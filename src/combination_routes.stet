@@ -9,11 +9,11 @@ import ./access { Director }
 import ./combinations { Base, Pick }
 import ./finishes
 import ./layouts { Layout }
+import ./lenders
 import ./names { Name, Position }
-import ./palettes { Choice, LenderClash }
+import ./palettes { Choice }
 import ./parts { Car, Draft }
 import ./proposals { Recipe, Saved }
-import ./refusals { Refusal }
 import ./reports { Contents, Report }
 
 pub fn add_routes(edit router: http.Router<Text>) {
@@ -102,15 +102,9 @@ fn make_plan<Title>(edit tx: Tx, project_id: Int, new: NewCombination<Title>) ->
     fail refusal.error()
   }
 
-  lent = proposals.load_lent_finishes(edit tx, project_id, choices)
-  drafts = combinations.combine(pieces, choices, lent) catch failure {
-    refusal = match failure {
-      Refusal(plain) => plain
-      LenderClash(clash) =>
-        clash.refusal(proposals.load_source(edit tx, project_id, clash.proposal_id))
-    }
-
-    fail refusal.error()
+  lent = lenders.load_finishes(edit tx, project_id, choices)
+  drafts = combinations.combine(pieces, choices, lent) catch refusal {
+    fail lenders.with_clash_listed(edit tx, refusal).error()
   }
 
   Plan { layout, sources, recipe: Recipe { based_on: new.based_on, choices }, drafts }

@@ -17,6 +17,10 @@ pub data FinishUse is Json {
   texture: Text,
 }
 
+pub fn FinishUse.has_same_finish(self, other: FinishUse) -> Bool {
+  @color == other.color and @texture == other.texture
+}
+
 // Names that differ only in case, in invisible characters or in the spaces around their words are
 // one name. Each is converted as it comes in. But older builds converted less, so a name that was
 // saved has to be converted again before it's compared.

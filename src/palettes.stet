@@ -16,10 +16,6 @@ pub Choice is Json { is_saved = true }
 // A finish that a lender was saved with, on any of its parts.
 pub data SavedFinish { proposal_id: Int, name: Text, finish: Finish }
 
-// A lender has different finishes under the name that was asked for. An older build could save
-// that.
-pub data LenderClash { proposal_id: Int, name: Text }
-
 // Some piece from that proposal has this finish under this name.
 pub spec fn is_offered(pieces: [Piece], source_id: Int, name: Text, finish: Finish) -> Bool {
   any piece in pieces {
@@ -64,7 +60,8 @@ pub fn offers_of(pieces: [Piece]) -> Offers {
   for ((source_id, name), finish) in listed {
     if finishes[(source_id, name)] != finish {
       own = pieces.filter(piece => piece.source_id == source_id)
-      fail refusal_of(:saved_clash, clashes(own.map(piece => piece.drafted_as(piece.part.design))))
+      uses = own.flat_map(piece => uses_in(piece.part.design, source_id, piece.position))
+      fail refusal_of(:saved_clash, clashing(uses))
     }
   }
 
@@ -108,7 +105,7 @@ fn lent_finish(offers: Offers, saved: [SavedFinish], lender_id: Int, name: Text)
   first = named.first()
     else fail Refusal { reason: :finish_not_lent, names: [name], proposal_id: lender_id }
   if named.any(other => other.finish != first.finish) {
-    fail LenderClash { proposal_id: lender_id, name }
+    fail Refusal { reason: :saved_clash, names: [name], proposal_id: lender_id }
   }
 
   first.finish
@@ -258,32 +255,51 @@ pub spec fn has_sound_sources(pieces: [Piece]) -> Bool {
   }
 }
 
+// ## Clashes
+
 // Returns each use of a name that has more than one finish.
 pub fn clashes(drafts: [Draft]) -> List<FinishUse> {
   claim result.is_empty() == every one in drafts {
     every other in drafts { agree_on_names(one.design, other.design) }
   }
 
-  uses = drafts.flat_map(draft => draft.design.surfaces.map(surface => Use {
-    name: canonical_name(surface.finish_name),
-    finish: surface.finish,
-    shown: FinishUse {
-      name: surface.finish_name,
-      proposal_id: draft.source_id,
-      position: draft.position,
-      surface: surface.name,
-      color: surface.finish.color,
-      texture: surface.finish.texture,
-    },
-  }))
-
-  uses.filter(use => is_disputed(use, uses)).map(use => use.shown)
+  clashing(drafts.flat_map(draft => uses_in(draft.design, draft.source_id, draft.position)))
 }
 
-data Use { name: Text, finish: Finish, shown: FinishUse }
+fn uses_in(design: Design, proposal_id: Int?, position: Text) -> List<FinishUse> {
+  design.surfaces.map(surface => FinishUse {
+    name: surface.finish_name,
+    proposal_id,
+    position,
+    surface: surface.name,
+    color: surface.finish.color,
+    texture: surface.finish.texture,
+  })
+}
 
-fn is_disputed(use: Use, uses: [Use]) -> Bool {
-  uses.any(other => other.name == use.name and other.finish != use.finish)
+// Keeps the uses whose name has another finish among these.
+fn clashing(uses: [FinishUse]) -> List<FinishUse> {
+  claim result.is_empty() == every one in uses {
+    every other in uses {
+      if canonical_name(one.name) == canonical_name(other.name) { one.has_same_finish(other) }
+    }
+  }
+
+  // Converting a name is too slow to repeat for each pair.
+  names = uses.map(use => canonical_name(use.name))
+  var found = List<FinishUse>()
+  for at, use in uses {
+    invariant found.is_empty() == every done in 0..at {
+      every n, other in uses {
+        if names[n] == names[done] { other.has_same_finish(uses[done]) }
+      }
+    }
+
+    is_disputed = any n, other in uses { names[n] == names[at] and not other.has_same_finish(use) }
+    if is_disputed { found.push(use) }
+  }
+
+  found
 }
 
 pub fn refusal_of(reason: Reason, take uses: List<FinishUse>) -> Refusal {
@@ -292,12 +308,9 @@ pub fn refusal_of(reason: Reason, take uses: List<FinishUse>) -> Refusal {
   Refusal { reason, names, clashes: uses }
 }
 
-// Lists where the lender, whose car this is, uses that name.
-pub fn LenderClash.refusal(self, car: Car) -> Refusal {
-  drafts = car.keys().sorted().map(position => {
-    part = car[position]
-    Piece { position, source_id: @proposal_id, part }.drafted_as(part.design)
-  })
-
-  refusal_of(:saved_clash, clashes(drafts).filter(use => canonical_name(use.name) == @name))
+// Says where this saved car uses the different finishes that it has under the name.
+pub fn refusal_of_lender(lender_id: Int, car: Car, name: Text) -> Refusal {
+  uses =
+    car.keys().sorted().flat_map(position => uses_in(car[position].design, lender_id, position))
+  refusal_of(:saved_clash, clashing(uses.filter(use => canonical_name(use.name) == name)))
 }

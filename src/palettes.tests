@@ -75,9 +75,11 @@ test "a lender's picked parts come first, and then the one finish that it was sa
 
   borrow = [for_roof(:use_from(3))]
   expect drafted(rivals(), borrow, others) fails Refusal { reason: :finish_not_lent, .. }
-  expect drafted(rivals(), borrow, [lent, SavedFinish { ..lent, finish: navy }]) fails LenderClash {
+  expect drafted(rivals(), borrow, [lent, SavedFinish { ..lent, finish: navy }]) fails Refusal {
+    reason: :saved_clash,
+    names: ["midnight"],
     proposal_id: 3,
-    name: "midnight",
+    ..,
   }
 }
 
@@ -93,6 +95,6 @@ test "a lender's clash only concerns the name that's borrowed" {
     (Text("front"), painted(4, "deep blue", navy)),
   ])
 
-  refusal = LenderClash { proposal_id: 3, name: "deep blue" }.refusal(car)
+  refusal = refusal_of_lender(3, car, "deep blue")
   expect refusal.clashes.map(use => use.position) == ["front", "roof"]
 }

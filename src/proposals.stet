@@ -9,7 +9,7 @@ import server/row
 import ./access { Author }
 import ./finishes { Finish }
 import ./layouts { Join, Layout }
-import ./palettes { Choice, SavedFinish }
+import ./palettes { Choice }
 import ./parts { Car, Design, Draft, Part, Surface }
 import ./refusals { Refusal }
 import ./shares
@@ -37,7 +37,7 @@ pub fn load(edit tx: Tx, id: Int) -> Proposal {
   Proposal { heading, layout: load_layout(edit tx, heading.project_id), car: load_car(edit tx, id) }
 }
 
-fn check_is_in_project(edit tx: Tx, project_id: Int, id: Int) {
+pub fn check_is_in_project(edit tx: Tx, project_id: Int, id: Int) {
   if tx.find<Heading>(access.proposals(), id)?.project_id != project_id {
     fail Refusal { reason: :unknown_proposal, names: ["{id}"] }.error()
   }
@@ -47,32 +47,6 @@ fn check_is_in_project(edit tx: Tx, project_id: Int, id: Int) {
 pub fn load_source(edit tx: Tx, project_id: Int, id: Int) -> Car {
   check_is_in_project(edit tx, project_id, id)
   load_car(edit tx, id)
-}
-
-data FinishRow is Row { name: Text, finish: Finish }
-
-// Loads the finishes that these choices ask to borrow. There may be 1,000 lenders, which is too
-// many to load their parts. But a proposal only keeps the finishes that its parts use.
-pub fn load_lent_finishes(edit tx: Tx, project_id: Int, choices: [Choice]) -> List<SavedFinish> {
-  var wanted = Map<Int, Set<Text>>()
-  for choice in choices {
-    if choice.action is :use_from(id) { wanted.get_or_insert(id, Set()).add(choice.name) }
-  }
-
-  var saved = List<SavedFinish>()
-  for proposal_id, names in wanted {
-    check_is_in_project(edit tx, project_id, proposal_id)
-    for found in tx.all<FinishRow>(
-      "select name, color, texture from {access.finishes()} where proposal_id = {proposal_id}"
-    ) {
-      name = finishes.canonical_name(found.name)
-      if names.has(name) {
-        saved.push(SavedFinish { proposal_id, name, finish: found.finish })
-      }
-    }
-  }
-
-  saved
 }
 
 // Returns the revision that the oldest combination got when it recolored this draft's part to the
@@ -122,7 +96,7 @@ data PartRow is Row {
 
 data SurfaceRow is Row { position: Text, surface: Surface }
 
-fn load_car(edit tx: Tx, id: Int) -> Car {
+pub fn load_car(edit tx: Tx, id: Int) -> Car {
   var car = Car()
   for found in tx.all<PartRow>("""
     select part.position, revision_id, source_id, name, model,

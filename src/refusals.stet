@@ -24,7 +24,7 @@ pub table Reason    | status: u16 | code: Literal       | message: Literal {
 }
 
 // `names` has the positions, finishes or proposals that are at fault. `proposal_id` is the proposal
-// that lacks a finish.
+// that lacks a finish, or a lender whose clash has yet to be listed by `lenders.with_clash_listed`.
 pub data Refusal {
   reason: Reason,
   names: List<Text> = [],
