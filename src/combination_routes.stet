@@ -13,8 +13,11 @@ import ./lenders
 import ./names { Name, Position }
 import ./palettes { Choice }
 import ./parts { Car, Draft }
-import ./proposals { Recipe, Saved }
+import ./projects
+import ./proposals { Recipe }
+import ./repaints
 import ./reports { Contents, Report }
+import ./saving { Saved }
 
 pub fn add_routes(edit router: http.Router<Text>) {
   router.with(reports.limits(), group => {
@@ -56,22 +59,23 @@ fn add_combination(
   project_id: Int,
   new: NewCombination<Name>,
 ) -> Saved {
-  plan = make_plan(edit tx, project_id, new)
+  var plan = make_plan(edit tx, project_id, new)
   refuse_nul(new.title, plan.recipe)
 
   // Two can't both be the first to make a repaint.
   access.wait_for_turn(edit tx, project_id)
-  drafts = with_repeats(edit tx, plan.drafts)
-  proposals.save(edit tx, director.author(), project_id, new.title, drafts, plan.recipe)
+  repaints.reuse_revisions(edit tx, edit plan.drafts)
+  saving.add_proposal(edit tx, director.author(), project_id, new.title, plan.drafts, plan.recipe)
 }
 
 data Preview is Json { project_id: Int, title: Text?, contents: format.Flat<Contents> }
 
 fn preview(_: SignedIn<Text>, edit tx: Tx, project_id: Int, new: NewCombination<Name?>) -> Preview {
-  Plan { layout, sources, recipe, drafts } = make_plan(edit tx, project_id, new)
-  refuse_nul(new.title, recipe)
-  car = parts.previewed(with_repeats(edit tx, drafts))
-  contents = reports.load_contents(edit tx, project_id, layout, car, sources, recipe)
+  var plan = make_plan(edit tx, project_id, new)
+  refuse_nul(new.title, plan.recipe)
+  repaints.reuse_revisions(edit tx, edit plan.drafts)
+  car = parts.previewed(plan.drafts)
+  contents = reports.load_contents(edit tx, project_id, plan.layout, car, plan.sources, plan.recipe)
   Preview { project_id, title: new.title, contents: format.Flat(contents) }
 }
 
@@ -80,18 +84,16 @@ data Plan { layout: Layout, sources: Map<Int, Car>, recipe: Recipe, drafts: List
 
 // Saving and previewing share this, so that they decide and refuse alike.
 fn make_plan<Title>(edit tx: Tx, project_id: Int, new: NewCombination<Title>) -> Plan {
-  layout = proposals.load_layout(edit tx, project_id)
+  layout = projects.load_layout(edit tx, project_id)
   picks = new.picks.map(pick => Pick { position: pick.position, proposal_id: pick.proposal_id })
   leave_out = new.leave_out.map(position => Text(position))
   choices = new.finish_choices.map(each => each.choice())
-  base = new.based_on.map(id => Base { id, car: proposals.load_source(edit tx, project_id, id) })
-
-  var sources = Map<Int, Car>()
-  if base is some(start) { sources[start.id] = start.car }
-  for pick in picks {
-    if sources.has(pick.proposal_id) { continue }
-    sources[pick.proposal_id] = proposals.load_source(edit tx, project_id, pick.proposal_id)
-  }
+  var ids = Set<Int>()
+  if new.based_on is some(id) { ids.add(id) }
+  ids.extend(picks.map(pick => pick.proposal_id))
+  for id in ids { proposals.check_is_in_project(edit tx, project_id, id) }
+  sources = proposals.load_cars(edit tx, ids)
+  base = new.based_on.map(id => Base { id, car: sources[id] })
 
   refuse_blank_names(choices, sources)
   pieces = combinations.gather(
@@ -108,16 +110,6 @@ fn make_plan<Title>(edit tx: Tx, project_id: Int, new: NewCombination<Title>) ->
   }
 
   Plan { layout, sources, recipe: Recipe { based_on: new.based_on, choices }, drafts }
-}
-
-// Only a repaint's revision is repeated, so a part keeps the history and credit that it was picked
-// with.
-fn with_repeats(edit tx: Tx, take drafts: List<Draft>) -> List<Draft> {
-  for edit draft in drafts {
-    if draft.revision is none { draft.revision = proposals.find_repaint(edit tx, draft) }
-  }
-
-  drafts
 }
 
 // Postgres can't store a NUL. This is the reply that saving one gets, which a preview has to match.

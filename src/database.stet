@@ -187,13 +187,16 @@ pub Migrations is db.Schema {
     db_rules.on_insert("finish_comes_with_proposal", "finish", proposal_is_new),
     db_rules.on_insert("surface_comes_with_proposal", "surface", proposal_is_new),
 
-    // Surfaces are stored for each proposal, since it names their finishes. But a revision is only
-    // shared by taking it from an older proposal, with the same materials and finishes. So all that
-    // have it agree with the first, and an approval of it covers the same thing in each.
+    // Surfaces are stored for each proposal, since it names their finishes. So a rule has to keep
+    // all that share a revision in agreement, for an approval of it to cover the same thing in
+    // each.
     db.step(
       "index_part_by_revision",
       "create index concurrently if not exists part_by_revision on part (revision_id)",
     ),
+
+    // This first form of that rule is no longer in force. It only let a revision be shared by
+    // picking it, and `shared_revision_is_picked_or_repainted` replaces it below.
     db_rules.on_insert(
       "shared_revision_is_the_same",
       "part",
@@ -254,9 +257,10 @@ pub Migrations is db.Schema {
     // This is null unless the proposal is a combination that started from another.
     db.step("add_based_on", "alter table proposal add column based_on bigint references proposal"),
 
-    // A combination may now also share a revision by repeating a repaint. It's then compared with
-    // the combination that first had that revision, and has to have picked the same part, which is
-    // one whose revisions lead back to the same first one.
+    // A part that shares a revision has the same materials and finishes as an older proposal's.
+    // That's the one that it was picked from, or for a repeated repaint, the combination that first
+    // had the revision. A repeat also has to be of the same part, which is one whose revisions lead
+    // back to the same first one.
     db_rules.on_insert(
       "shared_revision_is_picked_or_repainted",
       "part",

@@ -5,8 +5,10 @@ import server/owned
 import server/verbs { Verbs }
 import ./access { Designer }
 import ./parts { Car }
-import ./proposals { Heading, Saved }
+import ./projects
+import ./proposals { Heading }
 import ./reports { Report }
+import ./saving { Saved }
 import ./submissions { Submission }
 
 pub fn add_routes(edit router: http.Router<Text>) {
@@ -20,15 +22,16 @@ pub fn add_routes(edit router: http.Router<Text>) {
 }
 
 fn submit(designer: Designer, edit tx: Tx, project_id: Int, new: Submission) -> Saved {
-  layout = proposals.load_layout(edit tx, project_id)
+  layout = projects.load_layout(edit tx, project_id)
   base = if new.based_on is some(id) {
-    proposals.load_source(edit tx, project_id, id)
+    proposals.check_is_in_project(edit tx, project_id, id)
+    proposals.load_car(edit tx, id)
   } else {
     Car()
   }
 
   drafts = new.drafts(layout, base, designer.id) catch refusal { fail refusal.error() }
-  proposals.save(edit tx, designer.author(), project_id, new.title, drafts)
+  saving.add_proposal(edit tx, designer.author(), project_id, new.title, drafts)
 }
 
 fn show_submitted(_: Designer, edit tx: Tx, id: Int) -> Created<Report>? {
@@ -41,7 +44,7 @@ fn list(
   project_id: Int,
   paging: owned.Wanted<100>,
 ) -> Page<Heading> {
-  _ = proposals.load_layout(edit tx, project_id)  // An unknown project gets 404.
+  _ = projects.load_layout(edit tx, project_id)  // An unknown project gets 404.
   tx.page<Heading>(access.proposals().where("project_id = {project_id}"), "id", paging.page())
 }
 

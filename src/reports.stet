@@ -77,9 +77,15 @@ pub data Report is Json { heading: format.Flat<Heading>, contents: format.Flat<C
 pub fn load(edit tx: Tx, id: Int) -> Report {
   Proposal { heading, layout, car } = proposals.load(edit tx, id)
   recipe = proposals.load_recipe(edit tx, id)
-  sources = proposals.load_sources_of(edit tx, car, recipe?.based_on)
+  sources = proposals.load_cars(edit tx, source_ids(car, recipe?.based_on))
   contents = load_contents(edit tx, heading.project_id, layout, car, sources, recipe)
   Report { heading: format.Flat(heading), contents: format.Flat(contents) }
+}
+
+fn source_ids(car: Car, based_on: Int?) -> Set<Int> {
+  var ids = Set.of(car.filter_map((_, part) => part.source_id))
+  if based_on is some(id) { ids.add(id) }
+  ids
 }
 
 // `sources` has the cars that this one's parts came from, and its base, by their proposals' ids.
