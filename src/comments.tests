@@ -45,8 +45,8 @@ test "a comment that's resolved by going back stays open in the car that it was 
 
 test "a comment that's resolved with no change stays resolved, wherever the part goes" {
   accepted = comment([roof(4)], [[roof(4)]])
-  lines: List<List<Int>> = [[2, 4], [2, 4, 5], [2, 4, 5, 4], [2, 4, 5, 4, 6]]
-  for revisions in lines { expect not accepted.is_open_alone(car([1], revisions, [3])) }
+  ways: List<List<Int>> = [[2, 4], [2, 4, 5], [2, 4, 5, 4], [2, 4, 5, 4, 6]]
+  for revisions in ways { expect not accepted.is_open_alone(car([1], revisions, [3])) }
 }
 
 // ## Several ways
@@ -109,18 +109,18 @@ test "a comment is open just if it's open by some way to each side" (
 }
 
 // Revision 3n is reached from 3n - 3 through either 3n - 2 or 3n - 1. Returns the lineage, and the
-// line of its last part.
+// own way of its last part.
 fn ladder(original: Int, rungs: Int) -> (Lineage, List<Int>) {
-  var lineage = Lineage(), line: List<Int> = [original]
+  var lineage = Lineage(), own_way: List<Int> = [original]
   var last = lineage.add(original, none)
   for top in original + 3..=original + 3 * rungs by 3 {
     (left, right) = (lineage.add(top - 2, last), lineage.add(top - 1, last))
     _ = lineage.add(top, left)
     last = lineage.add(top, right)
-    line.extend([top - 1, top])
+    own_way.extend([top - 1, top])
   }
 
-  (lineage, line)
+  (lineage, own_way)
 }
 
 test "a join with 2^200 ways to each side, and a resolution on every branch, is decided" {

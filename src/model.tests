@@ -1,6 +1,6 @@
 // Runs generated reviews on the real server and on a plain model of the spec, and compares them.
-// The model has no revisions: a part is the stories of how it came to be, and two parts are the
-// very same one if their stories have the same ending.
+// The model has no revisions: a part is the ways by which it came to be, and two parts are the very
+// same one if their ways have the same ending.
 import json { Json }
 import keys
 import server/scenarios { Reply }
@@ -71,10 +71,10 @@ data Cover { material: Material, paint_name: Text, paint: Paint }
 // There's a cover for the skin, and perhaps a second for the trim.
 data Design { shape: Text, covers: List<Cover> }
 
-// A story has each proposal that created or changed the part. A repaint that's made again is told
-// as the combination that made it first, and has that one's stories too. So a part's stories all
+// Here a way has each proposal that created or changed the part. A repaint that's made again is
+// listed as the combination that made it first, and has that one's ways too. So a part's ways all
 // begin and end alike.
-data ModelPart { design: Design, stories: List<List<Int>>, designers: Set<Int>, source_id: Int? }
+data ModelPart { design: Design, ways: List<List<Int>>, designers: Set<Int>, source_id: Int? }
 
 // Only a combination has a `base_id`.
 data ModelCar { id: Int, author_id: Int, parts: Map<Spot, ModelPart>, base_id: Int? = none }
@@ -98,7 +98,7 @@ type Model {
 
 fn ModelCar.filled(self) -> List<Spot> { Spot.all.filter(spot => @parts.has(spot)) }
 fn ModelCar.has_all(self, spots: [Spot]) -> Bool { spots.all(spot => @parts.has(spot)) }
-fn ModelCar.ending(self, spot: Spot) -> Int? { (try @parts.get(spot)).stories[0].last() }
+fn ModelCar.ending(self, spot: Spot) -> Int? { (try @parts.get(spot)).ways[0].last() }
 fn names_of(spots: [Spot]) -> List<Text> { spots.map(spot => Text(spot.name)) }
 
 fn Subject.spots(self) -> List<Spot> {
@@ -119,27 +119,27 @@ fn ModelApproval.holds(self, car: ModelCar) -> Bool {
   not @is_withdrawn and car.differs_from(@on, @seen).is_empty()
 }
 
-// What has become of this car's part since it was last the very one that `other` has, in each story
+// What has become of this car's part since it was last the very one that `other` has, in each way
 // where it ever was.
-fn ModelCar.stories_since(self, other: ModelCar, spot: Spot) -> List<List<Int>> {
+fn ModelCar.ways_since(self, other: ModelCar, spot: Spot) -> List<List<Int>> {
   part = @parts.get(spot) else return []
-  part.stories.filter_map(story => copy story[(try story.find_last(try other.ending(spot)))..])
+  part.ways.filter_map(way => copy way[(try way.find_last(try other.ending(spot)))..])
 }
 
 fn ModelCar.grew_from(self, other: ModelCar, spots: [Spot]) -> Bool {
-  spots.all(spot => not @stories_since(other, spot).is_empty())
+  spots.all(spot => not @ways_since(other, spot).is_empty())
 }
 
-// It's open if it's open by any story, or for a join by any two.
+// It's open if it's open by any way, or for a join by any two.
 fn ModelComment.is_open(self, car: ModelCar) -> Bool {
-  var tellings: List<List<(Spot, List<Int>)>> = [[]]
+  var pairings: List<List<(Spot, List<Int>)>> = [[]]
   for spot in @about {
-    stories = car.stories_since(@on, spot)
-    tellings = tellings.flat_map(told => stories.map(story => told + [(spot, story)]))
+    ways = car.ways_since(@on, spot)
+    pairings = pairings.flat_map(taken => ways.map(way => taken + [(spot, way)]))
   }
 
-  tellings.any(told => not @resolved_on.any(fixed => {
-    told.all(((spot, story)) => story.any(step => fixed.ending(spot) == step))
+  pairings.any(taken => not @resolved_on.any(fixed => {
+    taken.all(((spot, way)) => way.any(step => fixed.ending(spot) == step))
   }))
 }
 
@@ -179,9 +179,9 @@ fn Model.carried(self, source: ModelCar, spot: Spot, design: Design, by: Int?) -
   var part = ModelPart { ..source.parts[spot], design, source_id: source.id }
   if design.look() != source.parts[spot].design.look() {
     earlier = if by is none { @first_repaint(spot, part) } else { none }
-    for edit story in part.stories { story.push(earlier else @cars.size) }
+    for edit way in part.ways { way.push(earlier else @cars.size) }
     if earlier is some(first) {
-      for story in @cars[first].parts[spot].stories { part.stories.push_unique(story) }
+      for way in @cars[first].parts[spot].ways { part.ways.push_unique(way) }
     }
 
     if by is some(designer) { part.designers.add(designer) }
@@ -195,7 +195,7 @@ fn Model.first_repaint(self, spot: Spot, part: ModelPart) -> Int? {
   @cars.find_where(car => {
     car.author_id == 2
       and car.parts.get(spot) is some(then)
-      and then.stories[0][0] == part.stories[0][0]
+      and then.ways[0][0] == part.ways[0][0]
       and then.design.look() == part.design.look()
       and @sources(car, [spot])[0].parts[spot].design.look() != then.design.look()
   })
@@ -264,7 +264,7 @@ fn Model.submit(edit self, designs: Map<Spot, Design>, is_ann: Bool, base: Model
     car.parts[spot] = if base is some(source) and source.parts.has(spot) {
       @carried(source, spot, design, designer)
     } else {
-      ModelPart { design, stories: [[@cars.size]], designers: Set.of([designer]), source_id: none }
+      ModelPart { design, ways: [[@cars.size]], designers: Set.of([designer]), source_id: none }
     }
   }
 

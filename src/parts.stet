@@ -10,11 +10,11 @@ pub data Surface is Row { name: Text, material: Text, finish_name: Text, finish:
 // order of their names.
 pub data Design { name: Text, model: Text, surfaces: List<Surface> }
 
-// A part of a saved proposal. Proposals that hold the same part share its `revision`. `earlier` has
-// the revisions that led to it, oldest first, and `source_id` is the proposal that it came from.
-// Repaints can reach one revision by different ways, so `earlier` and `designers` are this part's
-// own, and `earlier` may have a revision twice, or have the present one. Comments follow the other
-// ways too, which a Lineage has.
+// A part of a saved proposal. Proposals that hold the same part share its `revision`. `source_id`
+// is the proposal that it came from, and `earlier` has the revisions on its own way before this
+// one, oldest first (see src/lineages.stet). Repaints can reach one revision by different ways, so
+// parts that share one can differ in `earlier` and `designers`, and a way may have a revision
+// twice.
 pub data Part {
   revision: Int,
   earlier: List<Int>,

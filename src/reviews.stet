@@ -76,23 +76,23 @@ pub fn load_comments(edit tx: Tx, project_id: Int) -> List<Comment> {
     .map(found => found.comment())
 }
 
-data StepRow is Row { position: Text, proposal_id: Int, revision_id: Int, source_id: Int? }
+data LineageRow is Row { position: Text, proposal_id: Int, revision_id: Int, source_id: Int? }
 
 // Loads the ways that these comments can follow their parts.
 pub fn load_lineages(edit tx: Tx, project_id: Int, comments: [Comment]) -> Lineages {
   positions = Set.of(comments.flat_map(comment => comment.about.map(pin => pin.position))).keys()
   if positions.is_empty() { return Lineages() }
-  rows = tx.all<StepRow>("""
+  rows = tx.all<LineageRow>("""
     select position, proposal_id, revision_id, source_id
     from {access.parts()} join {access.proposals()} on proposal.id = proposal_id
     where project_id = {project_id} and position = any({positions})
     order by proposal_id
     """)
 
-  var lineages = Lineages(), steps = Map<(Text, Int), Int>()
+  var lineages = Lineages(), indexes = Map<(Text, Int), Int>()
   for found in rows {
-    source = found.source_id.map(id => steps[(found.position, id)])
-    steps[(found.position, found.proposal_id)] =
+    source = found.source_id.map(id => indexes[(found.position, id)])
+    indexes[(found.position, found.proposal_id)] =
       lineages.get_or_insert(found.position, Lineage()).add(found.revision_id, source)
   }
 
