@@ -105,14 +105,14 @@ Each route needs a bearer token. A write that's repeated with the same `Idempote
 
 `GET /healthz` needs no token. It says that the server is up, even if the database isn't.
 
-A proposal is shown with its `parts`, `finishes`, `credits`, `missing_positions`, `approvals`, `unchecked_parts`, `unchecked_joins` and `open_comments`. `dropped_approvals` and `dropped_comments` have what its parts lost on the way from their sources, with the positions that `changed`. A combination that has a base also has `based_on` and `changed_positions`.
+A project or a proposal never changes, and is never deleted. A proposal is shown with its `parts`, `finishes`, `credits`, `missing_positions`, `approvals`, `unchecked_parts`, `unchecked_joins` and `open_comments`. `dropped_approvals` and `dropped_comments` have what its parts lost on the way from their sources, with the positions that `changed`. Only a combination that has a base is also shown with `based_on` and `changed_positions`, which are the positions where the two cars differ in revision, or where only one has a part.
 
 A preview has no `id`, `author_id` or `created_at`, and a part that would become a new revision has no `revision`, though one that repeats a repaint does. It counts toward no quota.
 
 A request that's malformed, or has blank text, gets 400. One that breaks the studio's rules gets 422, or 409 for a clash, with a `code` and `details`. The table in src/refusals.stet gives the status, the `code` and the message of each such refusal.
 
 ## Limits to know about
-- **An admin can act in anyone's name.** An admin who replaces an engineer's token is given the new one, and can approve in her name. Her only sign is that her old token gets 401. That lasts until her token is replaced again, even if the admin has been shut out.
+- **An admin can act in anyone's name.** An admin who replaces an engineer's token is given the new one, and can approve in her name. Her only sign is that her old token gets 401. Any token that an admin handed out works until it's replaced, even if that admin has been shut out.
 - **A designer can shed a part's comments and take its credit, with no warning.** A part is only followed through `based_on` and picks. So a copy that's sent afresh, or a part that's taken out and put back in a later version, has only its new designer and no comments, not even dropped ones. It does need approving again.
 - **Two accounts can fill a project for good.** Each may add half of a quota, and nothing frees the room. Previews still work in a full project.
 - **Some names that look alike don't clash.** Hyphens, and different letters that resemble each other, make different names. So "Deep Blue" can be in one car with "Deep-Blue", with "DeepBlue" or with a spelling that has a Cyrillic "е". Their finishes are kept apart.
@@ -133,7 +133,7 @@ These are proved about parts:
 
 These are proved about finishes:
 - No name stands for two finishes in a new proposal, however the names were spelled when they were saved (4).
-- In a combination, a finish is only renamed or replaced as the director chose, and nothing else about a part changes (4, 13).
+- In a combination, a finish is only renamed or replaced as the director chose, and nothing else about a part changes (13).
 - `use_from` gives the finish that has that name in the parts that were picked from the lender. If they have none, it gives the lender's only other finish of that name (13). Looking up the lender's finishes is only tested.
 - A director's choices about finishes are accepted exactly when each is about a different finish of the picked parts, each `use_from` means exactly one finish, and no clash is left. If the parts from one proposal clash with each other, no choice can settle it.
 
